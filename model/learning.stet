@@ -1,0 +1,165 @@
+// Learns a class's rates from what its visits found.
+//
+// Two visits to an item are usually many rounds apart, and it may have changed any number of times
+// between them. So counting changes would be wrong. This finds the rates that make the findings
+// likeliest, given how far apart the visits were.
+import ./drift { Condition, Rates, Sighting, rate_margin }
+
+// Of the visits that followed one kind of sighting, how many found the item changed, and how many
+// didn't. They're floats because a guess counts as fractions of visits.
+data Tally { changed: F64 = 0.0, unchanged: F64 = 0.0 }
+
+pub type Evidence { guess: Rates, tallies: Map<Sighting, Tally> }
+
+// The guess counts as `weight` rounds of watching a good item, and as many of watching a bad one.
+pub fn Evidence.new(guess: Rates, weight: F64) -> Evidence {
+  usable = Rates { decay: off_the_ends(guess.decay), recovery: off_the_ends(guess.recovery) }
+  tallies = Map.of_pairs([
+    (Sighting { left: :good, age: 1 }, tally_for(usable.decay, weight)),
+    (Sighting { left: :bad, age: 1 }, tally_for(usable.recovery, weight)),
+  ])
+
+  Evidence { guess: usable, tallies }
+}
+
+fn tally_for(rate: F64, weight: F64) -> Tally {
+  Tally { changed: weight * rate, unchanged: weight * (1.0 - rate) }
+}
+
+fn off_the_ends(rate: F64) -> F64 { rate.clamp(rate_margin, 1.0 - rate_margin) }
+
+// Records what a visit found, given what was known from the item's visit before it.
+pub fn Evidence.add(edit self, previous: Sighting, found: Condition) {
+  require previous.age >= 1
+
+  edit tally = @tallies.get_or_insert(previous, Tally {})
+  if found == previous.left { tally.unchanged += 1.0 } else { tally.changed += 1.0 }
+}
+
+// The likelihood can have several peaks. An item that's the same at every second visit may change
+// rarely, or flip every round. So the search also starts from a slow class and a flipping one.
+const other_starts = [Rates { decay: 1e-4, recovery: 1e-4 }, Rates { decay: 0.95, recovery: 0.95 }]
+
+pub fn Evidence.likeliest_rates(self) -> Rates {
+  var best = @climb(@guess)
+  for start in other_starts {
+    peak = @climb(start)
+    if peak.log_likelihood > best.log_likelihood { best = peak }
+  }
+
+  best.rates
+}
+
+data Fit { rates: Rates, log_likelihood: F64 }
+
+fn Evidence.fit(self, rates: Rates) -> Fit {
+  var log_likelihood = 0.0
+  for previous, tally in @tallies {
+    chance = rates.chance_changed(previous)
+    log_likelihood += tally.changed * chance.ln() + tally.unchanged * (-chance).log1p()
+  }
+
+  Fit { rates, log_likelihood }
+}
+
+// A direction or a move, in the log-odds of each rate, which treat all sizes of rate alike.
+data Step { decay: F64, recovery: F64 }
+
+// A climb usually takes about ten steps. These only bound the work on one that doesn't settle.
+const max_steps = 200
+const max_halvings = 20
+
+// A longer step could jump over a peak, and a shorter one isn't worth taking.
+const longest_step = 2.0
+const shortest_step = 1e-6
+
+// Climbs from some rates to the peak of the likelihood that's above them.
+fn Evidence.climb(self, start: Rates) -> Fit {
+  var best = @fit(start)
+  for _ in 0..max_steps { best = @better_fit(best) else break }
+  best
+}
+
+fn Evidence.better_fit(self, current: Fit) -> Fit? {
+  step = @scoring_step(current.rates)
+  length = max(step.decay.abs(), step.recovery.abs())
+  var scale = min(1.0, longest_step / length)
+  for _ in 0..max_halvings {
+    if scale * length < shortest_step { break }
+    next = @fit(Rates {
+      decay: moved(current.rates.decay, scale * step.decay),
+      recovery: moved(current.rates.recovery, scale * step.recovery),
+    })
+
+    if next.log_likelihood > current.log_likelihood { return next }
+    scale /= 2.0
+  }
+
+  none
+}
+
+fn moved(rate: F64, log_odds: F64) -> F64 {
+  raised = rate * log_odds.exp()
+  off_the_ends(raised / (raised + (1.0 - rate)))
+}
+
+// Fisher scoring: Newton's step, with the expected curvature in place of the actual one, so that it
+// always points uphill.
+fn Evidence.scoring_step(self, rates: Rates) -> Step {
+  var uphill = Step { decay: 0.0, recovery: 0.0 }
+  var decay_curve = 0.0, recovery_curve = 0.0, shared_curve = 0.0
+  for previous, tally in @tallies {
+    chance = rates.chance_changed(previous)
+    slope = slope_of_change(rates, previous)
+    visits = tally.changed + tally.unchanged
+    variance = chance * (1.0 - chance)
+    surprise = (tally.changed - visits * chance) / variance
+    uphill.decay += surprise * slope.decay
+    uphill.recovery += surprise * slope.recovery
+    decay_curve += visits / variance * slope.decay * slope.decay
+    recovery_curve += visits / variance * slope.recovery * slope.recovery
+    shared_curve += visits / variance * slope.decay * slope.recovery
+  }
+
+  // A rate that can't go any further is left out, or it would stall the other one.
+  if is_pinned(rates.decay, uphill.decay) {
+    uphill.decay = 0.0
+    shared_curve = 0.0
+  }
+
+  if is_pinned(rates.recovery, uphill.recovery) {
+    uphill.recovery = 0.0
+    shared_curve = 0.0
+  }
+
+  // Visits that are all equally far apart can't tell the two rates apart. With a guess of almost no
+  // weight, the determinant would then be lost in rounding.
+  shared_curve *= 1.0 - 1e-9
+  determinant = decay_curve * recovery_curve - shared_curve * shared_curve
+  Step {
+    decay: (recovery_curve * uphill.decay - shared_curve * uphill.recovery) / determinant,
+    recovery: (decay_curve * uphill.recovery - shared_curve * uphill.decay) / determinant,
+  }
+}
+
+fn is_pinned(rate: F64, uphill: F64) -> Bool {
+  if uphill < 0.0 { rate <= rate_margin } else { rate >= 1.0 - rate_margin }
+}
+
+// The derivatives of `chance_changed`, by the log-odds of each rate.
+fn slope_of_change(rates: Rates, previous: Sighting) -> Step {
+  change = rates.decay + rates.recovery
+  by_share = rates.forgotten(previous.age) / change
+  by_memory = F64(previous.age) * (1.0 - rates.forgotten(previous.age - 1))
+  good = rates.long_run_good()
+  bad = rates.long_run_bad()
+  (by_decay, by_recovery) = match previous.left {
+    :good => (good * by_share + bad * by_memory, bad * (by_memory - by_share))
+    :bad => (good * (by_memory - by_share), bad * by_share + good * by_memory)
+  }
+
+  Step {
+    decay: by_decay * rates.decay * (1.0 - rates.decay),
+    recovery: by_recovery * rates.recovery * (1.0 - rates.recovery),
+  }
+}
