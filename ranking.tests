@@ -1,0 +1,29 @@
+fn priced(price: Price, waited: Int = 1) -> Candidate {
+  Candidate { is_at_gap: false, is_booked: false, price, waited }
+}
+
+test "the highest prices are chosen, highest first" {
+  expect choose([priced(0.2), priced(0.9), priced(0.1), priced(0.5)], 2) == [1, 3]
+}
+
+test "a tie goes to the longer wait, and then to the earlier item" {
+  expect choose([priced(0.5, 1), priced(0.5, 3), priced(0.5, 1)], 2) == [1, 0]
+}
+
+test "a limit above the number of items lists each of them once" {
+  expect choose([priced(0.0), priced(1.0)], Int.max_value()) == [1, 0]
+  expect choose([], 3).is_empty()
+}
+
+test "an item at its gap comes first, and then one that's booked, whatever their prices" {
+  early = Candidate { ..priced(0.2), is_booked: true }
+  at_gap = Candidate { ..priced(0.1), is_booked: true, is_at_gap: true }
+  expect choose([priced(9.0), priced(8.0), early, at_gap], 3) == [3, 2, 0]
+}
+
+test "an overdue item takes the place of a higher price, but not of a booking" {
+  overdue = Candidate { ..priced(0.1), is_at_gap: true }
+  booked = Candidate { ..priced(0.2), is_booked: true }
+  expect choose([priced(9.0), booked, overdue], 2) == [2, 1]
+  expect choose([priced(9.0), booked, overdue], 1) == [1]
+}
