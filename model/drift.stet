@@ -13,16 +13,16 @@ pub const rate_margin = 1e-9
 pub data Sighting { left: Condition, age: Int }
 
 // The share of its rounds for which an item is good, if it's left alone for ever.
-pub fn Rates.long_run_good(self) -> F64 { @recovery / (@decay + @recovery) }
+internal fn Rates.long_run_good(self) -> F64 { @recovery / (@decay + @recovery) }
 
-pub fn Rates.long_run_bad(self) -> F64 { @decay / (@decay + @recovery) }
+internal fn Rates.long_run_bad(self) -> F64 { @decay / (@decay + @recovery) }
 
 // How much of a sighting's information survives one round. It's negative for an item that tends to
 // flip every round.
-pub fn Rates.memory(self) -> F64 { 1.0 - @decay - @recovery }
+internal fn Rates.memory(self) -> F64 { 1.0 - @decay - @recovery }
 
 // How much of a sighting's information is lost after some rounds, which is 1 - memory^rounds.
-pub fn Rates.forgotten(self, rounds: Int) -> F64 {
+internal fn Rates.forgotten(self, rounds: Int) -> F64 {
   require rounds >= 0
 
   change = @decay + @recovery
@@ -33,7 +33,7 @@ pub fn Rates.forgotten(self, rounds: Int) -> F64 {
 }
 
 // The chance that an item is no longer in the condition that it was left in.
-pub fn Rates.chance_changed(self, sighting: Sighting) -> F64 {
+internal fn Rates.chance_changed(self, sighting: Sighting) -> F64 {
   share = match sighting.left {
     :good => @long_run_bad()
     :bad => @long_run_good()
@@ -43,10 +43,10 @@ pub fn Rates.chance_changed(self, sighting: Sighting) -> F64 {
 }
 
 // The chance that an item is good now. One that has never been seen is taken to be typical.
-pub fn Rates.chance_good(self, sighting: Sighting?) -> F64 {
-  seen = sighting else return @long_run_good()
+pub fn chance_good(rates: Rates, sighting: Sighting?) -> F64 {
+  seen = sighting else return rates.long_run_good()
   match seen.left {
-    :good => 1.0 - @chance_changed(seen)
-    :bad => @chance_changed(seen)
+    :good => 1.0 - rates.chance_changed(seen)
+    :bad => rates.chance_changed(seen)
   }
 }

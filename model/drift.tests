@@ -5,16 +5,16 @@ test "the chance of being good is what stepping round by round gives" {
   left = each(Condition.all)
   var good = if left is :good { 1.0 } else { 0.0 }
   for age in 0..200 {
-    expect rates.chance_good(Sighting { left, age }).is_near(good, 1e-12)
+    expect chance_good(rates, Sighting { left, age }).is_near(good, 1e-12)
     good = good * (1.0 - rates.decay) + (1.0 - good) * rates.recovery
   }
 }
 
 test "an item that was never seen, or was seen long ago, is typical of its class" {
   rates = Rates { decay: 0.1, recovery: 0.3 }
-  expect rates.chance_good(none).is_near(0.75, 1e-15)
+  expect chance_good(rates, none).is_near(0.75, 1e-15)
   long_ago = Sighting { left: each(Condition.all), age: Int.max_value() }
-  expect rates.chance_good(long_ago).is_near(0.75, 1e-15)
+  expect chance_good(rates, long_ago).is_near(0.75, 1e-15)
 }
 
 test "a tiny chance of change keeps its digits" {
@@ -25,7 +25,7 @@ test "a tiny chance of change keeps its digits" {
 test "a chance is between 0 and 1" (left: Condition, age: Size) {
   for decay in extremes {
     for recovery in extremes {
-      expect 0.0 <= Rates { decay, recovery }.chance_good(Sighting { left, age }) <= 1.0
+      expect 0.0 <= chance_good(Rates { decay, recovery }, Sighting { left, age }) <= 1.0
     }
   }
 }

@@ -1,7 +1,7 @@
 // The Whittle index, which is the break-even price of a visit. Suppose that an item were alone, and
 // that every visit to it cost the same price. The index is the price at which visiting it now is
 // exactly as good as waiting, judged by the average earnings of a round in the long run.
-import ./drift { Rates, Sighting }
+import ./drift { Rates, Sighting, chance_good }
 
 // What a visit is for.
 // - `repair`: An item earns 1 in each round that it's good, and a visit leaves it good.
@@ -32,20 +32,20 @@ fn steady_repair_index(rates: Rates, sighting: Sighting?) -> F64 {
 
   // Any other item won't get worse, so the choice is now or never. The price is all the good rounds
   // that one repair adds.
-  (1.0 - rates.chance_good(sighting)) / change
+  (1.0 - chance_good(rates, sighting)) / change
 }
 
 // A repair doesn't last, so it's worth this round's gain. That's capped at the gain of an average
 // round, since a bad item is about to come good anyway.
 fn flipping_repair_index(rates: Rates, sighting: Sighting?) -> F64 {
-  1.0 - max(rates.chance_good(sighting), rates.long_run_good())
+  1.0 - max(chance_good(rates, sighting), rates.long_run_good())
 }
 
 // The formulas for `use` are the average-reward index in Liu and Zhao, "Indexability of Restless
 // Bandit Problems and Optimality of Whittle Index for Dynamic Multichannel Access" (2010). They
 // come to more than the chance that the item is good, since a visit also tells you about the next.
 fn steady_use_index(rates: Rates, sighting: Sighting?) -> F64 {
-  good = rates.chance_good(sighting)
+  good = chance_good(rates, sighting)
   if sighting is some(seen) and seen.left is :bad {
     age = F64(seen.age)
     next_rise = rates.recovery * (1.0 - rates.forgotten(seen.age))
@@ -56,8 +56,8 @@ fn steady_use_index(rates: Rates, sighting: Sighting?) -> F64 {
 }
 
 fn flipping_use_index(rates: Rates, sighting: Sighting?) -> F64 {
-  good = rates.chance_good(sighting)
-  good_after_two = rates.chance_good(Sighting { left: :good, age: 2 })
+  good = chance_good(rates, sighting)
+  good_after_two = chance_good(rates, Sighting { left: :good, age: 2 })
   if good >= rates.long_run_good() {
     return rates.recovery / (1.0 + rates.recovery - max(good, good_after_two))
   }
