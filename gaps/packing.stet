@@ -1,0 +1,98 @@
+// Builds a timetable greedily, after Bar-Noy and Ladner, "Windows Scheduling Problems for Broadcast
+// Systems" (2003). Each of the limit's visits is a lane, which is a seat with a turn in every
+// round. Dealing a seat's turns out in rotation makes smaller seats that never coincide.
+import ./timetable { Gap, Seat, Timetable, Vacancy }
+
+// How many ways of rounding the gaps down are tried, if they don't fit as they are.
+const roundings = 16
+
+// It always succeeds if the gaps need at most half of the limit, and nearly always well above that.
+pub fn pack(gaps: [Gap?], limit: Int) -> Timetable? {
+  if pack_greedily(gaps, limit) is some(packed) { return packed }
+
+  // Periods that all divide each other leave no turn unusable, so they fit if their average does.
+  shortest = try gaps.filter_map(gap => gap).min()
+  for base in bases(shortest) {
+    rounded = gaps.map(gap => gap.map(rounds => doubled_up_to(base, rounds)))
+    if pack_greedily(rounded, limit) is some(packed) { return packed }
+  }
+
+  none
+}
+
+// Numbers from the shortest gap down to just over half of it. Lower ones would be repeats.
+fn bases(shortest: Gap) -> List<Gap> {
+  var found = List<Gap>()
+  for base in shortest / 2 + 1..shortest by shortest.ceil_div(2 * roundings) { found.push(base) }
+  found.push(shortest)
+  found.reversed()
+}
+
+fn doubled_up_to(base: Gap, gap: Gap) -> Gap {
+  var period = min(base, gap)
+  while period <= gap / 2 { period *= 2 }
+  period
+}
+
+// Seats the shortest gaps first, since they have the fewest seats to choose from.
+fn pack_greedily(gaps: [Gap?], limit: Int) -> Timetable? {
+  var packed = Timetable { seats: gaps.map(_ => none), vacancies: [], idle_lanes: limit }
+  for item in gaps.sorted_indexes((a, b) => (a else 0) < (b else 0)) {
+    gap = gaps[item] else continue
+    whole = try take_seat(edit packed, gap)
+    packed.seats[item] = thin_out(whole, gap, edit packed.vacancies)
+  }
+
+  packed
+}
+
+// Takes the free seat that can be thinned out to the longest period within the gap. Of those that
+// tie, it takes the smallest, to keep large ones whole.
+fn take_seat(edit packed: Timetable, gap: Gap) -> Seat? {
+  var best: Int? = none, best_fit = if packed.idle_lanes > 0 { (Int(gap), 1) } else { (0, 0) }
+  for position, vacancy in packed.vacancies {
+    period = vacancy.whole.period * vacancy.ways
+    fit = (gap - gap % period, period)
+    if period <= gap and fit > best_fit {
+      best = position
+      best_fit = fit
+    }
+  }
+
+  if best is some(position) { return take_from(edit packed.vacancies, position) }
+  if packed.idle_lanes == 0 { return none }
+  packed.idle_lanes -= 1
+  Seat { period: 1, phase: 0 }
+}
+
+fn take_from(edit vacancies: List<Vacancy>, position: Int) -> Seat {
+  Vacancy { whole, ways, taken } = vacancies[position]
+  if taken + 1 < ways {
+    vacancies[position].taken += 1
+  } else {
+    _ = vacancies.swap_remove(position)
+  }
+
+  Seat { period: whole.period * ways, phase: whole.phase + whole.period * taken }
+}
+
+// Keeps as few of a seat's turns as the gap allows, and makes vacancies of the rest. It splits by
+// one small factor at a time, which leaves larger vacancies that suit more gaps.
+fn thin_out(whole: Seat, gap: Gap, edit vacancies: List<Vacancy>) -> Seat {
+  var seat = whole
+  while seat.period <= gap / 2 {
+    ways = small_factor(gap / seat.period)
+    vacancies.push(Vacancy { whole: seat, ways, taken: 1 })
+    seat = Seat { period: seat.period * ways, phase: seat.phase }
+  }
+
+  seat
+}
+
+fn small_factor(number: Gap) -> Gap {
+  for prime in [2, 3, 5, 7] {
+    if number % prime == 0 { return prime }
+  }
+
+  number
+}

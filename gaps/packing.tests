@@ -1,0 +1,52 @@
+import random
+import ./helpers { expect_sound }
+import ./timetable { end_of_time }
+
+type SmallGap = Int where 1 <= it <= 40
+type SmallLimit = Int where 1 <= it <= 4
+
+fn expect_packed(gaps: [Gap?], limit: Int) {
+  expect_sound(pack(gaps, limit) else panic("it should fit"), gaps, limit, 300)
+}
+
+test "gaps that fill every round exactly are packed" {
+  expect_packed([4, 2, 4], 1)
+  expect_packed([2, 6, 6, 6], 1)
+  expect_packed([1, 3, 3, none, 3], 2)
+  expect_packed(List.filled(35, some(Gap(7))), 5)
+}
+
+test "gaps that don't divide each other are rounded down" {
+  expect_packed([2, 3], 1)
+  expect_packed([3, 4, 5], 1)
+  expect_packed([5, 6, 7, 8, 9], 1)
+}
+
+test "gaps that can't be met aren't packed" {
+  expect pack([2, 2, 2], 1) is none
+  expect pack([2, 3, 100], 1) is none
+  expect pack([1, end_of_time], 1) is none
+}
+
+test "the longest gaps and the largest limit are packed" {
+  expect_packed([2, end_of_time, end_of_time - 1, 1_000_000_007], 1)
+  expect_packed([2, none], Int.max_value())
+}
+
+test "whatever is packed keeps every gap and the limit" (small: [SmallGap?], limit: SmallLimit) {
+  gaps = small.map(gap => gap.map(rounds => Gap(rounds)))
+  if pack(gaps, limit) is some(packed) { expect_sound(packed, gaps, limit, 300) }
+}
+
+test "gaps that need half of the limit are always packed" (seed: Int, limit: SmallLimit) {
+  var rng = random.new(seed), gaps = List<Gap?>(), needed = 0.0
+  longest = rng.between(2, 100)
+  loop {
+    gap = rng.between(2, longest)
+    needed += 1.0 / F64(gap)
+    if needed > F64(limit) / 2.0 { break }
+    gaps.push(gap)
+  }
+
+  expect_packed(gaps, limit)
+}

@@ -1,0 +1,41 @@
+// A timetable that repeats for ever, and gives every item that has a maximum gap a turn at least
+// that often. No round has more turns than the visit limit.
+//
+// It takes more than a low enough average. With one visit a round, gaps of 2, 3 and 100 need only
+// 0.84 visits a round, but the first two items leave no round free for the third.
+
+// Rounds and gaps stay below this, so that their sums can't overflow.
+pub const end_of_time = 1 << 60
+
+pub type Gap = Int where 1 <= it <= end_of_time
+pub type RoundNumber = Int where 0 <= it <= 2 * end_of_time
+
+// The rounds in which it's one item's turn.
+pub data Seat { period: Gap, phase: Int } where 0 <= phase < period
+
+pub fn Seat.has_turn(self, round: RoundNumber) -> Bool { round % @period == @phase }
+
+pub fn Seat.next_turn(self, after: RoundNumber) -> Int {
+  after + 1 + (@phase - after - 1).floor_mod(@period)
+}
+
+// Turns that nobody holds. A seat's turns were dealt out in rotation to `ways` smaller seats, and
+// the first `taken` of those are in use.
+pub data Vacancy { whole: Seat, ways: Gap, taken: Int } where 0 <= taken < ways
+
+pub fn Vacancy.has_turn(self, round: RoundNumber) -> Bool {
+  @whole.has_turn(round) and round / @whole.period % @ways >= @taken
+}
+
+pub data Timetable {
+  // A seat for each item that has a gap.
+  seats: List<Seat?>,
+  vacancies: List<Vacancy>,
+  // How many of each round's visits belong to no seat and no vacancy.
+  idle_lanes: Int,
+}
+
+// How many of a round's visits are nobody's turn.
+pub fn Timetable.spare_visits(self, round: RoundNumber) -> Int {
+  @idle_lanes + @vacancies.count(vacancy => vacancy.has_turn(round))
+}
