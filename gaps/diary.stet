@@ -1,0 +1,72 @@
+// Keeps a visit booked for every item that has a gap, and puts it off for as long as that's safe.
+//
+// Following the timetable would keep every gap, but it would waste visits on items that were just
+// visited for their price. So when an item's booking comes up, it moves to the item's next turn if
+// that's soon enough, or else borrows a later visit that's nobody's turn. Only if it can do neither
+// is the item due. Its seat stays its own throughout, so there's always a turn to fall back on.
+import ./timetable { Gap, RoundNumber, Seat, Timetable, end_of_time }
+
+// How many rounds before a deadline are searched for a visit to borrow. This bounds a round's work.
+// Giving up only means that an item is visited sooner than it had to be.
+const rounds_searched = 64
+
+pub type Diary {
+  pub readonly today: RoundNumber,
+  timetable: Timetable,
+  bookings: List<Booking?>,
+  // How many spare visits are left in each future round that has been searched.
+  spare_left: Map<Int, Int>,
+}
+
+type Booking { round: RoundNumber }
+
+pub fn Diary.new(take timetable: Timetable) -> Diary {
+  bookings = timetable.seats.map(seat => seat.map(own => Booking { round: own.next_turn(0) }))
+  Diary { today: 0, timetable, bookings, spare_left: Map() }
+}
+
+// Moves on one round, and says of each item whether it has to be listed in that one. An item's
+// deadline is the last round in which a visit would keep its gap.
+pub fn Diary.advance(edit self, deadlines: [Int?]) -> List<Bool> {
+  require deadlines.size == @bookings.size
+
+  if @today >= end_of_time { panic("too many rounds") }
+  @today += 1
+  @spare_left.swap_remove(@today)
+
+  var is_due = List.filled(deadlines.size, false)
+  for item in 0..deadlines.size {
+    if @bookings[item]?.round != @today { continue }
+    seat = @timetable.seats[item] else panic("a booked item has a seat")
+    deadline = deadlines[item] else panic("a booked item has a deadline")
+    next_turn = seat.next_turn(@today)
+    if next_turn <= deadline {
+      @bookings[item] = Booking { round: next_turn }
+    } else if borrow(edit @spare_left, @timetable, @today, deadline) is some(round) {
+      @bookings[item] = Booking { round }
+    } else {
+      @bookings[item] = Booking { round: next_turn }
+      is_due[item] = true
+    }
+  }
+
+  is_due
+}
+
+// Takes a spare visit, as late as possible, from a round after today and up to the deadline.
+fn borrow(
+  edit spare_left: Map<Int, Int>,
+  timetable: Timetable,
+  today: RoundNumber,
+  deadline: RoundNumber,
+) -> RoundNumber? {
+  for round in reverse max(today, deadline - rounds_searched) + 1..deadline + 1 {
+    edit left = spare_left.get_or_insert_by(round, () => timetable.spare_visits(round))
+    if left > 0 {
+      left -= 1
+      return round
+    }
+  }
+
+  none
+}
