@@ -5,6 +5,8 @@
 
 pub module
 
+import ./gaps/diary { Diary }
+import ./gaps/timetable { Gap }
 import ./model/drift { Condition, Sighting }
 import ./model/learning { Evidence }
 import ./model/whittle
@@ -29,11 +31,37 @@ pub data ItemStatus {
   waited: Int,
 }
 
+// Why an item is on the list.
+pub type Reason =
+  // It's past its maximum gap, because a visit that was listed was never reported.
+  | overdue
+  | at_max_gap
+  // It's short of its gap, but no later round is sure to have room for it in time.
+  | ahead_of_gap
+  // No gap needs this visit, and it has one of the highest prices.
+  | high_price
+
 // One line of a round's list.
 pub data Visit {
   item: ItemStatus,
+  reason: Reason,
   // The most that this visit is worth paying for, in the units of the class's `worth`.
   price: F64,
+}
+
+Visit is Shown {
+  fn text(self) -> Text {
+    why = match @reason {
+      :overdue => "past its maximum gap"
+      :at_max_gap => "at its maximum gap"
+      :ahead_of_gap => "early, to keep its maximum gap"
+      :high_price => "high price"
+    }
+
+    percent = (100.0 * @item.chance_good).to_fixed(0)
+    waited = @item.waited.with_noun("round", "rounds")
+    "{@item.name}: {why} (price {@price.to_fixed(2)}, {percent}% likely good, waited {waited})"
+  }
 }
 
 // What has been learned about a class.
@@ -52,11 +80,10 @@ ReportError is Shown {
 
 pub type Planner {
   pub readonly visit_limit: Int,
-  // The number of the latest round. It's 0 until the first is planned.
-  pub readonly round: Int,
   classes: List<ClassState>,
   items: List<ItemState>,
   positions: Map<Text, Int>,
+  diary: Diary,
 }
 
 type ClassState {
@@ -69,7 +96,7 @@ type ClassState {
   fitted: Rates? = none,
 }
 
-type ItemState { name: Text, class: Int, last_visit: LastVisit? = none }
+type ItemState { name: Text, class: Int, gap: Gap?, last_visit: LastVisit? = none }
 type LastVisit { round: Int, left: Condition }
 
 pub fn Planner.new(classes: [Class], visit_limit: Int) -> Planner fails SetupError {
@@ -84,7 +111,7 @@ pub fn Planner.new(classes: [Class], visit_limit: Int) -> Planner fails SetupErr
     for item in class.items {
       if positions.has(item.name) { fail :repeated_item(item.name) }
       positions[item.name] = items.size
-      items.push(ItemState { name: item.name, class: states.size })
+      items.push(ItemState { name: item.name, class: states.size, gap: setup.gap_of(item) })
     }
 
     evidence = Evidence(class.guess, class.guess_weight)
@@ -96,27 +123,36 @@ pub fn Planner.new(classes: [Class], visit_limit: Int) -> Planner fails SetupErr
     })
   }
 
-  Planner { visit_limit, round: 0, classes: states, items, positions }
+  diary = Diary(setup.timetable_for(items.map(item => item.gap), visit_limit))
+  Planner { visit_limit, classes: states, items, positions, diary }
 }
+
+// The number of the current round. It's 0 until the first is planned.
+pub fn Planner.round(self) -> Int { @diary.today }
 
 // Starts the next round, and returns its list, with the most urgent visit first. Time passes only
 // by this call, so make it once in every round, even one in which you'll visit nothing.
 pub fn Planner.next_round(edit self) -> List<Visit> {
-  @round += 1
+  is_booked = @diary.advance(@items.map(item => item.deadline()))
   for edit class in @classes { class.fitted = class.rates() }
 
-  candidates = @items.map(item => Candidate {
-    is_at_gap: false,
-    is_booked: false,
-    price: @classes[item.class].price(item.sighting(@round)),
-    waited: item.waited(@round),
+  round = @round()
+  candidates = List.filled_by(@items.size, position => {
+    item = @items[position]
+    Candidate {
+      is_at_gap: item.deadline() is some(deadline) and deadline <= round,
+      is_booked: is_booked[position],
+      price: @classes[item.class].price(item.sighting(round)),
+      waited: item.waited(round),
+    }
   })
 
   ranking.choose(candidates, @visit_limit).map(position => {
     item = @items[position]
     class = @classes[item.class]
     Visit {
-      item: item.status(class.name, class.rates(), @round),
+      item: item.status(class.name, class.rates(), round),
+      reason: item.reason(round, is_booked[position]),
       price: candidates[position].price,
     }
   })
@@ -126,18 +162,19 @@ pub fn Planner.next_round(edit self) -> List<Visit> {
 // first round, it says how an item starts. If a listed visit wasn't made, report nothing.
 pub fn Planner.report(edit self, name: Str, finding: Finding) fails ReportError {
   position = @positions.get(name) else fail :unknown_item(name)
+  round = @round()
   edit item = @items[position]
-  if item.last_visit?.round == @round { fail :already_reported(name) }
+  if item.last_visit?.round == round { fail :already_reported(name) }
 
   // An item's first visit says nothing about how it changes.
   edit class = @classes[item.class]
-  if item.sighting(@round) is some(previous) {
+  if item.sighting(round) is some(previous) {
     class.evidence.add(previous, condition_found(finding))
     class.fitted = none
   }
 
   class.reports += 1
-  item.last_visit = LastVisit { round: @round, left: condition_left(finding) }
+  item.last_visit = LastVisit { round, left: condition_left(finding) }
 }
 
 // Every class by its name, counting all the reports so far.
@@ -152,7 +189,7 @@ pub fn Planner.class_statuses(self) -> Map<Text, ClassStatus> {
 pub fn Planner.item_statuses(self) -> Map<Text, ItemStatus> {
   rates = @classes.map(class => class.rates())
   Map.of(@items, item => {
-    (item.name, item.status(@classes[item.class].name, rates[item.class], @round))
+    (item.name, item.status(@classes[item.class].name, rates[item.class], @round()))
   })
 }
 
@@ -172,7 +209,20 @@ fn ClassState.price(self, sighting: Sighting?) -> F64 {
   @worth * whittle.index(@purpose, @rates(), sighting)
 }
 
-fn ItemState.waited(self, round: Int) -> Int { round - (@last_visit?.round else 0) }
+// An item's wait starts at its last visit, or at setup.
+fn ItemState.wait_start(self) -> Int { @last_visit?.round else 0 }
+
+fn ItemState.waited(self, round: Int) -> Int { round - @wait_start() }
+
+fn ItemState.deadline(self) -> Int? { @wait_start() + try @gap }
+
+fn ItemState.reason(self, round: Int, is_booked: Bool) -> Reason {
+  match @deadline() {
+    some(deadline) if deadline < round => :overdue
+    some(deadline) if deadline == round => :at_max_gap
+    else => if is_booked { :ahead_of_gap } else { :high_price }
+  }
+}
 
 fn ItemState.sighting(self, round: Int) -> Sighting? {
   visit = try @last_visit

@@ -1,3 +1,5 @@
+import random
+
 // A class whose rates are known, so that reports don't move them.
 fn known(name: Str, purpose: Purpose, decay: F64, recovery: F64, names: [Str]) -> Class {
   items = names.map(item => Item { name: item })
@@ -97,4 +99,118 @@ test "setup refuses a number that's out of range" {
   }
 
   expect Planner([Class { ..class, guess_weight: 0.0 }], 1) fails :bad_guess_weight("pumps")
+}
+
+// Items named by their positions, whose prices are always 0.
+fn gapped(gaps: [Int]) -> Class {
+  items = List.filled_by(gaps.size, i => Item { name: "{i}", max_gap: gaps[i] })
+  Class { name: "gapped", purpose: :repair, items, worth: 0.0 }
+}
+
+fn reasons_in(visits: [Visit]) -> List<(Text, Reason)> {
+  visits.map(visit => (visit.item.name, visit.reason))
+}
+
+// Plans a round and makes all of its visits.
+fn visit_all(edit planner: Planner) -> List<(Text, Reason)> {
+  visits = planner.next_round()
+  for visit in visits { planner.report(visit.item.name, :good) }
+  reasons_in(visits)
+}
+
+test "an item at its maximum gap goes first, however low its price" {
+  var planner = Planner([pumps(["a", "b"]), gapped([3])], 2)
+  for round in 1..=9 {
+    [first, second] = visit_all(edit planner) else panic("two visits")
+    expect (first == ("0", :at_max_gap)) == (round % 3 == 0)
+    expect second.0 != "0" and second.1 == :high_price
+  }
+}
+
+test "of two items that would reach their gaps together, one goes early" {
+  var planner = Planner([pumps(["a"]), gapped([4, 4])], 1)
+  expect visit_all(edit planner) == [("a", :high_price)]
+  expect visit_all(edit planner) == [("a", :high_price)]
+  expect visit_all(edit planner) == [("1", :ahead_of_gap)]
+  expect visit_all(edit planner) == [("0", :at_max_gap)]
+}
+
+test "an item whose visit wasn't made stays first until it's reported" {
+  var planner = Planner([pumps(["a"]), gapped([2])], 1)
+  _ = visit_all(edit planner)
+  expect reasons_in(planner.next_round()) == [("0", :at_max_gap)]
+  expect reasons_in(planner.next_round()) == [("0", :overdue)]
+  expect visit_all(edit planner) == [("0", :overdue)]
+  expect visit_all(edit planner) == [("a", :high_price)]
+}
+
+test "a visit reads as a line with its reason" {
+  var planner = Planner([gapped([1])], 1)
+  expect "{planner.next_round()[0]}"
+    == "0: at its maximum gap (price 0.00, 50% likely good, waited 1 round)"
+}
+
+test "setup refuses gaps that the limit can't meet" {
+  expect Planner([gapped([5, each(0, -1)])], 1) fails :gap_below_one("1")
+  expect Planner([gapped([1, 2, 2, 4])], 2) fails :gaps_exceed_limit(needed) and needed == 2.25
+  expect Planner([gapped([2, 3, 12])], 1) fails :gaps_too_tight
+}
+
+test "setup accepts gaps that fill the limit exactly, and the longest gap" {
+  expect Planner([gapped(List.filled(30, 10))], 3) succeeds
+  var planner = Planner([gapped([Int.max_value(), 2])], 1)
+  for _ in 0..5 { expect visit_all(edit planner).size == 1 }
+}
+
+fn random_classes(edit rng: random.Rng) -> List<Class> {
+  longest = 1 << rng.between(1, 5)
+  List.filled_by(rng.between(1, 3), class => Class {
+    name: "{class}",
+    purpose: if rng.chance(0.5) { :repair } else { :use },
+    worth: F64(rng.below(4)),
+    items: List.filled_by(rng.below(6), i => Item {
+      name: "{class}.{i}",
+      max_gap: if rng.chance(0.6) { rng.between(1, longest) } else { none },
+    }),
+  })
+}
+
+// The caretaker makes some visits of its own, and never reaches the first item of class 0.
+test "a long run keeps every rule" (seed: Int, limit_over_one: u8) {
+  var rng = random.new(seed)
+  limit = 1 + Int(limit_over_one) % 4
+  classes = random_classes(edit rng)
+  items = classes.flat_map(class => copy class.items)
+  var planner = Planner(classes, limit) catch :gaps_exceed_limit(_) | :gaps_too_tight { return }
+  var visited_at = Map.of(items, item => (item.name, 0))
+  var listed_at = Map.of(items, item => (item.name, 0)), reports = 0
+  for round in 1..=60 {
+    visits = planner.next_round()
+    listed = names_in(visits)
+    expect listed.size == min(limit, items.size) and Set.of(listed).size == listed.size
+    expect visits.is_sorted_by(visit => (max(Int(visit.reason), 1), -visit.price))
+    for item in items {
+      waited = round - visited_at[item.name]
+      gap = item.max_gap else Int.max_value()
+      if visits.first_where(visit => visit.item.name == item.name) is some(visit) {
+        listed_at[item.name] = round
+        expect visit.item.waited == waited
+        expect (visit.reason == :at_max_gap) == (waited == gap)
+        expect (visit.reason == :overdue) == (waited > gap)
+      }
+
+      if item.name == "0.0" {
+        expect round - listed_at[item.name] < gap
+      } else if listed.has(item.name) or rng.chance(0.05) {
+        expect waited <= gap
+        planner.report(item.name, Finding.all[rng.below(3)])
+        visited_at[item.name] = round
+        reports += 1
+      } else {
+        expect waited < gap
+      }
+    }
+
+    expect planner.class_statuses().values().sum(class => class.reports) == reports
+  }
 }

@@ -1,4 +1,6 @@
 // What the user says about their items, and the ways in which that can be refused.
+import ./gaps/packing
+import ./gaps/timetable { Gap, Timetable, end_of_time }
 import ./model/drift { Rates }
 import ./model/whittle { Purpose }
 
@@ -15,7 +17,11 @@ pub data Class {
   guess_weight: F64 = 10.0,
 }
 
-pub data Item { name: Text }
+pub data Item {
+  name: Text,
+  // The most rounds from one visit to the next. With 1, it's visited in every round.
+  max_gap: Int? = none,
+}
 
 pub type SetupError =
   | limit_below_one
@@ -24,6 +30,11 @@ pub type SetupError =
   | bad_worth(Text)
   | bad_guess(Text)
   | bad_guess_weight(Text)
+  | gap_below_one(Text)
+  // The gaps need this many visits in an average round, which is more than the limit.
+  | gaps_exceed_limit(F64)
+  // No timetable was found, though there may be one.
+  | gaps_too_tight
 
 pub SetupError is Shown {
   fn text(self) -> Text {
@@ -34,6 +45,9 @@ pub SetupError is Shown {
       :bad_worth(class) => "the worth of class {class} must be finite, and at least 0"
       :bad_guess(class) => "the guessed rates of class {class} must be from 0 to 1"
       :bad_guess_weight(class) => "the guess weight of class {class} must be finite, and above 0"
+      :gap_below_one(item) => "the maximum gap of item {item} must be at least 1"
+      :gaps_exceed_limit(needed) => "the gaps need {needed} visits a round, which is over the limit"
+      :gaps_too_tight => "no way was found to meet the gaps: lengthen some, or raise the limit"
     }
   }
 }
@@ -47,4 +61,20 @@ pub fn check_numbers(class: Class) fails SetupError {
   if not (class.guess_weight.is_finite() and class.guess_weight > 0.0) {
     fail :bad_guess_weight(class.name)
   }
+}
+
+pub fn gap_of(item: Item) -> Gap? fails SetupError {
+  rounds = try item.max_gap
+  if rounds < 1 { fail :gap_below_one(item.name) }
+
+  // No planner runs for long enough to tell a longer gap from this one.
+  min(rounds, end_of_time)
+}
+
+pub fn timetable_for(gaps: [Gap?], limit: Int) -> Timetable fails SetupError {
+  // The margin keeps rounding from refusing gaps that fill the limit exactly.
+  needed = gaps.sum(gap => if gap is some(rounds) { 1.0 / F64(rounds) } else { 0.0 })
+  if needed > F64(limit) * (1.0 + 1e-6) { fail :gaps_exceed_limit(needed) }
+
+  packing.pack(gaps, limit) else fail :gaps_too_tight
 }
