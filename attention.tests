@@ -153,13 +153,20 @@ test "a visit reads as a line with its reason" {
 test "setup refuses gaps that the limit can't meet" {
   expect Planner([gapped([5, each(0, -1)])], 1) fails :gap_below_one("1")
   expect Planner([gapped([1, 2, 2, 4])], 2) fails :gaps_exceed_limit(needed) and needed == 2.25
-  expect Planner([gapped([2, 3, 12])], 1) fails :gaps_too_tight
+  expect Planner([gapped([2, 3, 12])], 1) fails :gaps_collide
+  expect Planner([gapped([2, 3, 1000])], 1) fails :gaps_too_tight
 }
 
 test "setup accepts gaps that fill the limit exactly, and the longest gap" {
   expect Planner([gapped(List.filled(30, 10))], 3) succeeds
   var planner = Planner([gapped([Int.max_value(), 2])], 1)
   for _ in 0..5 { expect visit_all(edit planner).size == 1 }
+}
+
+test "gaps that only an irregular order can meet are kept" {
+  var planner = Planner([pumps(["a"]), gapped([3, 4, 5, 8])], 1)
+  for _ in 0..200 { expect visit_all(edit planner)[0].1 != :overdue }
+  expect planner.item_statuses().all((name, item) => name == "a" or item.waited < 8)
 }
 
 fn random_classes(edit rng: random.Rng) -> List<Class> {
@@ -181,7 +188,12 @@ test "a long run keeps every rule" (seed: Int, limit_over_one: u8) {
   limit = 1 + Int(limit_over_one) % 4
   classes = random_classes(edit rng)
   items = classes.flat_map(class => copy class.items)
-  var planner = Planner(classes, limit) catch :gaps_exceed_limit(_) | :gaps_too_tight { return }
+  var planner = Planner(classes, limit) catch :gaps_exceed_limit(_)
+      | :gaps_collide
+      | :gaps_too_tight {
+    return
+  }
+
   var visited_at = Map.of(items, item => (item.name, 0))
   var listed_at = Map.of(items, item => (item.name, 0)), reports = 0
   for round in 1..=60 {

@@ -1,5 +1,6 @@
 // What the user says about their items, and the ways in which that can be refused.
 import ./gaps/packing
+import ./gaps/search
 import ./gaps/timetable { Gap, Timetable, end_of_time }
 import ./model/drift { Rates }
 import ./model/whittle { Purpose }
@@ -33,6 +34,8 @@ pub type SetupError =
   | gap_below_one(Text)
   // The gaps need this many visits in an average round, which is more than the limit.
   | gaps_exceed_limit(F64)
+  // The average is within the limit, but every order of visits breaks some gap.
+  | gaps_collide
   // No timetable was found, though there may be one.
   | gaps_too_tight
 
@@ -47,6 +50,7 @@ pub SetupError is Shown {
       :bad_guess_weight(class) => "the guess weight of class {class} must be finite, and above 0"
       :gap_below_one(item) => "the maximum gap of item {item} must be at least 1"
       :gaps_exceed_limit(needed) => "the gaps need {needed} visits a round, which is over the limit"
+      :gaps_collide => "no order of visits can meet the gaps: lengthen some, or raise the limit"
       :gaps_too_tight => "no way was found to meet the gaps: lengthen some, or raise the limit"
     }
   }
@@ -76,5 +80,10 @@ pub fn timetable_for(gaps: [Gap?], limit: Int) -> Timetable fails SetupError {
   needed = gaps.sum(gap => if gap is some(rounds) { 1.0 / F64(rounds) } else { 0.0 })
   if needed > F64(limit) * (1.0 + 1e-6) { fail :gaps_exceed_limit(needed) }
 
-  packing.pack(gaps, limit) else fail :gaps_too_tight
+  if packing.pack(gaps, limit) is some(packed) { return packed }
+  match search.search(gaps, limit) {
+    :found(found) => found
+    :impossible => fail :gaps_collide
+    :undecided => fail :gaps_too_tight
+  }
 }

@@ -1,7 +1,7 @@
 // Builds a timetable greedily, after Bar-Noy and Ladner, "Windows Scheduling Problems for Broadcast
-// Systems" (2003). Each of the limit's visits is a lane, which is a seat with a turn in every
-// round. Dealing a seat's turns out in rotation makes smaller seats that never coincide.
-import ./timetable { Gap, Seat, Timetable, Vacancy }
+// Systems" (2003). Each of the limit's visits is a lane, which is a beat with a turn in every
+// round. Dealing a beat's turns out in rotation makes slower beats that never coincide.
+import ./timetable { Beat, Gap, Timetable, Vacancy }
 
 // How many ways of rounding the gaps down are tried, if they don't fit as they are.
 const roundings = 16
@@ -34,21 +34,21 @@ fn doubled_up_to(base: Gap, gap: Gap) -> Gap {
   period
 }
 
-// Seats the shortest gaps first, since they have the fewest seats to choose from.
+// Beats the shortest gaps first, since they have the fewest beats to choose from.
 fn pack_greedily(gaps: [Gap?], limit: Int) -> Timetable? {
   var packed = Timetable { seats: gaps.map(_ => none), vacancies: [], idle_lanes: limit }
   for item in gaps.sorted_indexes((a, b) => (a else 0) < (b else 0)) {
     gap = gaps[item] else continue
-    whole = try take_seat(edit packed, gap)
-    packed.seats[item] = thin_out(whole, gap, edit packed.vacancies)
+    whole = try take_beat(edit packed, gap)
+    packed.seats[item] = :regular(thin_out(whole, gap, edit packed.vacancies))
   }
 
   packed
 }
 
-// Takes the free seat that can be thinned out to the longest period within the gap. Of those that
-// tie, it takes the smallest, to keep large ones whole.
-fn take_seat(edit packed: Timetable, gap: Gap) -> Seat? {
+// Takes the free beat that can be thinned out to the longest period within the gap. Of those that
+// tie, it takes the slowest, to keep fast ones whole.
+fn take_beat(edit packed: Timetable, gap: Gap) -> Beat? {
   var best: Int? = none, best_fit = if packed.idle_lanes > 0 { (Int(gap), 1) } else { (0, 0) }
   for position, vacancy in packed.vacancies {
     period = vacancy.whole.period * vacancy.ways
@@ -62,10 +62,10 @@ fn take_seat(edit packed: Timetable, gap: Gap) -> Seat? {
   if best is some(position) { return take_from(edit packed.vacancies, position) }
   if packed.idle_lanes == 0 { return none }
   packed.idle_lanes -= 1
-  Seat { period: 1, phase: 0 }
+  Beat { period: 1, phase: 0 }
 }
 
-fn take_from(edit vacancies: List<Vacancy>, position: Int) -> Seat {
+fn take_from(edit vacancies: List<Vacancy>, position: Int) -> Beat {
   Vacancy { whole, ways, taken } = vacancies[position]
   if taken + 1 < ways {
     vacancies[position].taken += 1
@@ -73,20 +73,20 @@ fn take_from(edit vacancies: List<Vacancy>, position: Int) -> Seat {
     _ = vacancies.swap_remove(position)
   }
 
-  Seat { period: whole.period * ways, phase: whole.phase + whole.period * taken }
+  Beat { period: whole.period * ways, phase: whole.phase + whole.period * taken }
 }
 
-// Keeps as few of a seat's turns as the gap allows, and makes vacancies of the rest. It splits by
+// Keeps as few of a beat's turns as the gap allows, and makes vacancies of the rest. It splits by
 // one small factor at a time, which leaves larger vacancies that suit more gaps.
-fn thin_out(whole: Seat, gap: Gap, edit vacancies: List<Vacancy>) -> Seat {
-  var seat = whole
-  while seat.period <= gap / 2 {
-    ways = small_factor(gap / seat.period)
-    vacancies.push(Vacancy { whole: seat, ways, taken: 1 })
-    seat = Seat { period: seat.period * ways, phase: seat.phase }
+fn thin_out(whole: Beat, gap: Gap, edit vacancies: List<Vacancy>) -> Beat {
+  var beat = whole
+  while beat.period <= gap / 2 {
+    ways = small_factor(gap / beat.period)
+    vacancies.push(Vacancy { whole: beat, ways, taken: 1 })
+    beat = Beat { period: beat.period * ways, phase: beat.phase }
   }
 
-  seat
+  beat
 }
 
 fn small_factor(number: Gap) -> Gap {

@@ -11,17 +11,35 @@ pub type Gap = Int where 1 <= it <= end_of_time
 pub type RoundNumber = Int where 0 <= it <= 2 * end_of_time
 
 // The rounds in which it's one item's turn.
-pub data Seat { period: Gap, phase: Int } where 0 <= phase < period
+pub type Seat = regular(Beat) | irregular(Pattern)
 
-pub fn Seat.has_turn(self, round: RoundNumber) -> Bool { round % @period == @phase }
+// A turn once in every period.
+pub data Beat { period: Gap, phase: Int } where 0 <= phase < period
 
-pub fn Seat.next_turn(self, after: RoundNumber) -> Int {
-  after + 1 + (@phase - after - 1).floor_mod(@period)
+// For each round of a cycle, how long it is until a turn. It's 0 in a round that has one.
+pub data Pattern { waits: List<u8> }
+  where waits.size >= 1, every at, wait in waits { waits[(at + wait) % waits.size] == 0 }
+
+pub fn Beat.has_turn(self, round: RoundNumber) -> Bool { round % @period == @phase }
+
+pub fn Seat.has_turn(self, round: RoundNumber) -> Bool {
+  match self {
+    :regular(beat) => beat.has_turn(round)
+    :irregular(pattern) => pattern.waits[round % pattern.waits.size] == 0
+  }
 }
 
-// Turns that nobody holds. A seat's turns were dealt out in rotation to `ways` smaller seats, and
+pub fn Seat.next_turn(self, after: RoundNumber) -> Int {
+  first = after + 1
+  match self {
+    :regular(beat) => first + (beat.phase - first).floor_mod(beat.period)
+    :irregular(pattern) => first + pattern.waits[first % pattern.waits.size]
+  }
+}
+
+// Turns that nobody holds. A beat's turns were dealt out in rotation to `ways` slower beats, and
 // the first `taken` of those are in use.
-pub data Vacancy { whole: Seat, ways: Gap, taken: Int } where 0 <= taken < ways
+pub data Vacancy { whole: Beat, ways: Gap, taken: Int } where 0 <= taken < ways
 
 pub fn Vacancy.has_turn(self, round: RoundNumber) -> Bool {
   @whole.has_turn(round) and round / @whole.period % @ways >= @taken
