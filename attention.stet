@@ -14,6 +14,7 @@ import ./ranking { Candidate }
 import ./setup
 
 pub type Class = setup.Class
+pub type Guess = setup.Guess
 pub type Item = setup.Item
 pub type Purpose = whittle.Purpose
 pub type Rates = drift.Rates
@@ -65,7 +66,15 @@ Visit is Shown {
 }
 
 // What has been learned about a class.
-pub data ClassStatus { rates: Rates, reports: Int }
+pub data ClassStatus {
+  // The rates that best explain the reports.
+  rates: Rates,
+  // The rates that its visits are priced at. Where the reports leave doubt, these lean toward the
+  // class being worth a visit. Otherwise a class that was underrated would get no more visits, and
+  // so would stay underrated for ever.
+  pricing_rates: Rates,
+  reports: Int,
+}
 
 pub type ReportError = unknown_item(Text) | already_reported(Text)
 
@@ -92,8 +101,8 @@ type ClassState {
   worth: F64,
   evidence: Evidence,
   reports: Int = 0,
-  // The evidence's likeliest rates, unless it has changed since they were worked out.
-  fitted: Rates? = none,
+  // Fitting the rates is slow, so the result is kept until the next report.
+  fitted: ClassStatus? = none,
 }
 
 type ItemState { name: Text, class: Int, gap: Gap?, last_visit: LastVisit? = none }
@@ -102,6 +111,7 @@ type LastVisit { round: Int, left: Condition }
 pub fn Planner.new(classes: [Class], visit_limit: Int) -> Planner fails SetupError {
   if visit_limit < 1 { fail :limit_below_one }
 
+  default_guess = setup.default_guess(classes, visit_limit)
   var states = List<ClassState>(), class_names = Set<Text>()
   var items = List<ItemState>(), positions = Map<Text, Int>()
   for class in classes {
@@ -114,12 +124,12 @@ pub fn Planner.new(classes: [Class], visit_limit: Int) -> Planner fails SetupErr
       items.push(ItemState { name: item.name, class: states.size, gap: setup.gap_of(item) })
     }
 
-    evidence = Evidence(class.guess, class.guess_weight)
+    guess = class.guess else default_guess
     states.push(ClassState {
       name: class.name,
       purpose: class.purpose,
       worth: class.worth,
-      evidence,
+      evidence: Evidence(guess.rates, guess.weight),
     })
   }
 
@@ -134,7 +144,7 @@ pub fn Planner.round(self) -> Int { @diary.today }
 // by this call, so make it once in every round, even one in which you'll visit nothing.
 pub fn Planner.next_round(edit self) -> List<Visit> {
   is_booked = @diary.advance(@items.map(item => item.deadline()))
-  for edit class in @classes { class.fitted = class.rates() }
+  for edit class in @classes { class.fitted = class.status() }
 
   round = @round()
   candidates = List.filled_by(@items.size, position => {
@@ -151,7 +161,7 @@ pub fn Planner.next_round(edit self) -> List<Visit> {
     item = @items[position]
     class = @classes[item.class]
     Visit {
-      item: item.status(class.name, class.rates(), round),
+      item: item.status(class.name, class.status().rates, round),
       reason: item.reason(round, is_booked[position]),
       price: candidates[position].price,
     }
@@ -170,24 +180,21 @@ pub fn Planner.report(edit self, name: Str, finding: Finding) fails ReportError 
   edit class = @classes[item.class]
   if item.sighting(round) is some(previous) {
     class.evidence.add(previous, condition_found(finding))
-    class.fitted = none
   }
 
   class.reports += 1
+  class.fitted = none
   item.last_visit = LastVisit { round, left: condition_left(finding) }
 }
 
 // Every class by its name, counting all the reports so far.
 pub fn Planner.class_statuses(self) -> Map<Text, ClassStatus> {
-  Map.of(
-    @classes,
-    class => (class.name, ClassStatus { rates: class.rates(), reports: class.reports }),
-  )
+  Map.of(@classes, class => (class.name, class.status()))
 }
 
 // Every item by its name, counting all the reports so far.
 pub fn Planner.item_statuses(self) -> Map<Text, ItemStatus> {
-  rates = @classes.map(class => class.rates())
+  rates = @classes.map(class => class.status().rates)
   Map.of(@items, item => {
     (item.name, item.status(@classes[item.class].name, rates[item.class], @round()))
   })
@@ -203,10 +210,16 @@ table condition_left(finding: Finding) -> Condition {
   :left_bad          => :bad
 }
 
-fn ClassState.rates(self) -> Rates { @fitted else @evidence.likeliest_rates() }
+fn ClassState.status(self) -> ClassStatus {
+  @fitted else ClassStatus {
+    rates: @evidence.likeliest_rates(),
+    pricing_rates: @evidence.rates_leaning(whittle.worth_visiting(@purpose)),
+    reports: @reports,
+  }
+}
 
 fn ClassState.price(self, sighting: Sighting?) -> F64 {
-  @worth * whittle.index(@purpose, @rates(), sighting)
+  @worth * whittle.index(@purpose, @status().pricing_rates, sighting)
 }
 
 // An item's wait starts at its last visit, or at setup.

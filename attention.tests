@@ -3,7 +3,7 @@ import random
 // A class whose rates are known, so that reports don't move them.
 fn known(name: Str, purpose: Purpose, decay: F64, recovery: F64, names: [Str]) -> Class {
   items = names.map(item => Item { name: item })
-  Class { name, purpose, items, guess: Rates { decay, recovery }, guess_weight: 1e15 }
+  Class { name, purpose, items, guess: Guess { rates: Rates { decay, recovery }, weight: 1e15 } }
 }
 
 fn pumps(names: [Str]) -> Class {
@@ -87,18 +87,21 @@ test "setup refuses a repeated name" {
   )
 }
 
+fn guessed(decay: F64, recovery: F64, weight: F64) -> Class {
+  Class { ..pumps(["a"]), guess: Guess { rates: Rates { decay, recovery }, weight } }
+}
+
 test "setup refuses a number that's out of range" {
   class = pumps(["a"])
   expect Planner([class], each(0, -1)) fails :limit_below_one
   for bad in [-0.5, F64.nan(), F64.infinity()] {
     expect Planner([Class { ..class, worth: bad }], 1) fails :bad_worth("pumps")
-    expect Planner([Class { ..class, guess_weight: bad }], 1) fails :bad_guess_weight("pumps")
-    for guess in [Rates { decay: bad, recovery: 0.1 }, Rates { decay: 0.1, recovery: bad }] {
-      expect Planner([Class { ..class, guess }], 1) fails :bad_guess("pumps")
-    }
+    expect Planner([guessed(0.1, 0.1, bad)], 1) fails :bad_guess_weight("pumps")
+    expect Planner([guessed(bad, 0.1, 10.0)], 1) fails :bad_guess("pumps")
+    expect Planner([guessed(0.1, bad, 10.0)], 1) fails :bad_guess("pumps")
   }
 
-  expect Planner([Class { ..class, guess_weight: 0.0 }], 1) fails :bad_guess_weight("pumps")
+  expect Planner([guessed(0.1, 0.1, 0.0)], 1) fails :bad_guess_weight("pumps")
 }
 
 // Items named by their positions, whose prices are always 0.

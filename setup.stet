@@ -12,10 +12,14 @@ pub data Class {
   items: List<Item>,
   // What a good round of a repaired item earns, or a good visit to a used one. It scales the price.
   worth: F64 = 1.0,
-  // Where the learning starts.
-  guess: Rates = Rates { decay: 0.1, recovery: 0.1 },
+  // Where the learning starts. With none, an item is taken to change about once between visits.
+  guess: Guess? = none,
+}
+
+pub data Guess {
+  rates: Rates,
   // How many rounds of watching the guess counts as. If you know the rates, make it huge.
-  guess_weight: F64 = 10.0,
+  weight: F64,
 }
 
 pub data Item {
@@ -58,14 +62,24 @@ pub SetupError is Shown {
 
 pub fn check_numbers(class: Class) fails SetupError {
   if not (class.worth.is_finite() and class.worth >= 0.0) { fail :bad_worth(class.name) }
-  if not (0.0 <= class.guess.decay <= 1.0 and 0.0 <= class.guess.recovery <= 1.0) {
+  guess = class.guess else return
+  if not (0.0 <= guess.rates.decay <= 1.0 and 0.0 <= guess.rates.recovery <= 1.0) {
     fail :bad_guess(class.name)
   }
 
-  if not (class.guess_weight.is_finite() and class.guess_weight > 0.0) {
-    fail :bad_guess_weight(class.name)
-  }
+  if not (guess.weight.is_finite() and guess.weight > 0.0) { fail :bad_guess_weight(class.name) }
 }
+
+// One change in the time that it takes to visit every item. A fixed guess would be far too fast for
+// a large fleet. A repair would then seem not to last, so a class might never be visited enough to
+// correct it.
+pub fn default_guess(classes: [Class], limit: Int) -> Guess {
+  rounds = F64(max(classes.sum(class => class.items.size).ceil_div(limit), fewest_guessed_rounds))
+  Guess { rates: Rates { decay: 1.0 / rounds, recovery: 1.0 / rounds }, weight: rounds }
+}
+
+// However few the items are, one that was just seen is taken to stay as it is for a while.
+const fewest_guessed_rounds = 10
 
 pub fn gap_of(item: Item) -> Gap? fails SetupError {
   rounds = try item.max_gap

@@ -9,7 +9,7 @@ import ./drift { Condition, Rates, Sighting, rate_margin }
 // didn't. They're floats because a guess counts as fractions of visits.
 data Tally { changed: F64 = 0.0, unchanged: F64 = 0.0 }
 
-pub type Evidence { guess: Rates, tallies: Map<Sighting, Tally> }
+pub type Evidence { guess: Rates, tallies: Map<Sighting, Tally>, findings: Int = 0 }
 
 // The guess counts as `weight` rounds of watching a good item, and as many of watching a bad one.
 pub fn Evidence.new(guess: Rates, weight: F64) -> Evidence {
@@ -34,6 +34,7 @@ pub fn Evidence.add(edit self, previous: Sighting, found: Condition) {
 
   edit tally = @tallies.get_or_insert(previous, Tally {})
   if found == previous.left { tally.unchanged += 1.0 } else { tally.changed += 1.0 }
+  @findings += 1
 }
 
 // The likelihood can have several peaks. An item that's the same at every second visit may change
@@ -48,6 +49,21 @@ pub fn Evidence.likeliest_rates(self) -> Rates {
   }
 
   best.rates
+}
+
+// Even the slowest class has forgotten a sighting that's this old.
+const forgotten_age = 1 << 40
+
+// The likeliest rates, if a few items that were left alone for ever had also ended up in this
+// condition. That settles what the findings leave open, and hardly moves what they don't. "A few"
+// grows with the logarithm of the findings, which is enough to outweigh their runs of luck. See
+// Kumar and Becker, "A New Family of Optimal Adaptive Controllers for Markov Chains" (1982).
+pub fn Evidence.rates_leaning(self, toward: Condition) -> Rates {
+  var leaning = copy self
+  edit tally =
+    leaning.tallies.get_or_insert(Sighting { left: toward, age: forgotten_age }, Tally {})
+  tally.unchanged += F64(@findings + 4).log2()
+  leaning.likeliest_rates()
 }
 
 data Fit { rates: Rates, log_likelihood: F64 }

@@ -97,11 +97,26 @@ test "no rates on a grid are likelier than those that are found" (seed: Int) {
   }
 }
 
+test "leaning settles what the findings leave open" {
+  // Repairs that are all equally far apart can't tell a rare fault from one that soon clears.
+  truth = Rates { decay: 0.005, recovery: rate_margin }
+  evidence = watch(truth, [20], 1000, 1, repairs: true)
+  expect evidence.likeliest_rates().long_run_bad() < 0.2
+  expect evidence.rates_leaning(:bad).long_run_bad() > 0.8
+}
+
+test "leaning hardly moves rates that the findings have settled" {
+  evidence = watch(Rates { decay: 0.05, recovery: 0.2 }, [2, 5, 9], 20_000, 1)
+  expect is_within(0.01, evidence.rates_leaning(each(Condition.all)), evidence.likeliest_rates())
+}
+
 test "the rates are usable whatever was found" (visits: [(Condition, Size, Condition)]) {
   guess = Rates { decay: each(0.0, 0.1, 1.0), recovery: each(0.0, 1.0) }
   var evidence = Evidence(guess, each(1e-300, 10.0, 1e300))
   for (left, wait, found) in visits { evidence.add(Sighting { left, age: wait + 1 }, found) }
-  rates = evidence.likeliest_rates()
-  expect rate_margin <= rates.decay <= 1.0 - rate_margin
-  expect rate_margin <= rates.recovery <= 1.0 - rate_margin
+  leaning = Condition.all.map(toward => evidence.rates_leaning(toward))
+  for rates in leaning + [evidence.likeliest_rates()] {
+    expect rate_margin <= rates.decay <= 1.0 - rate_margin
+    expect rate_margin <= rates.recovery <= 1.0 - rate_margin
+  }
 }

@@ -1,12 +1,18 @@
 // The Whittle index, which is the break-even price of a visit. Suppose that an item were alone, and
 // that every visit to it cost the same price. The index is the price at which visiting it now is
 // exactly as good as waiting, judged by the average earnings of a round in the long run.
-import ./drift { Rates, Sighting, chance_good }
+import ./drift { Condition, Rates, Sighting, chance_good }
 
 // What a visit is for.
 // - `repair`: An item earns 1 in each round that it's good, and a visit leaves it good.
 // - `use`: A visit earns 1 if the item is good, and doesn't change it.
 pub type Purpose = repair | use
+
+// The condition in which an item is worth a visit.
+pub table worth_visiting(purpose: Purpose) -> Condition {
+  :repair => :bad
+  :use    => :good
+}
 
 // The sighting has to be from an earlier round.
 pub fn index(purpose: Purpose, rates: Rates, sighting: Sighting?) -> F64 {

@@ -1,4 +1,4 @@
-import ./drift { Condition, rate_margin }
+import ./drift { rate_margin }
 
 // The model solves one item's problem by value iteration, from the index's definition. Its states
 // are the chances of being good from 1 to `horizon` rounds after the item was left good, and then
