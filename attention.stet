@@ -94,6 +94,11 @@ pub type Planner {
   positions: Map<Text, Int>,
   diary: Diary,
 }
+  claim every position, item in @items { @positions.get(item.name) == position }
+  claim every item in @items { 0 <= item.class < @classes.size }
+  claim every name, position in @positions {
+    0 <= position < @items.size and @items[position].name == name
+  }
 
 type ClassState {
   name: Text,
@@ -109,6 +114,8 @@ type ItemState { name: Text, class: Int, gap: Gap?, last_visit: LastVisit? = non
 type LastVisit { round: Int, left: Condition }
 
 pub fn Planner.new(classes: [Class], visit_limit: Int) -> Planner fails SetupError {
+  claim if succeeds { result.visit_limit == visit_limit }
+
   if visit_limit < 1 { fail :limit_below_one }
 
   default_guess = setup.default_guess(classes, visit_limit)
@@ -143,6 +150,29 @@ pub fn Planner.round(self) -> Int { @diary.today }
 // Starts the next round, and returns its list, with the most urgent visit first. Time passes only
 // by this call, so make it once in every round, even one in which you'll visit nothing.
 pub fn Planner.next_round(edit self) -> List<Visit> {
+  claim result.size == min(@visit_limit, @items.size) and @visit_limit == old @visit_limit
+  claim result.all_distinct(visit => visit.item.name)
+  claim every later in 0..result.size {
+    every earlier in 0..later { is_in_order(result[earlier], result[later]) }
+  }
+
+  // No visit is made for its price while an item with a better case is left out.
+  claim every item in @items {
+    every visit in result {
+      if visit.reason is :high_price and not is_listed(item, result) {
+        item.is_within_gap(@round() + 1)
+          and @classes[item.class].price(item.sighting(@round())) <= visit.price
+      }
+    }
+  }
+
+  // Listing an item, or passing it over, is no observation of it.
+  claim identical(@items, old @items) and @classes.size == old @classes.size
+  claim every index, class in @classes {
+    identical(class.evidence, (old @classes)[index].evidence)
+      and class.reports == (old @classes)[index].reports
+  }
+
   is_booked = @diary.advance(@items.map(item => item.deadline()))
   for edit class in @classes { class.fitted = class.status() }
 
@@ -168,9 +198,49 @@ pub fn Planner.next_round(edit self) -> List<Visit> {
   })
 }
 
+spec fn is_listed(item: ItemState, visits: [Visit]) -> Bool {
+  any visit in visits { visit.item.name == item.name }
+}
+
+// Whether a visit in this round would be soon enough.
+spec fn ItemState.is_within_gap(self, round: Int) -> Bool {
+  gap = @gap else return true
+  round - (@last_visit?.round else 0) <= gap
+}
+
+spec fn is_in_order(earlier: Visit, later: Visit) -> Bool {
+  match earlier.reason {
+    :overdue | :at_max_gap => true
+    :ahead_of_gap => later.reason is :ahead_of_gap | :high_price
+    :high_price => later.reason is :high_price and earlier.price >= later.price
+  }
+}
+
 // Records a visit that was made in the current round, whether or not it was on the list. Before the
 // first round, it says how an item starts. If a listed visit wasn't made, report nothing.
 pub fn Planner.report(edit self, name: Str, finding: Finding) fails ReportError {
+  claim succeeds
+    == any item in old @items { item.name == name and item.last_visit?.round != @round() }
+  claim if fails { identical(self, old self) }
+  claim @visit_limit == old @visit_limit and @items.size == old @items.size
+  claim every position, item in old @items {
+    item.name == name or identical(@items[position], item)
+  }
+
+  // It's one finding about the item's own class, unless it's the item's first visit.
+  claim @classes.size == old @classes.size
+  claim every item in old @items {
+    every index, class in old @classes {
+      if succeeds and item.name == name {
+        if index == item.class and item.last_visit is not none {
+          @classes[index].evidence.findings == class.evidence.findings + 1
+        } else {
+          identical(@classes[index].evidence, class.evidence)
+        }
+      }
+    }
+  }
+
   position = @positions.get(name) else fail :unknown_item(name)
   round = @round()
   edit item = @items[position]

@@ -86,6 +86,8 @@ pub fn choose(candidates: [Candidate], limit: Int) -> List<Int> {
       }
     }
 
+    // Without this step, the last invariant takes a long search.
+    prove every chosen in listed { not outranks(candidates[position], candidates[chosen]) }
     if candidates[position].is_booked {
       listed.push(position)
     } else if unbooked_room > 0 {

@@ -9,7 +9,7 @@ import ./drift { Condition, Rates, Sighting, rate_margin }
 // didn't. They're floats because a guess counts as fractions of visits.
 data Tally { changed: F64 = 0.0, unchanged: F64 = 0.0 }
 
-pub type Evidence { guess: Rates, tallies: Map<Sighting, Tally>, findings: Int = 0 }
+pub type Evidence { guess: Rates, tallies: Map<Sighting, Tally>, pub readonly findings: Int = 0 }
 
 // The guess counts as `weight` rounds of watching a good item, and as many of watching a bad one.
 pub fn Evidence.new(guess: Rates, weight: F64) -> Evidence {
