@@ -96,6 +96,9 @@ pub type Planner {
 }
   claim every position, item in @items { @positions.get(item.name) == position }
   claim every item in @items { 0 <= item.class < @classes.size }
+  claim every position, item in @items {
+    if item.gap is some(gap) { @diary.timetable.keeps_gap(position, gap) }
+  }
   claim every name, position in @positions {
     0 <= position < @items.size and @items[position].name == name
   }
@@ -115,17 +118,36 @@ type LastVisit { round: Int, left: Condition }
 
 pub fn Planner.new(classes: [Class], visit_limit: Int) -> Planner fails SetupError {
   claim if succeeds { result.visit_limit == visit_limit }
+  claim if succeeds {
+    every position in 0..result.items.size { result.is_on_schedule(position) }
+  }
+
+  claim if succeeds {
+    every class in classes {
+      every item in class.items { is_tracked(item, result.items) }
+    }
+  }
 
   if visit_limit < 1 { fail :limit_below_one }
 
   default_guess = setup.default_guess(classes, visit_limit)
   var states = List<ClassState>(), class_names = Set<Text>()
   var items = List<ItemState>(), positions = Map<Text, Int>()
-  for class in classes {
+  for class_index, class in classes {
+    invariant every done in classes[..class_index] {
+      every item in done.items { is_tracked(item, items) }
+    }
+
     setup.check_numbers(class)
     if class_names.has(class.name) { fail :repeated_class(class.name) }
     class_names.add(class.name)
-    for item in class.items {
+    for item_index, item in class.items {
+      invariant every done in classes[..class_index] {
+        every added in done.items { is_tracked(added, items) }
+      }
+
+      invariant every added in class.items[..item_index] { is_tracked(added, items) }
+
       if positions.has(item.name) { fail :repeated_item(item.name) }
       positions[item.name] = items.size
       items.push(ItemState { name: item.name, class: states.size, gap: setup.gap_of(item) })
@@ -144,6 +166,18 @@ pub fn Planner.new(classes: [Class], visit_limit: Int) -> Planner fails SetupErr
   Planner { visit_limit, classes: states, items, positions, diary }
 }
 
+// Whether an item is among these, with a gap that's no longer than the user asked for.
+spec fn is_tracked(item: Item, states: [ItemState]) -> Bool {
+  any state in states {
+    state.name == item.name
+      and if item.max_gap is some(asked) {
+        state.gap is some(gap) and gap <= asked
+      } else {
+        state.gap is none
+      }
+  }
+}
+
 // The number of the current round. It's 0 until the first is planned.
 pub fn Planner.round(self) -> Int { @diary.today }
 
@@ -151,6 +185,7 @@ pub fn Planner.round(self) -> Int { @diary.today }
 // by this call, so make it once in every round, even one in which you'll visit nothing.
 pub fn Planner.next_round(edit self) -> List<Visit> {
   claim result.size == min(@visit_limit, @items.size) and @visit_limit == old @visit_limit
+  claim @round() == (old self).round() + 1
   claim result.all_distinct(visit => visit.item.name)
   claim every later in 0..result.size {
     every earlier in 0..later { is_in_order(result[earlier], result[later]) }
@@ -163,6 +198,13 @@ pub fn Planner.next_round(edit self) -> List<Visit> {
         item.is_within_gap(@round() + 1)
           and @classes[item.class].price(item.sighting(@round())) <= visit.price
       }
+    }
+  }
+
+  // An item that's on schedule is listed before its gap runs out.
+  claim every position, item in @items {
+    if (old self).is_on_schedule(position) {
+      item.is_within_gap(@round()) and (is_listed(item, result) or @is_on_schedule(position))
     }
   }
 
@@ -198,6 +240,15 @@ pub fn Planner.next_round(edit self) -> List<Visit> {
   })
 }
 
+// Whether an item has no gap, or has a visit booked within it. Every item starts out so. It only
+// stops being so by being listed, and its report makes it so again. That's why no gap is broken
+// while the listed visits are made.
+spec fn Planner.is_on_schedule(self, position: Int) -> Bool {
+  item = @items.get(position) else return false
+  gap = item.gap else return true
+  @diary.is_booked_by(position, (item.last_visit?.round else 0) + gap)
+}
+
 spec fn is_listed(item: ItemState, visits: [Visit]) -> Bool {
   any visit in visits { visit.item.name == item.name }
 }
@@ -222,9 +273,24 @@ pub fn Planner.report(edit self, name: Str, finding: Finding) fails ReportError 
   claim succeeds
     == any item in old @items { item.name == name and item.last_visit?.round != @round() }
   claim if fails { identical(self, old self) }
+  claim @round() == (old self).round()
   claim @visit_limit == old @visit_limit and @items.size == old @items.size
   claim every position, item in old @items {
-    item.name == name or identical(@items[position], item)
+    if succeeds and item.name == name {
+      @items[position] == ItemState {
+        ..item,
+        last_visit: LastVisit { round: @round(), left: condition_left(finding) },
+      }
+    } else {
+      @items[position] == item
+    }
+  }
+
+  // It puts its item back on schedule, and takes no other item off.
+  claim every position, item in @items {
+    if (succeeds and item.name == name) or (old self).is_on_schedule(position) {
+      @is_on_schedule(position)
+    }
   }
 
   // It's one finding about the item's own class, unless it's the item's first visit.

@@ -90,6 +90,23 @@ pub fn gap_of(item: Item) -> Gap? fails SetupError {
 }
 
 pub fn timetable_for(gaps: [Gap?], limit: Int) -> Timetable fails SetupError {
+  claim if succeeds {
+    every item, gap in gaps {
+      if gap is some(rounds) { result.keeps_gap(item, rounds) }
+    }
+  }
+
+  found = find_timetable(gaps, limit)
+  for item, gap in gaps {
+    if gap is some(rounds) and not found.keeps_gap(item, rounds) {
+      panic("a timetable breaks a gap")
+    }
+  }
+
+  found
+}
+
+fn find_timetable(gaps: [Gap?], limit: Int) -> Timetable fails SetupError {
   // The margin keeps rounding from refusing gaps that fill the limit exactly.
   needed = gaps.sum(gap => if gap is some(rounds) { 1.0 / F64(rounds) } else { 0.0 })
   if needed > F64(limit) * (1.0 + 1e-6) { fail :gaps_exceed_limit(needed) }

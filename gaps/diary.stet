@@ -12,17 +12,32 @@ const rounds_searched = 64
 
 pub type Diary {
   pub readonly today: RoundNumber,
-  timetable: Timetable,
+  pub readonly timetable: Timetable,
   bookings: List<Booking?>,
   // How many spare visits are left in each future round that has been searched.
   spare_left: Map<Int, Int>,
 }
+  // Every item with a seat has a visit booked, and never further off than its seat would have it.
+  claim @bookings.size == @timetable.seats.size
+  claim every item, seat in @timetable.seats {
+    if seat is some(own) {
+      @bookings[item] is some(booking) and @today < booking.round <= @today + own.longest_wait()
+    }
+  }
 
 type Booking { round: RoundNumber }
 
 pub fn Diary.new(take timetable: Timetable) -> Diary {
+  claim result.today == 0 and result.timetable == old timetable
+
   bookings = timetable.seats.map(seat => seat.map(own => Booking { round: own.next_turn(0) }))
   Diary { today: 0, timetable, bookings, spare_left: Map() }
+}
+
+pub spec fn Diary.is_booked_by(self, item: Int, deadline: Int) -> Bool {
+  0 <= item < @bookings.size
+    and @bookings[item] is some(booking)
+    and @today < booking.round <= deadline
 }
 
 // Moves on one round, and says of each item whether it has to be listed in that one. An item's
@@ -30,12 +45,35 @@ pub fn Diary.new(take timetable: Timetable) -> Diary {
 pub fn Diary.advance(edit self, deadlines: [Int?]) -> List<Bool> {
   require deadlines.size == @bookings.size
 
+  claim @today == old @today + 1 and @timetable == old @timetable and result.size == deadlines.size
+
+  // A booking is never put off past its deadline.
+  claim every item, deadline in deadlines {
+    if deadline is some(last) and (old self).is_booked_by(item, last) {
+      result[item] or @is_booked_by(item, last)
+    }
+  }
+
   if @today >= end_of_time { panic("too many rounds") }
   @today += 1
   @spare_left.swap_remove(@today)
 
   var is_due = List.filled(deadlines.size, false)
   for item in 0..deadlines.size {
+    invariant @bookings.size == deadlines.size and is_due.size == deadlines.size
+    invariant every later in item..deadlines.size { @bookings[later] == (old @bookings)[later] }
+    invariant every done in 0..item {
+      if @timetable.seats[done] is some(own) {
+        @bookings[done] is some(booking) and @today < booking.round <= @today + own.longest_wait()
+      }
+    }
+
+    invariant every done in 0..item {
+      if deadlines[done] is some(last) and (old self).is_booked_by(done, last) {
+        is_due[done] or (@bookings[done] is some(booking) and @today < booking.round <= last)
+      }
+    }
+
     if @bookings[item]?.round != @today { continue }
     seat = @timetable.seats[item] else panic("a booked item has a seat")
     deadline = deadlines[item] else panic("a booked item has a deadline")

@@ -34,7 +34,7 @@ fn doubled_up_to(base: Gap, gap: Gap) -> Gap {
   period
 }
 
-// Beats the shortest gaps first, since they have the fewest beats to choose from.
+// Seats the shortest gaps first, since they have the fewest beats to choose from.
 fn pack_greedily(gaps: [Gap?], limit: Int) -> Timetable? {
   var packed = Timetable { seats: gaps.map(_ => none), vacancies: [], idle_lanes: limit }
   for item in gaps.sorted_indexes((a, b) => (a else 0) < (b else 0)) {

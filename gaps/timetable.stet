@@ -29,7 +29,16 @@ pub fn Seat.has_turn(self, round: RoundNumber) -> Bool {
   }
 }
 
+pub fn Seat.longest_wait(self) -> Int {
+  match self {
+    :regular(beat) => beat.period
+    :irregular(pattern) => 1 + Int(pattern.waits.max() else panic("a pattern isn't empty"))
+  }
+}
+
 pub fn Seat.next_turn(self, after: RoundNumber) -> Int {
+  claim after < result <= after + @longest_wait()
+
   first = after + 1
   match self {
     :regular(beat) => first + (beat.phase - first).floor_mod(beat.period)
@@ -51,6 +60,11 @@ pub data Timetable {
   vacancies: List<Vacancy>,
   // How many of each round's visits belong to no seat and no vacancy.
   idle_lanes: Int,
+}
+
+// Whether an item's turns are never more than this far apart.
+pub fn Timetable.keeps_gap(self, item: Int, gap: Gap) -> Bool {
+  0 <= item < @seats.size and @seats[item] is some(seat) and seat.longest_wait() <= gap
 }
 
 // How many of a round's visits are nobody's turn.
