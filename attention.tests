@@ -101,6 +101,7 @@ test "setup refuses a number that's out of range" {
     expect Planner([guessed(0.1, bad, 10.0)], 1) fails :bad_guess("pumps")
   }
 
+  expect Planner([Class { ..class, worth: F64.max_value() }], 1) fails :bad_worth("pumps")
   expect Planner([guessed(0.1, 0.1, 0.0)], 1) fails :bad_guess_weight("pumps")
 }
 
@@ -229,3 +230,23 @@ test "a long run keeps every rule" (seed: Int, limit_over_one: u8) {
     expect planner.class_statuses().values().sum(class => class.reports) == reports
   }
 }
+
+test "prices and chances stay in range at the extremes that setup accepts" (seed: Int) {
+  var rng = random.new(seed)
+  rates = [0.0, 1e-12, 1e-7, rng.float(), 0.5, 1.0 - 1e-7, 1.0]
+  weights = [5e-324, 1e-9, 1.0, 1e15, F64.max_value()]
+  class = Class {
+    ..guessed(pick(edit rng, rates), pick(edit rng, rates), pick(edit rng, weights)),
+    purpose: each(Purpose.all),
+    worth: pick(edit rng, [0.0, 5e-324, 1.0, setup.max_worth]),
+  }
+
+  var planner = Planner([class], 1)
+  for _ in 0..12 {
+    [visit] = planner.next_round() else panic("one visit")
+    expect visit.price.is_finite() and visit.price >= 0.0 and 0.0 <= visit.item.chance_good <= 1.0
+    if rng.chance(0.4) { planner.report("a", Finding.all[rng.below(3)]) }
+  }
+}
+
+fn pick(edit rng: random.Rng, choices: [F64]) -> F64 { choices[rng.below(choices.size)] }

@@ -28,6 +28,9 @@ pub data Item {
   max_gap: Int? = none,
 }
 
+// An index can be up to 1e9, so a larger worth could make a price infinite.
+pub const max_worth = 1e299
+
 pub type SetupError =
   | limit_below_one
   | repeated_class(Text)
@@ -49,7 +52,7 @@ pub SetupError is Shown {
       :limit_below_one => "the visit limit must be at least 1"
       :repeated_class(name) => "two classes are named {name}"
       :repeated_item(name) => "two items are named {name}"
-      :bad_worth(class) => "the worth of class {class} must be finite, and at least 0"
+      :bad_worth(class) => "the worth of class {class} must be from 0 to {max_worth}"
       :bad_guess(class) => "the guessed rates of class {class} must be from 0 to 1"
       :bad_guess_weight(class) => "the guess weight of class {class} must be finite, and above 0"
       :gap_below_one(item) => "the maximum gap of item {item} must be at least 1"
@@ -61,7 +64,7 @@ pub SetupError is Shown {
 }
 
 pub fn check_numbers(class: Class) fails SetupError {
-  if not (class.worth.is_finite() and class.worth >= 0.0) { fail :bad_worth(class.name) }
+  if not (0.0 <= class.worth <= max_worth) { fail :bad_worth(class.name) }
   guess = class.guess else return
   if not (0.0 <= guess.rates.decay <= 1.0 and 0.0 <= guess.rates.recovery <= 1.0) {
     fail :bad_guess(class.name)
