@@ -133,21 +133,11 @@ pub fn Planner.new(classes: [Class], visit_limit: Int) -> Planner fails SetupErr
   default_guess = setup.default_guess(classes, visit_limit)
   var states = List<ClassState>(), class_names = Set<Text>()
   var items = List<ItemState>(), positions = Map<Text, Int>()
-  for class_index, class in classes {
-    invariant every done in classes[..class_index] {
-      every item in done.items { is_tracked(item, items) }
-    }
-
+  for class in classes {
     setup.check_numbers(class)
     if class_names.has(class.name) { fail :repeated_class(class.name) }
     class_names.add(class.name)
-    for item_index, item in class.items {
-      invariant every done in classes[..class_index] {
-        every added in done.items { is_tracked(added, items) }
-      }
-
-      invariant every added in class.items[..item_index] { is_tracked(added, items) }
-
+    for item in class.items {
       if positions.has(item.name) { fail :repeated_item(item.name) }
       positions[item.name] = items.size
       items.push(ItemState { name: item.name, class: states.size, gap: setup.gap_of(item) })

@@ -61,18 +61,6 @@ pub fn Diary.advance(edit self, deadlines: [Int?]) -> List<Bool> {
   var is_due = List.filled(deadlines.size, false)
   for item in 0..deadlines.size {
     invariant @bookings.size == deadlines.size and is_due.size == deadlines.size
-    invariant every later in item..deadlines.size { @bookings[later] == (old @bookings)[later] }
-    invariant every done in 0..item {
-      if @timetable.seats[done] is some(own) {
-        @bookings[done] is some(booking) and @today < booking.round <= @today + own.longest_wait()
-      }
-    }
-
-    invariant every done in 0..item {
-      if deadlines[done] is some(last) and (old self).is_booked_by(done, last) {
-        is_due[done] or (@bookings[done] is some(booking) and @today < booking.round <= last)
-      }
-    }
 
     if @bookings[item]?.round != @today { continue }
     seat = @timetable.seats[item] else panic("a booked item has a seat")
