@@ -4,7 +4,7 @@
 - **What does a visit do?** The spec names machines, which a visit repairs, and channels, which a visit only uses. The two rank in opposite directions, so each class says which kind it is.
 - **What about gaps that are too tight to decide?** No fast method is known that settles every set of gaps. Setup accepts only those that it has a timetable for, so it may refuse a very tight set that could be met. The error says whether the gaps are impossible or undecided.
 - **What comes first after a missed visit?** An item whose listed visit was never reported goes ahead of every priced visit until it is. But it doesn't take a visit that another item's gap depends on, or one unreachable item could break every gap.
-- **Which rates is a visit priced at?** At the likeliest rates, a class that's underrated early gets no more visits, and so is never corrected. In simulation that left machines down for more than twice as long as taking them in turn did. So the Whittle index is worked out at rates that give each class the benefit of the doubt. The learned rates, and each item's chance of being good, don't get that benefit.
+- **Which rates is a visit priced at?** At the likeliest rates, a class that's underrated early gets no more visits, and so is never corrected. In simulation that could leave machines down for twice as long as taking them in turn did. So the Whittle index is worked out at rates that give each class the benefit of the doubt. The learned rates, and each item's chance of being good, don't get that benefit.
 
 ## Rules that must always hold
 1. A round never lists more items than my visit limit.
@@ -13,3 +13,13 @@
 4. Gaps that my limit can't meet are refused at setup, and not discovered later.
 5. Only a visit that I report counts as an observation. Listing an item, or passing it over, teaches nothing.
 6. The visits that no gap needs go to the items with the highest break-even price, and that price is the Whittle index.
+
+## Other rules
+- An item's first gap is counted from setup. A report before the first round says how an item starts.
+- An item that has never been visited is taken to be good as often as its class is in the long run.
+- A list is filled to the limit even if its prices are 0. A tie in price goes to the longer wait, and then to the item that was given first.
+- An item that can't be reached keeps its price, so it may be listed in every round until it's reported.
+- Prices are for the average earnings of a round in the long run, with no discount for later rounds.
+- A class with no guess starts at one change in the time that it takes to visit every item, or in 10 rounds if that's longer.
+- No rate is ever exactly 0 or 1, so a report can overturn any guess.
+- Class names are unique, and item names are unique across all classes. The visit limit and each gap are at least 1, a worth is from 0 to 1e299, guessed rates are from 0 to 1, and a guess's weight is finite and above 0.

@@ -46,7 +46,7 @@ pub type Reason =
 pub data Visit {
   item: ItemStatus,
   reason: Reason,
-  // The most that this visit is worth paying for, in the units of the class's `worth`.
+  // The most that this visit is worth paying for, at its class's `pricing_rates` and `worth`.
   price: F64,
 }
 

@@ -52,10 +52,14 @@ fn run_with_planner() -> Plant {
   })
 
   var planner = Planner(classes, visit_limit), plant = Plant()
+  var expected_good = 0.0, found_good = 0
   for round in 1..=rounds {
     visits = planner.next_round()
     for visit in visits {
-      planner.report(visit.item.name, plant.visit(visit.item.name))
+      finding = plant.visit(visit.item.name)
+      planner.report(visit.item.name, finding)
+      expected_good += visit.item.chance_good
+      if finding is :good { found_good += 1 }
     }
 
     plant.end_round()
@@ -66,6 +70,10 @@ fn run_with_planner() -> Plant {
     }
   }
 
+  Console.print("\nMachines found good: {found_good}, against {expected_good.to_fixed(0)} expected")
+
+  // Repairs at a steady pace show how often a machine is bad at that pace, but hardly tell its two
+  // rates apart. So the count above is close, while these are rough.
   Console.print("\nDecay and recovery")
   learned = planner.class_statuses()
   for kind in Kind.all {
