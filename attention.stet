@@ -181,6 +181,15 @@ pub fn Planner.next_round(edit self) -> List<Visit> {
     every earlier in 0..later { is_in_order(result[earlier], result[later]) }
   }
 
+  // A visit's reason says truly whether its item has reached its gap.
+  claim every item in @items {
+    every visit in result {
+      if visit.item.name == item.name {
+        (visit.reason is :ahead_of_gap | :high_price) == item.is_within_gap(@round() + 1)
+      }
+    }
+  }
+
   // No visit is made for its price while an item with a better case is left out.
   claim every item in @items {
     every visit in result {
