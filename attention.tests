@@ -65,6 +65,46 @@ test "a report teaches about its own class, from an item's second visit on" {
   expect visit.item.chance_good.is_near(0.1 / (0.1 + 2.0 / 11.0), 1e-5)
 }
 
+test "a report after a long wait is weighed by the whole of that wait" {
+  wait = each(31, 100, 5000)
+  names = List.filled_by(10, i => "{i}")
+  guess = Guess { rates: Rates { decay: 1e-4, recovery: 0.0 }, weight: 1e-3 }
+  var planner = Planner([Class { ..pumps([]), items: names.map(name => Item { name }), guess }], 1)
+  for name in names { planner.report(name, :good) }
+  for _ in 0..wait { _ = planner.next_round() }
+  for i, name in names {
+    planner.report(name, if i < 3 { :repaired } else { :good })
+  }
+
+  // Seven in ten lasted through that wait, so that's the chance after another as long.
+  for _ in 0..wait { _ = planner.next_round() }
+  expect planner.item_statuses()["0"].chance_good.is_near(0.7, 1e-4)
+}
+
+test "an item's chance comes from the learned rates of its own class" {
+  // These guesses leave doubt, so the pricing rates are far from them.
+  slow = Guess { rates: Rates { decay: 0.1, recovery: 0.3 }, weight: 5.0 }
+  fast = Guess { rates: Rates { decay: 0.4, recovery: 0.1 }, weight: 5.0 }
+  fans = Class { ..pumps(["c", "d"]), name: "fans", guess: fast }
+  var planner = Planner([Class { ..pumps(["a", "b"]), guess: slow }, fans], 4)
+  planner.report("a", :left_bad)
+  planner.report("c", :repaired)
+  visits = planner.next_round()
+  statuses = planner.item_statuses()
+  for (name, chance) in [("a", 0.3), ("b", 0.75), ("c", 0.6), ("d", 0.2)] {
+    expect statuses[name].chance_good.is_near(chance, 1e-6)
+  }
+
+  for visit in visits { expect visit.item == statuses[visit.item.name] }
+}
+
+test "a tie in price goes to the longer wait, and then to the item that was given first" {
+  var planner = Planner([Class { ..pumps(["a", "b", "c"]), worth: 0.0 }], 2)
+  for names in ["a b", "c a", "b a", "c a"] {
+    expect visit_all(edit planner).map(((name, _)) => name).join(" ") == names
+  }
+}
+
 test "a report that's refused changes nothing" {
   var planner = Planner([pumps(["a"])], 1)
   _ = planner.next_round()
