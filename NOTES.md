@@ -3,7 +3,7 @@
 ## Open questions
 - **What does a visit do?** The spec names machines, which a visit repairs, and channels, which a visit only uses. The two rank in opposite directions, so each class says which kind it is.
 - **What about gaps that are too tight to decide?** No fast method is known that settles every set of gaps. Setup accepts only those that it has a timetable for, so it may refuse a very tight set that could be met. The error says whether the gaps are impossible or undecided.
-- **What comes first after a missed visit?** An item whose listed visit was never reported goes ahead of every priced visit until it is. But it doesn't take a visit that another item's gap depends on, or one unreachable item could break every gap.
+- **What comes first after a missed visit?** An item that was listed for its gap, even early, goes ahead of every priced visit until it's reported. But it doesn't take a visit that another item's gap depends on, even once it has reached its own gap, or one unreachable item could break every gap.
 - **Which rates is a visit priced at?** At the likeliest rates, a class that's underrated early gets no more visits, and so is never corrected. In simulation that could leave machines down for twice as long as taking them in turn did. So the Whittle index is worked out at rates that give each class the benefit of the doubt. The learned rates, and each item's chance of being good, don't get that benefit.
 
 ## Rules that must always hold

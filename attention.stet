@@ -18,6 +18,7 @@ pub type Guess = setup.Guess
 pub type Item = setup.Item
 pub type Purpose = whittle.Purpose
 pub type Rates = drift.Rates
+pub type Reason = ranking.Reason
 pub type SetupError = setup.SetupError
 
 // What a visit found, and how it left the item. `repaired` and `left_bad` both found it bad.
@@ -31,16 +32,6 @@ pub data ItemStatus {
   // The rounds since its last reported visit, or since setup if it has had none.
   waited: Int,
 }
-
-// Why an item is on the list.
-pub type Reason =
-  // It's past its maximum gap, because a visit that was listed was never reported.
-  | overdue
-  | at_max_gap
-  // It's short of its gap, but no later round is sure to have room for it in time.
-  | ahead_of_gap
-  // No gap needs this visit, and it has one of the highest prices.
-  | high_price
 
 // One line of a round's list.
 pub data Visit {
@@ -191,10 +182,10 @@ pub fn Planner.next_round(edit self) -> List<Visit> {
   }
 
   // No visit is made for its price while an item with a better case is left out.
-  claim every item in @items {
+  claim every position, item in @items {
     every visit in result {
       if visit.reason is :high_price and not is_listed(item, result) {
-        item.is_within_gap(@round() + 1)
+        @is_on_schedule(position)
           and @classes[item.class].price(item.sighting(@round())) <= visit.price
       }
     }
@@ -221,22 +212,42 @@ pub fn Planner.next_round(edit self) -> List<Visit> {
   candidates = List.filled_by(@items.size, position => {
     item = @items[position]
     Candidate {
-      is_at_gap: item.deadline() is some(deadline) and deadline <= round,
+      reason: item.reason(round, @diary.next_booking(position)),
       is_booked: is_booked[position],
       price: @classes[item.class].price(item.sighting(round)),
       waited: item.waited(round),
     }
   })
 
-  ranking.choose(candidates, @visit_limit).map(position => {
+  prove every position, candidate in candidates {
+    (candidate.reason is :high_price) == @is_on_schedule(position)
+  }
+
+  prove every candidate in candidates {
+    not (candidate.is_booked and candidate.reason is :high_price)
+  }
+
+  chosen = ranking.choose(candidates, @visit_limit)
+  visits = chosen.map(position => {
     item = @items[position]
     class = @classes[item.class]
     Visit {
       item: item.status(class.name, class.status().rates, round),
-      reason: item.reason(round, is_booked[position]),
+      reason: candidates[position].reason,
       price: candidates[position].price,
     }
   })
+
+  prove every position in chosen { is_listed(@items[position], visits) }
+  prove every position, candidate in candidates {
+    every visit in visits {
+      if visit.reason is :high_price and not chosen.has(position) {
+        candidate.reason is :high_price and candidate.price <= visit.price
+      }
+    }
+  }
+
+  visits
 }
 
 // Whether an item has no gap, or has a visit booked within it. Every item starts out so. It only
@@ -364,11 +375,12 @@ fn ItemState.waited(self, round: Int) -> Int { round - @wait_start() }
 
 fn ItemState.deadline(self) -> Int? { @wait_start() + try @gap }
 
-fn ItemState.reason(self, round: Int, is_booked: Bool) -> Reason {
+fn ItemState.reason(self, round: Int, next_booking: Int?) -> Reason {
   match @deadline() {
     some(deadline) if deadline < round => :overdue
     some(deadline) if deadline == round => :at_max_gap
-    else => if is_booked { :ahead_of_gap } else { :high_price }
+    some(deadline) if next_booking is some(booked) and deadline < booked => :ahead_of_gap
+    else => :high_price
   }
 }
 

@@ -188,6 +188,15 @@ test "an item whose visit wasn't made stays first until it's reported" {
   expect visit_all(edit planner) == [("a", :high_price)]
 }
 
+test "an early visit that wasn't made still goes ahead of the priced ones" {
+  var planner = Planner([pumps(["a"]), gapped([3, 3, 5])], 1)
+  expect reasons_in(planner.next_round()) == [("1", :ahead_of_gap)]
+
+  // This is its last chance, since item 0 needs the round after.
+  expect visit_all(edit planner) == [("1", :ahead_of_gap)]
+  expect visit_all(edit planner) == [("0", :at_max_gap)]
+}
+
 test "a visit reads as a line with its reason" {
   var planner = Planner([gapped([1])], 1)
   expect "{planner.next_round()[0]}"

@@ -2,17 +2,27 @@
 
 pub type Price = F64 where it >= 0.0
 
+// Why an item is on the list.
+pub type Reason =
+  // It's past its maximum gap, because a visit that was listed was never reported.
+  | overdue
+  | at_max_gap
+  // It's short of its gap, but no later round is sure to have room for it in time.
+  | ahead_of_gap
+  // No gap needs this visit, and it has one of the highest prices.
+  | high_price
+
 pub data Candidate {
-  // The item has waited for its maximum gap, or longer.
-  is_at_gap: Bool,
+  // Why it would be listed, if it were.
+  reason: Reason,
   // A gap, its own or another item's, depends on this item being listed now.
   is_booked: Bool,
   price: Price,
   waited: Int,
 }
 
-// Items at their gap come first, then the other booked ones, and then the rest. Within each of
-// those, a higher price comes first, and then a longer wait.
+// Items at their gap come first, then those that are early for one, and then the rest. Within each
+// of those, a higher price comes first, and then a longer wait.
 fn comes_before(a: Candidate, b: Candidate) -> Bool {
   if tier(a) != tier(b) { return tier(a) < tier(b) }
   if a.price != b.price { return a.price > b.price }
@@ -20,15 +30,21 @@ fn comes_before(a: Candidate, b: Candidate) -> Bool {
 }
 
 fn tier(candidate: Candidate) -> Int {
-  if candidate.is_at_gap { 0 } else if candidate.is_booked { 1 } else { 2 }
+  match candidate.reason {
+    :overdue | :at_max_gap => 0
+    :ahead_of_gap => 1
+    :high_price => 2
+  }
 }
 
 // Whether it would be wrong to put `a` behind `b`.
 pub spec fn outranks(a: Candidate, b: Candidate) -> Bool {
-  if a.is_at_gap != b.is_at_gap { return a.is_at_gap }
-  if not a.is_at_gap and a.is_booked != b.is_booked { return a.is_booked }
+  if is_at_gap(a.reason) != is_at_gap(b.reason) { return is_at_gap(a.reason) }
+  if not is_at_gap(a.reason) and a.reason != b.reason { return a.reason is :ahead_of_gap }
   a.price > b.price
 }
+
+spec fn is_at_gap(reason: Reason) -> Bool { reason is :overdue | :at_max_gap }
 
 // Returns the positions of the chosen candidates, in the order that they should be visited.
 pub fn choose(candidates: [Candidate], limit: Int) -> List<Int> {

@@ -1,5 +1,5 @@
 fn priced(price: Price, waited: Int = 1) -> Candidate {
-  Candidate { is_at_gap: false, is_booked: false, price, waited }
+  Candidate { reason: :high_price, is_booked: false, price, waited }
 }
 
 test "the highest prices are chosen, highest first" {
@@ -16,14 +16,14 @@ test "a limit above the number of items lists each of them once" {
 }
 
 test "an item at its gap comes first, and then one that's booked, whatever their prices" {
-  early = Candidate { ..priced(0.2), is_booked: true }
-  at_gap = Candidate { ..priced(0.1), is_booked: true, is_at_gap: true }
+  early = Candidate { ..priced(0.2), is_booked: true, reason: :ahead_of_gap }
+  at_gap = Candidate { ..priced(0.1), is_booked: true, reason: :at_max_gap }
   expect choose([priced(9.0), priced(8.0), early, at_gap], 3) == [3, 2, 0]
 }
 
 test "an overdue item takes the place of a higher price, but not of a booking" {
-  overdue = Candidate { ..priced(0.1), is_at_gap: true }
-  booked = Candidate { ..priced(0.2), is_booked: true }
+  overdue = Candidate { ..priced(0.1), reason: :overdue }
+  booked = Candidate { ..priced(0.2), is_booked: true, reason: :ahead_of_gap }
   expect choose([priced(9.0), booked, overdue], 2) == [2, 1]
   expect choose([priced(9.0), booked, overdue], 1) == [1]
 }

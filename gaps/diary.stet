@@ -40,6 +40,8 @@ pub spec fn Diary.is_booked_by(self, item: Int, deadline: Int) -> Bool {
     and @today < booking.round <= deadline
 }
 
+pub fn Diary.next_booking(self, item: Int) -> Int? { @bookings[item]?.round }
+
 // Moves on one round, and says of each item whether it has to be listed in that one. An item's
 // deadline is the last round in which a visit would keep its gap.
 pub fn Diary.advance(edit self, deadlines: [Int?]) -> List<Bool> {
@@ -51,6 +53,13 @@ pub fn Diary.advance(edit self, deadlines: [Int?]) -> List<Bool> {
   claim every item, deadline in deadlines {
     if deadline is some(last) and (old self).is_booked_by(item, last) {
       result[item] or @is_booked_by(item, last)
+    }
+  }
+
+  // An item is due only if its next booking would be too late.
+  claim every item, is_due in result {
+    if is_due {
+      deadlines[item] is some(last) and not @is_booked_by(item, last)
     }
   }
 

@@ -104,6 +104,7 @@ fn Logbook.expect_best(self, visits: [Visit], lines: [Visit]) {
       ranked.push(line)
     }
 
+    if was_missed and not is_full_of_gaps { expect listed_for is some(why) and why != :high_price }
     if line.reason != :high_price and not was_missed { expect listed_for == :at_max_gap }
   }
 
