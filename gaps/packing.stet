@@ -1,13 +1,17 @@
 // Builds a timetable greedily, after Bar-Noy and Ladner, "Windows Scheduling Problems for Broadcast
 // Systems" (2003). Each of the limit's visits is a lane, which is a beat with a turn in every
 // round. Dealing a beat's turns out in rotation makes slower beats that never coincide.
-import ./timetable { Beat, Gap, Timetable, Vacancy }
+import ./timetable { Beat, Gap, RoundNumber, Timetable, Vacancy, vacant_turns }
 
 // How many ways of rounding the gaps down are tried, if they don't fit as they are.
 const roundings = 16
 
 // It always succeeds if the gaps need at most half of the limit, and nearly always well above that.
 pub fn pack(gaps: [Gap?], limit: Int) -> Timetable? {
+  require limit >= 1
+
+  claim if result is some(packed) { packed.fits(limit) }
+
   if pack_greedily(gaps, limit) is some(packed) { return packed }
 
   // Periods that all divide each other leave no turn unusable, so they fit if their average does.
@@ -36,8 +40,14 @@ fn doubled_up_to(base: Gap, gap: Gap) -> Gap {
 
 // Seats the shortest gaps first, since they have the fewest beats to choose from.
 fn pack_greedily(gaps: [Gap?], limit: Int) -> Timetable? {
+  require limit >= 1
+
+  claim if result is some(packed) { packed.fits(limit) }
+
   var packed = Timetable { seats: gaps.map(_ => none), vacancies: [], idle_lanes: limit }
   for item in gaps.sorted_indexes((a, b) => (a else 0) < (b else 0)) {
+    invariant packed.fits(limit)
+
     gap = gaps[item] else continue
     whole = try take_beat(edit packed, gap)
     packed.seats[item] = :regular(thin_out(whole, gap, edit packed.vacancies))
@@ -49,6 +59,14 @@ fn pack_greedily(gaps: [Gap?], limit: Int) -> Timetable? {
 // Takes the free beat that can be thinned out to the longest period within the gap. Of those that
 // tie, it takes the slowest, to keep fast ones whole.
 fn take_beat(edit packed: Timetable, gap: Gap) -> Beat? {
+  claim packed.seats == old packed.seats
+  claim if old packed.idle_lanes >= 0 { packed.idle_lanes >= 0 }
+  claim if result is some(beat) {
+    every round: RoundNumber {
+      packed.visits_in(round) + Int(beat.has_turn(round)) == (old packed).visits_in(round)
+    }
+  }
+
   var best: Int? = none, best_fit = if packed.idle_lanes > 0 { (Int(gap), 1) } else { (0, 0) }
   for position, vacancy in packed.vacancies {
     period = vacancy.whole.period * vacancy.ways
@@ -66,6 +84,11 @@ fn take_beat(edit packed: Timetable, gap: Gap) -> Beat? {
 }
 
 fn take_from(edit vacancies: List<Vacancy>, position: Int) -> Beat {
+  claim every round: RoundNumber {
+    vacant_turns(vacancies, round) + Int(result.has_turn(round))
+      == vacant_turns(old vacancies, round)
+  }
+
   Vacancy { whole, ways, taken } = vacancies[position]
   if taken + 1 < ways {
     vacancies[position].taken += 1
@@ -73,17 +96,54 @@ fn take_from(edit vacancies: List<Vacancy>, position: Int) -> Beat {
     _ = vacancies.swap_remove(position)
   }
 
-  Beat { period: whole.period * ways, phase: whole.phase + whole.period * taken }
+  share_of(whole, ways, taken)
+}
+
+// Deals a beat's turns out in rotation to `ways` slower beats, and returns one of those.
+fn share_of(whole: Beat, ways: Gap, share: Int) -> Beat {
+  require 0 <= share < ways
+
+  claim every round: RoundNumber {
+    result.has_turn(round) == (whole.has_turn(round) and round / whole.period % ways == share)
+  } by {
+    remainder_by_product(round, whole.period, ways, whole.phase, share)
+  }
+
+  Beat { period: whole.period * ways, phase: whole.phase + whole.period * share }
+}
+
+// A remainder by a product is a number of two digits, which are the remainders by its factors.
+proof fn remainder_by_product(round: Int, period: Int, ways: Int, phase: Int, share: Int) {
+  require round >= 0, 0 <= phase < period, 0 <= share < ways
+
+  claim (round % (period * ways) == phase + period * share)
+    == (round % period == phase and round / period % ways == share)
+
+  low = round % period
+  high = round / period % ways
+  division_is_unique(round, period * ways, round / period / ways, low + period * high)
+  index_splits(high, low, period)
+  index_splits(share, phase, period)
 }
 
 // Keeps as few of a beat's turns as the gap allows, and makes vacancies of the rest. It splits by
 // one small factor at a time, which leaves larger vacancies that suit more gaps.
 fn thin_out(whole: Beat, gap: Gap, edit vacancies: List<Vacancy>) -> Beat {
+  claim every round: RoundNumber {
+    vacant_turns(vacancies, round) + Int(result.has_turn(round))
+      == vacant_turns(old vacancies, round) + Int(whole.has_turn(round))
+  }
+
   var beat = whole
   while beat.period <= gap / 2 {
+    invariant every round: RoundNumber {
+      vacant_turns(vacancies, round) + Int(beat.has_turn(round))
+        == vacant_turns(old vacancies, round) + Int(whole.has_turn(round))
+    }
+
     ways = small_factor(gap / beat.period)
     vacancies.push(Vacancy { whole: beat, ways, taken: 1 })
-    beat = Beat { period: beat.period * ways, phase: beat.phase }
+    beat = share_of(beat, ways, 0)
   }
 
   beat

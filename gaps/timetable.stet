@@ -71,3 +71,21 @@ pub fn Timetable.keeps_gap(self, item: Int, gap: Gap) -> Bool {
 pub fn Timetable.spare_visits(self, round: RoundNumber) -> Int {
   @idle_lanes + @vacancies.count(vacancy => vacancy.has_turn(round))
 }
+
+pub spec fn is_turn_of(seat: Seat?, round: RoundNumber) -> Bool {
+  seat is some(own) and own.has_turn(round)
+}
+
+pub spec fn vacant_turns(vacancies: [Vacancy], round: RoundNumber) -> Int {
+  vacancies.count(vacancy => vacancy.has_turn(round))
+}
+
+// All the visits that a round has to give, as turns or as spare ones.
+pub spec fn Timetable.visits_in(self, round: RoundNumber) -> Int {
+  @seats.count(seat => is_turn_of(seat, round)) + vacant_turns(@vacancies, round) + @idle_lanes
+}
+
+// Whether no round is overbooked, however far off it is, even if all its spare visits are used.
+pub spec fn Timetable.fits(self, limit: Int) -> Bool {
+  @idle_lanes >= 0 and every round: RoundNumber { @visits_in(round) <= limit }
+}
