@@ -93,6 +93,7 @@ pub fn gap_of(item: Item) -> Gap? fails SetupError {
 }
 
 pub fn timetable_for(gaps: [Gap?], limit: Int) -> Timetable fails SetupError {
+  claim if succeeds { result.fits(limit) }
   claim if succeeds {
     every item, gap in gaps {
       if gap is some(rounds) { result.keeps_gap(item, rounds) }

@@ -1,6 +1,6 @@
 // Searches every order of visits for one that repeats. That settles small sets of gaps exactly,
 // including those such as 3, 4, 5 and 8, whose turns can't be evenly spaced.
-import ./timetable { Gap, Pattern, Seat, Timetable }
+import ./timetable { Gap, Pattern, RoundNumber, Seat, Timetable, is_turn_of }
 
 pub type Outcome = found(Timetable) | impossible | undecided
 
@@ -19,6 +19,8 @@ data Trial { slack: Slack, by_urgency: List<Int>, picks: List<Int> }
 type Mark = on_path(Int) | dead_end
 
 pub fn search(gaps: [Gap?], limit: Int) -> Outcome {
+  claim if result is :found(found) { found.fits(limit) }
+
   full_slack = gaps.filter_map(gap => gap.map(rounds => u8(min(rounds, longest_gap))))
   visits = min(limit, full_slack.size)
 
@@ -26,9 +28,11 @@ pub fn search(gaps: [Gap?], limit: Int) -> Outcome {
   var path = [first_trial(full_slack, full_slack, visits)].list()
   var marks = Map.of_pairs([(full_slack, Mark.on_path(0))])
   for _ in 0..max_work / max(full_slack.size, 1) {
+    invariant every trial in path { trial.picks.size == visits }
+
     if path[path.size - 1].outcome(full_slack) is some(slack) {
       if marks.get(slack) is some(:on_path(start)) {
-        return :found(timetable_of(path[start..], gaps, limit - visits))
+        return :found(timetable_of(path[start..], gaps, visits, limit))
       }
 
       if not marks.has(slack) {
@@ -39,6 +43,8 @@ pub fn search(gaps: [Gap?], limit: Int) -> Outcome {
     }
 
     while not path[path.size - 1].pick_again() {
+      invariant every trial in path { trial.picks.size == visits }
+
       marks[path[path.size - 1].slack] = :dead_end
       _ = path.pop()
       if path.is_empty() {
@@ -98,25 +104,61 @@ fn Trial.pick_again(edit self) -> Bool {
   false
 }
 
-fn timetable_of(cycle: [Trial], gaps: [Gap?], idle_lanes: Int) -> Timetable {
+fn timetable_of(cycle: [Trial], gaps: [Gap?], visits: Int, limit: Int) -> Timetable {
+  proved require 0 <= visits <= limit and every trial in cycle { trial.picks.size == visits }
+
+  claim result.fits(limit)
+
   var seats = List<Seat?>(), searched = 0
   for gap in gaps {
+    // Each turn so far has a pick of its own.
+    invariant every round: RoundNumber {
+      seats.count(seat => is_turn_of(seat, round))
+        <= picked_in(cycle, round).count(item => item < searched)
+    }
+
     if gap is none {
       seats.push(none)
     } else {
       seats.push(:irregular(pattern_of(cycle, searched)))
+      prove every round: RoundNumber {
+        seats.count(seat => is_turn_of(seat, round))
+          <= picked_in(cycle, round).count(item => item < searched + 1)
+      } by {
+        one_more_below(picked_in(cycle, round), searched)
+      }
+
       searched += 1
     }
   }
 
-  Timetable { seats, vacancies: [], idle_lanes }
+  Timetable { seats, vacancies: [], idle_lanes: limit - visits }
+}
+
+// The items that are visited in a round, if the cycle repeats for ever.
+spec fn picked_in(cycle: [Trial], round: RoundNumber) -> [Int] {
+  if cycle.is_empty() { return [] }
+  trial = cycle[round % cycle.size]
+  trial.picks.map(pick => trial.by_urgency.get(pick) else 0)
+}
+
+proof fn one_more_below(items: [Int], bound: Int) {
+  claim items.count(item => item < bound) + Int(items.has(bound))
+    <= items.count(item => item < bound + 1)
 }
 
 fn pattern_of(cycle: [Trial], item: Int) -> Pattern {
+  claim every round: RoundNumber {
+    if result.waits[round % result.waits.size] == 0 { picked_in(cycle, round).has(item) }
+  }
+
   has_turn = cycle.map(trial => trial.picks.any(pick => trial.by_urgency[pick] == item))
   var waits = List.filled(cycle.size, u8(0))
   var next_turn = cycle.size + (has_turn.find(true) else panic("a cycle visits every item"))
   for at in reverse 0..cycle.size {
+    invariant next_turn >= at and waits.size == cycle.size
+    invariant every later in at..cycle.size { waits[later] != 0 or has_turn[later] }
+
     if has_turn[at] { next_turn = at }
     waits[at] = u8(next_turn - at)
   }
