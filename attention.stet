@@ -90,6 +90,7 @@ pub type Planner {
   claim every position, item in @items {
     if item.gap is some(gap) { @diary.timetable.keeps_gap(position, gap) }
   }
+  claim @diary.timetable.fits(@visit_limit)
   claim every name, position in @positions {
     0 <= position < @items.size and @items[position].name == name
   }
@@ -124,11 +125,23 @@ pub fn Planner.new(classes: [Class], visit_limit: Int) -> Planner fails SetupErr
   default_guess = setup.default_guess(classes, visit_limit)
   var states = List<ClassState>(), class_names = Set<Text>()
   var items = List<ItemState>(), positions = Map<Text, Int>()
-  for class in classes {
+  for done, class in classes {
+    invariant every state in items { state.last_visit is none }
+    invariant every earlier in classes[..done] {
+      every item in earlier.items { is_tracked(item, items) }
+    }
+
     setup.check_numbers(class)
     if class_names.has(class.name) { fail :repeated_class(class.name) }
     class_names.add(class.name)
-    for item in class.items {
+    for at, item in class.items {
+      invariant every state in items { state.last_visit is none }
+      invariant every earlier in classes[..done] {
+        every other in earlier.items { is_tracked(other, items) }
+      }
+
+      invariant every other in class.items[..at] { is_tracked(other, items) }
+
       if positions.has(item.name) { fail :repeated_item(item.name) }
       positions[item.name] = items.size
       items.push(ItemState { name: item.name, class: states.size, gap: setup.gap_of(item) })
@@ -144,6 +157,12 @@ pub fn Planner.new(classes: [Class], visit_limit: Int) -> Planner fails SetupErr
   }
 
   diary = Diary(setup.timetable_for(items.map(item => item.gap), visit_limit))
+  prove every position, item in items {
+    if item.gap is some(gap) {
+      item.last_visit is none and diary.is_booked_by(position, gap)
+    }
+  }
+
   Planner { visit_limit, classes: states, items, positions, diary }
 }
 

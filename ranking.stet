@@ -48,7 +48,7 @@ spec fn is_at_gap(reason: Reason) -> Bool { reason is :overdue | :at_max_gap }
 
 // Returns the positions of the chosen candidates, in the order that they should be visited.
 pub fn choose(candidates: [Candidate], limit: Int) -> List<Int> {
-  require candidates.count(candidate => candidate.is_booked) <= limit
+  proved require candidates.count(candidate => candidate.is_booked) <= limit
 
   claim result.size == min(limit, candidates.size)
   claim result.all_distinct(position => position)

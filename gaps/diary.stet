@@ -4,7 +4,7 @@
 // visited for their price. So when an item's booking comes up, it moves to the item's next turn if
 // that's soon enough, or else borrows a later visit that's nobody's turn. Only if it can do neither
 // is the item due. Its seat stays its own throughout, so there's always a turn to fall back on.
-import ./timetable { Gap, RoundNumber, Seat, Timetable, end_of_time }
+import ./timetable { Gap, RoundNumber, Seat, Timetable, end_of_time, is_turn_of }
 
 // How many rounds before a deadline are searched for a visit to borrow. This bounds a round's work.
 // Giving up only means that an item is visited sooner than it had to be.
@@ -24,10 +24,42 @@ pub type Diary {
       @bookings[item] is some(booking) and @today < booking.round <= @today + own.longest_wait()
     }
   }
+  // A booking is its item's own turn, or else a spare visit that nobody else has borrowed.
+  claim are_own_or_borrowed(@bookings, @timetable.seats)
+  claim @timetable.idle_lanes >= 0
+  claim every round: RoundNumber {
+    if round > @today { is_accounted_for(@bookings, @spare_left, @timetable, round) }
+  }
 
-type Booking { round: RoundNumber }
+type Booking { round: RoundNumber, is_borrowed: ProofOnly<Bool> = proof_only(false) }
+
+spec fn are_own_or_borrowed(bookings: [Booking?], seats: [Seat?]) -> Bool {
+  bookings.size == seats.size and every item, booking in bookings {
+    if booking is some(made) { made.is_borrowed or is_turn_of(seats[item], made.round) }
+  }
+}
+
+spec fn borrowed_from(round: Int, bookings: [Booking?]) -> Int {
+  bookings.count(booking => booking is some(made) and made.is_borrowed and made.round == round)
+}
+
+spec fn spare_left_in(round: RoundNumber, spare_left: Map<Int, Int>, timetable: Timetable) -> Int {
+  spare_left.get(round) else timetable.spare_in(round)
+}
+
+spec fn is_accounted_for(
+  bookings: [Booking?],
+  spare_left: Map<Int, Int>,
+  timetable: Timetable,
+  round: RoundNumber,
+) -> Bool {
+  left = spare_left_in(round, spare_left, timetable)
+  left >= 0 and borrowed_from(round, bookings) + left == timetable.spare_in(round)
+}
 
 pub fn Diary.new(take timetable: Timetable) -> Diary {
+  proved require timetable.idle_lanes >= 0
+
   claim result.today == 0 and result.timetable == old timetable
 
   bookings = timetable.seats.map(seat => seat.map(own => Booking { round: own.next_turn(0) }))
@@ -48,6 +80,8 @@ pub fn Diary.advance(edit self, deadlines: [Int?]) -> List<Bool> {
   require deadlines.size == @bookings.size
 
   claim @today == old @today + 1 and @timetable == old @timetable and result.size == deadlines.size
+
+  claim result.count(is_due => is_due) <= @timetable.visits_in(@today)
 
   // A booking is never put off past its deadline.
   claim every item, deadline in deadlines {
@@ -70,6 +104,18 @@ pub fn Diary.advance(edit self, deadlines: [Int?]) -> List<Bool> {
   var is_due = List.filled(deadlines.size, false)
   for item in 0..deadlines.size {
     invariant @bookings.size == deadlines.size and is_due.size == deadlines.size
+    invariant are_own_or_borrowed(@bookings, @timetable.seats)
+    invariant every round: RoundNumber {
+      if round > @today { is_accounted_for(@bookings, @spare_left, @timetable, round) }
+    }
+
+    invariant every later in item..deadlines.size {
+      identical(@bookings[later], (old @bookings)[later])
+    }
+
+    invariant every other, booking in old @bookings {
+      if is_due[other] { booking?.round == @today }
+    }
 
     if @bookings[item]?.round != @today { continue }
     seat = @timetable.seats[item] else panic("a booked item has a seat")
@@ -78,14 +124,34 @@ pub fn Diary.advance(edit self, deadlines: [Int?]) -> List<Bool> {
     if next_turn <= deadline {
       @bookings[item] = Booking { round: next_turn }
     } else if borrow(edit @spare_left, @timetable, @today, deadline) is some(round) {
-      @bookings[item] = Booking { round }
+      @bookings[item] = Booking { round, is_borrowed: proof_only(true) }
     } else {
       @bookings[item] = Booking { round: next_turn }
       is_due[item] = true
     }
   }
 
+  proof due_are_turns_or_borrowed(is_due, old @bookings, @timetable.seats, @today)
   is_due
+}
+
+proof fn due_are_turns_or_borrowed(
+  due: [Bool],
+  bookings: [Booking?],
+  seats: [Seat?],
+  round: RoundNumber,
+) {
+  require are_own_or_borrowed(bookings, seats), due.size == bookings.size
+  require every item, booking in bookings {
+    if due[item] { booking?.round == round }
+  }
+
+  claim due.count(is_due => is_due)
+    <= seats.count(seat => is_turn_of(seat, round)) + borrowed_from(round, bookings)
+
+  if not due.is_empty() {
+    due_are_turns_or_borrowed(due[1..], bookings[1..], seats[1..], round)
+  }
 }
 
 // Takes a spare visit, as late as possible, from a round after today and up to the deadline.
@@ -95,7 +161,20 @@ fn borrow(
   today: RoundNumber,
   deadline: RoundNumber,
 ) -> RoundNumber? {
+  claim if result is some(round) {
+    today < round <= deadline and spare_left_in(round, spare_left, timetable) >= 0
+  }
+
+  claim every round: RoundNumber {
+    spare_left_in(round, spare_left, timetable)
+      == spare_left_in(round, old spare_left, timetable) - Int(result == round)
+  }
+
   for round in reverse max(today, deadline - rounds_searched) + 1..deadline + 1 {
+    invariant every other: RoundNumber {
+      spare_left_in(other, spare_left, timetable) == spare_left_in(other, old spare_left, timetable)
+    }
+
     edit left = spare_left.get_or_insert_by(round, () => timetable.spare_visits(round))
     if left > 0 {
       left -= 1

@@ -38,12 +38,42 @@ pub fn Seat.longest_wait(self) -> Int {
 
 pub fn Seat.next_turn(self, after: RoundNumber) -> Int {
   claim after < result <= after + @longest_wait()
+  claim if after <= end_of_time { @has_turn(result) }
 
   first = after + 1
   match self {
-    :regular(beat) => first + (beat.phase - first).floor_mod(beat.period)
-    :irregular(pattern) => first + pattern.waits[first % pattern.waits.size]
+    :regular(beat) => {
+      proof reaches_phase(first, beat.period, beat.phase)
+      first + (beat.phase - first).floor_mod(beat.period)
+    }
+    :irregular(pattern) => {
+      wait = pattern.waits[first % pattern.waits.size]
+      proof remainder_of_sum(first, wait, pattern.waits.size)
+      first + wait
+    }
   }
+}
+
+proof fn reaches_phase(round: Int, period: Gap, phase: Int) {
+  require 0 <= round <= 3 * end_of_time, 0 <= phase < period
+
+  claim (round + (phase - round).floor_mod(period)) % period == phase
+
+  division_is_unique(
+    round + (phase - round).floor_mod(period),
+    period,
+    -(phase - round).floor_div(period),
+    phase,
+  )
+}
+
+proof fn remainder_of_sum(round: Int, wait: Int, period: Int) {
+  require round >= 0, wait >= 0, period >= 1
+
+  claim (round + wait) % period == (round % period + wait) % period
+
+  rest = round % period + wait
+  division_is_unique(round + wait, period, round / period + rest / period, rest % period)
 }
 
 // Turns that nobody holds. A beat's turns were dealt out in rotation to `ways` slower beats, and
@@ -69,6 +99,8 @@ pub fn Timetable.keeps_gap(self, item: Int, gap: Gap) -> Bool {
 
 // How many of a round's visits are nobody's turn.
 pub fn Timetable.spare_visits(self, round: RoundNumber) -> Int {
+  claim result == @spare_in(round)
+
   @idle_lanes + @vacancies.count(vacancy => vacancy.has_turn(round))
 }
 
@@ -80,9 +112,13 @@ pub spec fn vacant_turns(vacancies: [Vacancy], round: RoundNumber) -> Int {
   vacancies.count(vacancy => vacancy.has_turn(round))
 }
 
+pub spec fn Timetable.spare_in(self, round: RoundNumber) -> Int {
+  vacant_turns(@vacancies, round) + @idle_lanes
+}
+
 // All the visits that a round has to give, as turns or as spare ones.
 pub spec fn Timetable.visits_in(self, round: RoundNumber) -> Int {
-  @seats.count(seat => is_turn_of(seat, round)) + vacant_turns(@vacancies, round) + @idle_lanes
+  @seats.count(seat => is_turn_of(seat, round)) + @spare_in(round)
 }
 
 // Whether no round is overbooked, however far off it is, even if all its spare visits are used.
