@@ -85,15 +85,12 @@ pub type Planner {
   positions: Map<Text, Int>,
   diary: Diary,
 }
-  claim every position, item in @items { @positions.get(item.name) == position }
+  claim is_index_of(@positions, @items)
   claim every item in @items { 0 <= item.class < @classes.size }
   claim every position, item in @items {
     if item.gap is some(gap) { @diary.timetable.keeps_gap(position, gap) }
   }
   claim @diary.timetable.fits(@visit_limit)
-  claim every name, position in @positions {
-    0 <= position < @items.size and @items[position].name == name
-  }
 
 type ClassState {
   name: Text,
@@ -109,52 +106,35 @@ type ItemState { name: Text, class: Int, gap: Gap?, last_visit: LastVisit? = non
 type LastVisit { round: Int, left: Condition }
 
 pub fn Planner.new(classes: [Class], visit_limit: Int) -> Planner fails SetupError {
-  claim if succeeds { result.visit_limit == visit_limit }
+  // A malformed setup is refused. Any other is refused only for its gaps, and only if it has some.
+  claim setup.is_well_formed(classes, visit_limit)
+    == (succeeds or fails :gaps_exceed_limit(_) | :gaps_collide | :gaps_too_tight)
+  claim if setup.is_well_formed(classes, visit_limit) and not setup.has_gaps(classes) { succeeds }
+
+  claim if succeeds { result.visit_limit == visit_limit and result.round() == 0 }
   claim if succeeds {
     every position in 0..result.items.size { result.is_on_schedule(position) }
   }
 
+  // It keeps just the classes and the items that it was given, as they were given, and in order.
+  claim if succeeds { are_as_given(result.items, setup.members(classes)) }
   claim if succeeds {
-    every class in classes {
-      every item in class.items { is_tracked(item, result.items) }
-    }
+    start_as_given(result.classes, classes, setup.default_guess(classes, visit_limit))
   }
 
   if visit_limit < 1 { fail :limit_below_one }
 
+  (items, positions) = checked_items(classes)
   default_guess = setup.default_guess(classes, visit_limit)
-  var states = List<ClassState>(), class_names = Set<Text>()
-  var items = List<ItemState>(), positions = Map<Text, Int>()
-  for done, class in classes {
-    invariant every state in items { state.last_visit is none }
-    invariant every earlier in classes[..done] {
-      every item in earlier.items { is_tracked(item, items) }
-    }
-
-    setup.check_numbers(class)
-    if class_names.has(class.name) { fail :repeated_class(class.name) }
-    class_names.add(class.name)
-    for at, item in class.items {
-      invariant every state in items { state.last_visit is none }
-      invariant every earlier in classes[..done] {
-        every other in earlier.items { is_tracked(other, items) }
-      }
-
-      invariant every other in class.items[..at] { is_tracked(other, items) }
-
-      if positions.has(item.name) { fail :repeated_item(item.name) }
-      positions[item.name] = items.size
-      items.push(ItemState { name: item.name, class: states.size, gap: setup.gap_of(item) })
-    }
-
+  states = classes.map(class => {
     guess = class.guess else default_guess
-    states.push(ClassState {
+    ClassState {
       name: class.name,
       purpose: class.purpose,
       worth: class.worth,
       evidence: Evidence(guess.rates, guess.weight),
-    })
-  }
+    }
+  })
 
   diary = Diary(setup.timetable_for(items.map(item => item.gap), visit_limit))
   prove every position, item in items {
@@ -166,16 +146,86 @@ pub fn Planner.new(classes: [Class], visit_limit: Int) -> Planner fails SetupErr
   Planner { visit_limit, classes: states, items, positions, diary }
 }
 
-// Whether an item is among these, with a gap that's no longer than the user asked for.
-spec fn is_tracked(item: Item, states: [ItemState]) -> Bool {
-  any state in states {
-    state.name == item.name
-      and if item.max_gap is some(asked) {
-        state.gap is some(gap) and gap <= asked
+// Checks every name and number, and returns the items of all the classes, with their positions.
+fn checked_items(classes: [Class]) -> (List<ItemState>, Map<Text, Int>) fails SetupError {
+  claim succeeds == setup.are_well_formed(classes)
+  claim never fails :gaps_exceed_limit(_) | :gaps_collide | :gaps_too_tight
+  claim if succeeds {
+    are_as_given(result.0, setup.members(classes)) and is_index_of(result.1, result.0)
+  }
+
+  var class_names = Set<Text>(), items = List<ItemState>(), positions = Map<Text, Int>()
+  for index, class in classes {
+    invariant setup.are_well_formed(classes[..index])
+    invariant are_as_given(items, setup.members(classes[..index])) and is_index_of(positions, items)
+    invariant every name: Text {
+      class_names.has(name) == classes[..index].any(done => done.name == name)
+    }
+
+    proof setup.members_grow(classes, index + 1)
+    setup.check_numbers(class)
+    if class_names.has(class.name) { fail :repeated_class(class.name) }
+    class_names.add(class.name)
+
+    spec first = items.size
+    spec so_far = setup.members(classes[..index + 1])
+    prove so_far.size == first + class.items.size
+      and so_far[..first] == setup.members(classes[..index])
+    prove every at, item in class.items {
+      so_far[first + at].item == item and so_far[first + at].class == index
+    }
+
+    for at, item in class.items {
+      invariant items.size == first + at
+      invariant are_as_given(items, so_far[..first + at]) and is_index_of(positions, items)
+
+      prove setup.members(classes)[items.size].item == item
+      prove if positions.get(item.name) is some(other) {
+        setup.members(classes)[other].item.name == item.name
+      }
+
+      if positions.has(item.name) { fail :repeated_item(item.name) }
+      positions[item.name] = items.size
+      items.push(ItemState { name: item.name, class: index, gap: setup.gap_of(item) })
+    }
+  }
+
+  (items, positions)
+}
+
+// A gap is kept as it was asked for, unless it's longer than any planner could run.
+spec fn are_as_given(states: [ItemState], members: [setup.Member]) -> Bool {
+  states.size == members.size and every position, state in states {
+    given = members[position]
+    state.name == given.item.name
+      and state.class == given.class
+      and state.last_visit is none
+      and if given.item.max_gap is some(asked) {
+        state.gap is some(gap) and gap == min(asked, 1 << 60)
       } else {
         state.gap is none
       }
   }
+}
+
+spec fn start_as_given(states: [ClassState], classes: [Class], default_guess: Guess) -> Bool {
+  states.size == classes.size and every index, state in states {
+    given = classes[index]
+    guess = given.guess else default_guess
+    state.name == given.name
+      and state.purpose == given.purpose
+      and identical(state.worth, given.worth)
+      and identical(state.evidence, Evidence(guess.rates, guess.weight))
+      and state.reports == 0
+  }
+}
+
+// Whether each item is found under its name, and nothing else is.
+spec fn is_index_of(positions: Map<Text, Int>, items: [ItemState]) -> Bool {
+  (every position, item in items { positions.get(item.name) == position })
+    and every name, position in positions {
+      0 <= position < items.size and items[position].name == name
+    }
 }
 
 // The number of the current round. It's 0 until the first is planned.

@@ -145,6 +145,14 @@ test "setup refuses a number that's out of range" {
   expect Planner([guessed(0.1, 0.1, 0.0)], 1) fails :bad_guess_weight("pumps")
 }
 
+test "setup accepts the numbers at each end of their ranges" {
+  class = guessed(each(0.0, 1.0), each(0.0, 1.0), each(5e-324, F64.max_value()))
+  fans = Class { ..pumps(["b"]), name: "fans", worth: each(0.0, 1e299) }
+  limit = each(1, Int.max_value())
+  var planner = Planner([class, fans], limit)
+  expect planner.next_round().size == min(limit, 2)
+}
+
 // Items named by their positions, whose prices are always 0.
 fn gapped(gaps: [Int]) -> Class {
   items = List.filled_by(gaps.size, i => Item { name: "{i}", max_gap: gaps[i] })

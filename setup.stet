@@ -63,6 +63,52 @@ pub SetupError is Shown {
   }
 }
 
+// An item, with the position of its class.
+pub spec data Member { class: Int, item: Item }
+
+// The items of all the classes, in the order that they were given.
+pub spec fn members(classes: [Class]) -> [Member] {
+  claim every member in result { 0 <= member.class < classes.size }
+
+  if classes.is_empty() { return [] }
+  class = classes.size - 1
+  members(classes[..class]) + classes[class].items.map(item => Member { class, item })
+}
+
+pub proof fn members_grow(classes: [Class], count: Int) {
+  require 0 <= count <= classes.size
+
+  claim members(classes[..count]).is_prefix_of(members(classes))
+
+  if count < classes.size { members_grow(classes[..classes.size - 1], count) }
+}
+
+// All that a setup needs, apart from gaps that the limit can meet.
+pub spec fn is_well_formed(classes: [Class], limit: Int) -> Bool {
+  limit >= 1 and are_well_formed(classes)
+}
+
+pub spec fn are_well_formed(classes: [Class]) -> Bool {
+  classes.all_distinct(class => class.name)
+    and members(classes).all_distinct(member => member.item.name)
+    and (every class in classes { has_numbers_in_range(class) })
+    and every member in members(classes) { (member.item.max_gap else 1) >= 1 }
+}
+
+pub spec fn has_gaps(classes: [Class]) -> Bool {
+  any member in members(classes) { member.item.max_gap is not none }
+}
+
+spec fn has_numbers_in_range(class: Class) -> Bool {
+  0.0 <= class.worth <= 1e299
+    and if class.guess is some(guess) {
+      0.0 <= guess.rates.decay <= 1.0
+        and 0.0 <= guess.rates.recovery <= 1.0
+        and guess.weight > 0.0
+        and guess.weight.is_finite()
+    }
+}
+
 pub fn check_numbers(class: Class) fails SetupError {
   if not (0.0 <= class.worth <= max_worth) { fail :bad_worth(class.name) }
   guess = class.guess else return
@@ -93,6 +139,13 @@ pub fn gap_of(item: Item) -> Gap? fails SetupError {
 }
 
 pub fn timetable_for(gaps: [Gap?], limit: Int) -> Timetable fails SetupError {
+  require limit >= 1
+
+  claim if fails {
+    fails :gaps_exceed_limit(_) | :gaps_collide | :gaps_too_tight
+  }
+
+  claim if gaps.all(gap => gap is none) { succeeds }
   claim if succeeds { result.fits(limit) }
   claim if succeeds {
     every item, gap in gaps {
@@ -112,7 +165,7 @@ pub fn timetable_for(gaps: [Gap?], limit: Int) -> Timetable fails SetupError {
 
 fn find_timetable(gaps: [Gap?], limit: Int) -> Timetable fails SetupError {
   // The margin keeps rounding from refusing gaps that fill the limit exactly.
-  needed = gaps.sum(gap => if gap is some(rounds) { 1.0 / F64(rounds) } else { 0.0 })
+  needed = visits_needed(gaps)
   if needed > F64(limit) * (1.0 + 1e-6) { fail :gaps_exceed_limit(needed) }
 
   if packing.pack(gaps, limit) is some(packed) { return packed }
@@ -121,4 +174,16 @@ fn find_timetable(gaps: [Gap?], limit: Int) -> Timetable fails SetupError {
     :impossible => fail :gaps_collide
     :undecided => fail :gaps_too_tight
   }
+}
+
+// How many visits the gaps need in an average round.
+fn visits_needed(gaps: [Gap?]) -> F64 {
+  claim if gaps.all(gap => gap is none) { result == 0.0 }
+
+  var needed = 0.0
+  for gap in gaps {
+    if gap is some(rounds) { needed += 1.0 / F64(rounds) }
+  }
+
+  needed
 }

@@ -11,6 +11,7 @@ pub fn pack(gaps: [Gap?], limit: Int) -> Timetable? {
   require limit >= 1
 
   claim if result is some(packed) { packed.fits(limit) }
+  claim if gaps.all(gap => gap is none) { result is not none }
 
   if pack_greedily(gaps, limit) is some(packed) { return packed }
 
@@ -43,6 +44,7 @@ fn pack_greedily(gaps: [Gap?], limit: Int) -> Timetable? {
   require limit >= 1
 
   claim if result is some(packed) { packed.fits(limit) }
+  claim if gaps.all(gap => gap is none) { result is not none }
 
   var packed = Timetable { seats: gaps.map(_ => none), vacancies: [], idle_lanes: limit }
   for item in gaps.sorted_indexes((a, b) => (a else 0) < (b else 0)) {
