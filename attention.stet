@@ -91,6 +91,16 @@ pub type Planner {
     if item.gap is some(gap) { @diary.timetable.keeps_gap(position, gap) }
   }
   claim @diary.timetable.fits(@visit_limit)
+  claim every item in @items { 0 <= (item.last_visit?.round else 0) <= @diary.today }
+  // Nothing changes what the user said about a class.
+  claim every method { have_same_settings(@classes, old @classes) }
+
+spec fn have_same_settings(classes: [ClassState], earlier: [ClassState]) -> Bool {
+  classes.size == earlier.size and every index, class in classes {
+    was = earlier[index]
+    class.name == was.name and class.purpose == was.purpose and identical(class.worth, was.worth)
+  }
+}
 
 type ClassState {
   name: Text,
@@ -358,7 +368,10 @@ pub fn Planner.report(edit self, name: Str, finding: Finding) fails ReportError 
     if succeeds and item.name == name {
       @items[position] == ItemState {
         ..item,
-        last_visit: LastVisit { round: @round(), left: condition_left(finding) },
+        last_visit: LastVisit {
+          round: @round(),
+          left: if finding is :left_bad { :bad } else { :good },
+        },
       }
     } else {
       @items[position] == item
@@ -372,16 +385,24 @@ pub fn Planner.report(edit self, name: Str, finding: Finding) fails ReportError 
     }
   }
 
-  // It's one finding about the item's own class, unless it's the item's first visit.
+  // It's one finding about the item's own class, unless it's the item's first visit. That records
+  // how the item was left, how long ago that was, and how it was found.
+  spec found = if finding is :good { Condition.good } else { :bad }
   claim @classes.size == old @classes.size
   claim every item in old @items {
-    every index, class in old @classes {
+    every index, was in old @classes {
       if succeeds and item.name == name {
-        if index == item.class and item.last_visit is not none {
-          @classes[index].evidence.findings == class.evidence.findings + 1
-        } else {
-          identical(@classes[index].evidence, class.evidence)
-        }
+        now = @classes[index]
+        now.reports == was.reports + Int(index == item.class)
+          and if index == item.class and item.last_visit is some(last) {
+            now.evidence.has_one_more(
+              was.evidence,
+              Sighting { left: last.left, age: @round() - last.round },
+              found,
+            )
+          } else {
+            identical(now.evidence, was.evidence)
+          }
       }
     }
   }

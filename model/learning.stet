@@ -32,9 +32,32 @@ fn off_the_ends(rate: F64) -> F64 { rate.clamp(rate_margin, 1.0 - rate_margin) }
 pub fn Evidence.add(edit self, previous: Sighting, found: Condition) {
   require previous.age >= 1
 
+  claim @has_one_more(old self, previous, found)
+
   edit tally = @tallies.get_or_insert(previous, Tally {})
   if found == previous.left { tally.unchanged += 1.0 } else { tally.changed += 1.0 }
   @findings += 1
+}
+
+// Whether this is the earlier evidence with just that finding added, under just that sighting.
+pub spec fn Evidence.has_one_more(
+  self,
+  earlier: Evidence,
+  previous: Sighting,
+  found: Condition,
+) -> Bool {
+  was = earlier.tallies.get(previous) else Tally {}
+  now = match (previous.left, found) {
+    (:good, :bad) | (:bad, :good) => Tally { ..was, changed: was.changed + 1.0 }
+    (:good, :good) | (:bad, :bad) => Tally { ..was, unchanged: was.unchanged + 1.0 }
+  }
+
+  @findings == earlier.findings + 1
+    and identical(@guess, earlier.guess)
+    and identical(@tallies.get(previous), some(now))
+    and every other: Sighting {
+      other == previous or identical(@tallies.get(other), earlier.tallies.get(other))
+    }
 }
 
 // The likelihood can have several peaks. An item that's the same at every second visit may change
