@@ -85,6 +85,7 @@ pub type Planner {
   positions: Map<Text, Int>,
   diary: Diary,
 }
+  claim @classes.all_distinct(class => class.name)
   claim is_index_of(@positions, @items)
   claim every item in @items { 0 <= item.class < @classes.size }
   claim every position, item in @items {
@@ -111,6 +112,8 @@ type ClassState {
   // Fitting the rates is slow, so the result is kept until the next report.
   fitted: ClassStatus? = none,
 }
+  // What's kept is never out of date.
+  claim if @fitted is some(status) { identical(status, fit(@evidence, @purpose, @reports)) }
 
 type ItemState { name: Text, class: Int, gap: Gap?, last_visit: LastVisit? = none }
 type LastVisit { round: Int, left: Condition }
@@ -412,28 +415,50 @@ pub fn Planner.report(edit self, name: Str, finding: Finding) fails ReportError 
   edit item = @items[position]
   if item.last_visit?.round == round { fail :already_reported(name) }
 
-  // An item's first visit says nothing about how it changes.
   edit class = @classes[item.class]
+  class.fitted = none
+
+  // An item's first visit says nothing about how it changes.
   if item.sighting(round) is some(previous) {
     class.evidence.add(previous, condition_found(finding))
   }
 
   class.reports += 1
-  class.fitted = none
   item.last_visit = LastVisit { round, left: condition_left(finding) }
 }
 
 // Every class by its name, counting all the reports so far.
 pub fn Planner.class_statuses(self) -> Map<Text, ClassStatus> {
+  claim result.size == @classes.size
+  claim every class in @classes {
+    result.get(class.name) is some(status)
+      and identical(status, fit(class.evidence, class.purpose, class.reports))
+  }
+
   Map.of(@classes, class => (class.name, class.status()))
 }
 
 // Every item by its name, counting all the reports so far.
 pub fn Planner.item_statuses(self) -> Map<Text, ItemStatus> {
+  claim result.size == @items.size
+  claim every item in @items {
+    result.get(item.name) is some(status)
+      and describes(status, item, @classes[item.class], @round())
+  }
+
   rates = @classes.map(class => class.status().rates)
   Map.of(@items, item => {
     (item.name, item.status(@classes[item.class].name, rates[item.class], @round()))
   })
+}
+
+// Whether a status is this item's own, at the rates that have been learned for this class.
+spec fn describes(status: ItemStatus, item: ItemState, class: ClassState, round: Int) -> Bool {
+  rates = fit(class.evidence, class.purpose, class.reports).rates
+  status.name == item.name
+    and status.class == class.name
+    and status.waited == round - (item.last_visit?.round else 0)
+    and identical(status.chance_good, drift.chance_good(rates, item.sighting(round)))
 }
 
 table condition_found(finding: Finding) -> Condition {
@@ -447,10 +472,22 @@ table condition_left(finding: Finding) -> Condition {
 }
 
 fn ClassState.status(self) -> ClassStatus {
-  @fitted else ClassStatus {
-    rates: @evidence.likeliest_rates(),
-    pricing_rates: @evidence.rates_leaning(whittle.worth_visiting(@purpose)),
-    reports: @reports,
+  claim identical(result, fit(@evidence, @purpose, @reports))
+
+  @fitted else fit(@evidence, @purpose, @reports)
+}
+
+fn fit(evidence: Evidence, purpose: Purpose, reports: Int) -> ClassStatus {
+  claim result.reports == reports and identical(result.rates, evidence.likeliest_rates())
+  claim identical(
+    result.pricing_rates,
+    evidence.rates_leaning(if purpose is :repair { :bad } else { :good }),
+  )
+
+  ClassStatus {
+    rates: evidence.likeliest_rates(),
+    pricing_rates: evidence.rates_leaning(whittle.worth_visiting(purpose)),
+    reports,
   }
 }
 
@@ -475,6 +512,12 @@ fn ItemState.reason(self, round: Int, next_booking: Int?) -> Reason {
 }
 
 fn ItemState.sighting(self, round: Int) -> Sighting? {
+  claim if @last_visit is some(last) {
+    result is some(seen) and seen.left == last.left and last.round + seen.age == round
+  } else {
+    result is none
+  }
+
   visit = try @last_visit
   Sighting { left: visit.left, age: round - visit.round }
 }
