@@ -254,11 +254,14 @@ pub fn Planner.next_round(edit self) -> List<Visit> {
     every earlier in 0..later { is_in_order(result[earlier], result[later]) }
   }
 
-  // A visit's reason says truly whether its item has reached its gap.
-  claim every item in @items {
+  // Each visit is to a real item, and all that it says is that item's own.
+  claim every visit in result { @positions.has(visit.item.name) }
+  claim every position, item in @items {
     every visit in result {
       if visit.item.name == item.name {
-        (visit.reason is :ahead_of_gap | :high_price) == item.is_within_gap(@round() + 1)
+        describes(visit.item, item, @classes[item.class], @round())
+          and visit.price == @classes[item.class].price(item.sighting(@round()))
+          and is_true_reason(visit, item.gap, @is_on_schedule(position))
       }
     }
   }
@@ -349,6 +352,15 @@ spec fn is_listed(item: ItemState, visits: [Visit]) -> Bool {
 spec fn ItemState.is_within_gap(self, round: Int) -> Bool {
   gap = @gap else return true
   round - (@last_visit?.round else 0) <= gap
+}
+
+spec fn is_true_reason(visit: Visit, gap: Gap?, is_on_schedule: Bool) -> Bool {
+  match visit.reason {
+    :overdue => gap is some(rounds) and visit.item.waited > rounds
+    :at_max_gap => gap is some(rounds) and visit.item.waited == rounds
+    :ahead_of_gap => gap is some(rounds) and visit.item.waited < rounds and not is_on_schedule
+    :high_price => is_on_schedule
+  }
 }
 
 spec fn is_in_order(earlier: Visit, later: Visit) -> Bool {
@@ -492,6 +504,9 @@ fn fit(evidence: Evidence, purpose: Purpose, reports: Int) -> ClassStatus {
 }
 
 fn ClassState.price(self, sighting: Sighting?) -> F64 {
+  spec rates = fit(@evidence, @purpose, @reports).pricing_rates
+  claim identical(result, @worth * whittle.index(@purpose, rates, sighting))
+
   @worth * whittle.index(@purpose, @status().pricing_rates, sighting)
 }
 
