@@ -251,7 +251,7 @@ pub fn Planner.next_round(edit self) -> List<Visit> {
   claim @round() == (old self).round() + 1
   claim result.all_distinct(visit => visit.item.name)
   claim every later in 0..result.size {
-    every earlier in 0..later { is_in_order(result[earlier], result[later]) }
+    every earlier in 0..later { is_in_order(result[earlier], result[later], @positions) }
   }
 
   // Each visit is to a real item, and all that it says is that item's own.
@@ -270,8 +270,10 @@ pub fn Planner.next_round(edit self) -> List<Visit> {
   claim every position, item in @items {
     every visit in result {
       if visit.reason is :high_price and not is_listed(item, result) {
+        price = @classes[item.class].price(item.sighting(@round()))
+        waited = @round() - (item.last_visit?.round else 0)
         @is_on_schedule(position)
-          and @classes[item.class].price(item.sighting(@round())) <= visit.price
+          and is_better_case(case_for(visit, @positions), Case { price, waited, position })
       }
     }
   }
@@ -323,11 +325,23 @@ pub fn Planner.next_round(edit self) -> List<Visit> {
     }
   })
 
+  prove every at, position in chosen {
+    identical(case_for(visits[at], @positions), Case {
+      price: candidates[position].price,
+      waited: candidates[position].waited,
+      position,
+    })
+  }
+
   prove every position in chosen { is_listed(@items[position], visits) }
   prove every position, candidate in candidates {
     every visit in visits {
       if visit.reason is :high_price and not chosen.has(position) {
-        candidate.reason is :high_price and candidate.price <= visit.price
+        candidate.reason is :high_price and is_better_case(case_for(visit, @positions), Case {
+          price: candidate.price,
+          waited: candidate.waited,
+          position,
+        })
       }
     }
   }
@@ -363,12 +377,31 @@ spec fn is_true_reason(visit: Visit, gap: Gap?, is_on_schedule: Bool) -> Bool {
   }
 }
 
-spec fn is_in_order(earlier: Visit, later: Visit) -> Bool {
+spec fn is_in_order(earlier: Visit, later: Visit, positions: Map<Text, Int>) -> Bool {
+  is_ahead = is_better_case(case_for(earlier, positions), case_for(later, positions))
   match earlier.reason {
-    :overdue | :at_max_gap => true
-    :ahead_of_gap => later.reason is :ahead_of_gap | :high_price
-    :high_price => later.reason is :high_price and earlier.price >= later.price
+    :overdue | :at_max_gap => later.reason is :ahead_of_gap | :high_price or is_ahead
+    :ahead_of_gap => later.reason is :high_price or (later.reason is :ahead_of_gap and is_ahead)
+    :high_price => later.reason is :high_price and is_ahead
   }
+}
+
+// What speaks for visiting an item, apart from its gap.
+spec data Case { price: F64, waited: Int, position: Int }
+
+spec fn case_for(visit: Visit, positions: Map<Text, Int>) -> Case {
+  Case {
+    price: visit.price,
+    waited: visit.item.waited,
+    position: positions.get(visit.item.name) else -1,
+  }
+}
+
+// A tie in price goes to the longer wait, and then to the item that was given first.
+spec fn is_better_case(a: Case, b: Case) -> Bool {
+  a.price > b.price
+    or (a.price == b.price and a.waited > b.waited)
+    or (a.price == b.price and a.waited == b.waited and a.position < b.position)
 }
 
 // Records a visit that was made in the current round, whether or not it was on the list. Before the

@@ -37,11 +37,15 @@ fn tier(candidate: Candidate) -> Int {
   }
 }
 
-// Whether it would be wrong to put `a` behind `b`.
-pub spec fn outranks(a: Candidate, b: Candidate) -> Bool {
+// Whether it would be wrong to put the candidate at `first` behind the one at `second`.
+pub spec fn outranks(candidates: [Candidate], first: Int, second: Int) -> Bool {
+  a = candidates.get(first) else return false
+  b = candidates.get(second) else return false
   if is_at_gap(a.reason) != is_at_gap(b.reason) { return is_at_gap(a.reason) }
   if not is_at_gap(a.reason) and a.reason != b.reason { return a.reason is :ahead_of_gap }
-  a.price > b.price
+  if a.price != b.price { return a.price > b.price }
+  if a.waited != b.waited { return a.waited > b.waited }
+  first < second
 }
 
 spec fn is_at_gap(reason: Reason) -> Bool { reason is :overdue | :at_max_gap }
@@ -58,17 +62,15 @@ pub fn choose(candidates: [Candidate], limit: Int) -> List<Int> {
   }
 
   claim every later in 0..result.size {
-    every earlier in 0..later {
-      not outranks(candidates[result[later]], candidates[result[earlier]])
-    }
+    every earlier in 0..later { not outranks(candidates, result[later], result[earlier]) }
   }
 
   // Only a booking can take the place of a candidate that outranks it.
-  claim every position, candidate in candidates {
+  claim every position in 0..candidates.size {
     every chosen in result {
       result.has(position)
         or candidates[chosen].is_booked
-        or not outranks(candidate, candidates[chosen])
+        or not outranks(candidates, position, chosen)
     }
   }
 
@@ -89,21 +91,19 @@ pub fn choose(candidates: [Candidate], limit: Int) -> List<Int> {
     }
 
     invariant every later in 0..listed.size {
-      every earlier in 0..later {
-        not outranks(candidates[listed[later]], candidates[listed[earlier]])
-      }
+      every earlier in 0..later { not outranks(candidates, listed[later], listed[earlier]) }
     }
 
     invariant every passed in ranked[..rank] {
       every chosen in listed {
         listed.has(passed)
           or candidates[chosen].is_booked
-          or not outranks(candidates[passed], candidates[chosen])
+          or not outranks(candidates, passed, chosen)
       }
     }
 
     // Without this step, the last invariant takes a long search.
-    prove every chosen in listed { not outranks(candidates[position], candidates[chosen]) }
+    prove every chosen in listed { not outranks(candidates, position, chosen) }
     if candidates[position].is_booked {
       listed.push(position)
     } else if unbooked_room > 0 {
