@@ -13,6 +13,8 @@ import ./model/whittle
 import ./ranking { Candidate }
 import ./setup
 
+part proofs/caretaker
+
 pub type Class = setup.Class
 pub type Guess = setup.Guess
 pub type Item = setup.Item
