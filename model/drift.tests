@@ -10,6 +10,18 @@ test "the chance of being good is what stepping round by round gives" {
   }
 }
 
+test "the same is true of a slow item after a long wait" {
+  rates = Rates { decay: 2e-5, recovery: 1e-5 }
+  var good = 1.0
+  for age in 0..=200_000 {
+    if age % 1000 == 0 {
+      expect chance_good(rates, Sighting { left: :good, age }).is_near(good, 1e-9)
+    }
+
+    good = good * (1.0 - rates.decay) + (1.0 - good) * rates.recovery
+  }
+}
+
 test "an item that was never seen, or was seen long ago, is typical of its class" {
   rates = Rates { decay: 0.1, recovery: 0.3 }
   expect chance_good(rates, none).is_near(0.75, 1e-15)

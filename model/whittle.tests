@@ -51,7 +51,12 @@ const sample_rates = [
   Rates { decay: 0.1, recovery: 0.2 },
   Rates { decay: 0.3, recovery: 0.02 },
   Rates { decay: 0.03, recovery: 0.4 },
+  // These are on each side of where an item starts to flip, and the formulas change.
+  Rates { decay: 0.3, recovery: 0.4 },
+  Rates { decay: 0.5, recovery: 0.4 },
   Rates { decay: 0.5, recovery: 0.5 },
+  Rates { decay: 0.5, recovery: 0.6 },
+  Rates { decay: 0.7, recovery: 0.6 },
   Rates { decay: 0.9, recovery: 0.6 },
   Rates { decay: 0.7, recovery: 0.95 },
 ]
@@ -69,6 +74,34 @@ test "a visit pays just below the index, and doesn't just above it" {
 
 test "the same is true of an item that was never seen" {
   expect_break_even(each(Purpose.all), each(sample_rates), none)
+}
+
+// Value iteration can't reach a slow class's waits. So this is what a round earns in the long run
+// by one plan: to repair a machine after every wait, or to use a channel until it's found bad, and
+// then leave it for a wait.
+fn earnings_of_plan(purpose: Purpose, rates: Rates, wait: Int, price: F64) -> F64 {
+  var good = if purpose is :repair { 1.0 } else { 0.0 }, good_rounds = 0.0
+  for _ in 0..wait {
+    good_rounds += good
+    good = good * (1.0 - rates.decay) + (1.0 - good) * rates.recovery
+  }
+
+  good_uses = good / rates.decay
+  match purpose {
+    :repair => (good_rounds - price) / F64(wait)
+    :use => (good_uses - price * (good_uses + 1.0)) / (F64(wait) + good_uses)
+  }
+}
+
+test "after a long wait, one more round loses just below the index, and gains just above it" {
+  (purpose, left) = each((Purpose.repair, Condition.good), (Purpose.use, Condition.bad))
+  age = each(10, 45, 700, 20_000)
+  rates = Rates { decay: each(0.1, 2.0) / F64(age), recovery: each(0.05, 1.0) / F64(age) }
+  share = each(0.999, 1.001)
+  price = share * index(purpose, rates, Sighting { left, age })
+  now = earnings_of_plan(purpose, rates, age, price)
+  later = earnings_of_plan(purpose, rates, age + 1, price)
+  expect if share < 1.0 { now > later } else { now < later }
 }
 
 test "a machine that never recovers is priced by the rounds that it has probably lost" {
