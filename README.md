@@ -63,7 +63,7 @@ demo/main.stet looks after 24 simulated machines, and compares the result with t
 | `:high_price` | No gap needs this visit, and the item has one of the highest prices. |
 
 ## What to expect
-- **Very tight gaps may be refused though they could be met.** `:gaps_exceed_limit` and `:gaps_collide` mean that they're impossible, and `:gaps_too_tight` that no timetable was found. In trials, every random set that needed up to 85% of the visits was accepted.
+- **Very tight gaps may be refused though they could be met.** `:gaps_exceed_limit` and `:gaps_collide` mean that they're impossible, and `:gaps_too_tight` that no timetable was found. In trials, every random set that needed up to 80% of the visits was accepted, and all but one in 3,700 at 85%.
 - **A repaired class's rates can be rough.** Repairs at a steady pace hardly tell a rare fault from one that soon clears, so the chance of being good is reliable only at about the waits that were seen. If your machines never mend themselves, say so in the guess.
 - **If you're unsure of a guess, leave it out.** One that's far too fast says that repairs don't last, so the class may get no visits to correct it, unless its items have gaps.
 - **Learning has a cost.** In simulated fleets with no guesses, uptime ran from 1.5 points below that of taking the machines in turn to 6 points above. It was within 4 points of a planner that knew the rates.

@@ -6,6 +6,9 @@ import ./timetable { Beat, Gap, RoundNumber, Timetable, Vacancy, vacant_turns }
 // How many ways of rounding the gaps down are tried, if they don't fit as they are.
 const roundings = 16
 
+// Rounding a gap down to this many bits adds at most 3% to its visits, so more would gain little.
+const most_leading_bits = 6
+
 // It always succeeds if the gaps need at most half of the limit, and nearly always well above that.
 pub fn pack(gaps: [Gap?], limit: Int) -> Timetable? {
   require limit >= 1
@@ -22,7 +25,21 @@ pub fn pack(gaps: [Gap?], limit: Int) -> Timetable? {
     if pack_greedily(rounded, limit) is some(packed) { return packed }
   }
 
+  // That loses over a quarter of the visits if the gaps are spread evenly over a doubling, as from
+  // 200 to 400. Those do better as a few periods that share a large power of two.
+  for bits in 2..=most_leading_bits {
+    rounded = gaps.map(gap => gap.map(rounds => leading_bits(rounds, bits)))
+    if pack_greedily(rounded, limit) is some(packed) { return packed }
+  }
+
   none
+}
+
+// Rounds a gap down to this many significant bits.
+fn leading_bits(gap: Gap, bits: Int) -> Gap {
+  var unit = 1
+  while gap / unit >= 1 << bits { unit *= 2 }
+  gap - gap % unit
 }
 
 // Numbers from the shortest gap down to just over half of it. Lower ones would be repeats.

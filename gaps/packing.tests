@@ -22,6 +22,11 @@ test "gaps that don't divide each other are rounded down" {
   expect_packed([5, 6, 7, 8, 9], 1)
 }
 
+test "gaps that are spread evenly over a doubling are packed" {
+  // These need 87% of the visits.
+  expect_packed(List.filled_by(250, i => some(Gap(200 + i * 4 / 5))), 1)
+}
+
 test "gaps that can't be met aren't packed" {
   expect pack([2, 2, 2], 1) is none
   expect pack([2, 3, 100], 1) is none
