@@ -211,6 +211,18 @@ test "a visit reads as a line with its reason" {
     == "0: at its maximum gap (price 0.00, 50% likely good, waited 1 round)"
 }
 
+test "each reason has its own words" {
+  item = ItemStatus { name: "a", class: "pumps", chance_good: 0.25, waited: 3 }
+  (reason, words) = each(
+    (Reason.overdue, "past its maximum gap"),
+    (Reason.ahead_of_gap, "early, to keep its maximum gap"),
+    (Reason.high_price, "high price"),
+  )
+
+  visit = Visit { item, reason, price: 1.5 }
+  expect "{visit}" == "a: {words} (price 1.50, 25% likely good, waited 3 rounds)"
+}
+
 test "setup refuses gaps that the limit can't meet" {
   expect Planner([gapped([5, each(0, -1)])], 1) fails :gap_below_one("1")
   expect Planner([gapped([1, 2, 2, 4])], 2) fails :gaps_exceed_limit(needed) and needed == 2.25

@@ -1,6 +1,26 @@
 import random
 import ./gaps/helpers { expect_sound }
 
+fn fleet(size: Size) -> Class {
+  Class { name: "pumps", purpose: :repair, items: List.filled_by(size, i => Item { name: "{i}" }) }
+}
+
+test "the default guess is one change in a tour of all the items, or in 10 rounds" {
+  (limit, rounds) = each((1, 1000.0), (3, 334.0), (99, 11.0), (500, 10.0), (Int.max_value(), 10.0))
+  expect default_guess([fleet(300), fleet(700)], limit)
+    == Guess { rates: Rates { decay: 1.0 / rounds, recovery: 1.0 / rounds }, weight: rounds }
+}
+
+test "gaps that need a little more than the limit are said to exceed it" {
+  expect timetable_for([2, 2, 100_000], 1) fails :gaps_exceed_limit(_)
+}
+
+test "gaps that only a search can meet are given the whole limit" {
+  gaps: List<Gap?> = [1, 3, 4, 5, 8]
+  expect packing.pack(gaps, 2) is none
+  expect_sound(timetable_for(gaps, 2), gaps, 2, 200)
+}
+
 // There's no promise for every such set, so these are fixed samples of what README.md reports.
 test "random gaps that need 85% of the visits are accepted" {
   set_time_limit(120s)

@@ -8,7 +8,11 @@ fn due_by_round(gaps: [Gap?], limit: Int, rounds: Int, extra: fn(Int) -> Int?) -
   List.filled_by(rounds, _ => {
     var due = List<Int>()
     for item, is_due in diary.advance(deadlines) {
-      if is_due { due.push(item) }
+      if is_due {
+        due.push(item)
+        expect_no_room(diary, deadlines[item] else panic("a due item has a deadline"))
+      }
+
       if gaps[item] is some(gap) and (is_due or extra(diary.today) == item) {
         deadlines[item] = diary.today + gap
       }
@@ -20,6 +24,19 @@ fn due_by_round(gaps: [Gap?], limit: Int, rounds: Int, extra: fn(Int) -> Int?) -
     expect diary.spare_left.all((round, _) => round > diary.today)
     due
   })
+}
+
+// An item may go early only if the last 64 rounds up to its deadline have no spare visit left.
+fn expect_no_room(diary: Diary, deadline: Int) {
+  for round in max(diary.today, deadline - 64) + 1..=deadline {
+    var borrowed = 0
+    for item, seat in diary.timetable.seats {
+      own = seat else continue
+      if diary.next_booking(item) == round and not own.has_turn(round) { borrowed += 1 }
+    }
+
+    expect borrowed == diary.timetable.spare_visits(round)
+  }
 }
 
 fn rounds_due(item: Int, due: [List<Int>]) -> List<Int> {

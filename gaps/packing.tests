@@ -12,6 +12,7 @@ fn expect_packed(gaps: [Gap?], limit: Int) {
 test "gaps that fill every round exactly are packed" {
   expect_packed([4, 2, 4], 1)
   expect_packed([2, 6, 6, 6], 1)
+  expect_packed([15, 15, 15, 15, 15, 9, 9, 9, 3], 1)
   expect_packed([1, 3, 3, none, 3], 2)
   expect_packed(List.filled(35, some(Gap(7))), 5)
 }
@@ -20,6 +21,14 @@ test "gaps that don't divide each other are rounded down" {
   expect_packed([2, 3], 1)
   expect_packed([3, 4, 5], 1)
   expect_packed([5, 6, 7, 8, 9], 1)
+}
+
+test "gaps that fit only as doublings of a shorter one are packed" {
+  expect_packed([5, 7, 8, 9, 9, 11], 1)
+  expect_packed([7, 8, 10, 10, 10, 10, 12, 12], 1)
+
+  // These fill every round as 19 and 38.
+  expect_packed(List.filled_by(37, i => some(Gap(if i == 0 { 23 } else { 38 + i % 8 }))), 1)
 }
 
 test "gaps that are spread evenly over a doubling are packed" {

@@ -66,3 +66,8 @@ test "gaps that were shortened for the search aren't called impossible" {
   expect search([2, 3, longest_gap], 1) is :impossible
   expect search([2, 3, longest_gap + 1], 1) is :undecided
 }
+
+test "gaps that the search gives up on aren't called impossible" {
+  // Taking these in turn would meet them.
+  expect search(List.filled(64_000, some(Gap(64))), 1000) is :undecided
+}
