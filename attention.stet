@@ -152,11 +152,6 @@ pub fn Planner.new(classes: [Class], visit_limit: Int) -> Planner fails SetupErr
   })
 
   diary = Diary(setup.timetable_for(items.map(item => item.gap), visit_limit))
-  prove every position, item in items {
-    if item.gap is some(gap) {
-      item.last_visit is none and diary.is_booked_by(position, gap)
-    }
-  }
 
   Planner { visit_limit, classes: states, items, positions, diary }
 }

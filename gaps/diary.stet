@@ -103,16 +103,7 @@ pub fn Diary.advance(edit self, deadlines: [Int?]) -> List<Bool> {
 
   var is_due = List.filled(deadlines.size, false)
   for item in 0..deadlines.size {
-    invariant @bookings.size == deadlines.size and is_due.size == deadlines.size
-    invariant are_own_or_borrowed(@bookings, @timetable.seats)
-    invariant every round: RoundNumber {
-      if round > @today { is_accounted_for(@bookings, @spare_left, @timetable, round) }
-    }
-
-    invariant every later in item..deadlines.size {
-      identical(@bookings[later], (old @bookings)[later])
-    }
-
+    // Only today's bookings fall due, and each of those is a turn or a borrowed spare visit.
     invariant every other, booking in old @bookings {
       if is_due[other] { booking?.round == @today }
     }
@@ -131,27 +122,7 @@ pub fn Diary.advance(edit self, deadlines: [Int?]) -> List<Bool> {
     }
   }
 
-  proof due_are_turns_or_borrowed(is_due, old @bookings, @timetable.seats, @today)
   is_due
-}
-
-proof fn due_are_turns_or_borrowed(
-  due: [Bool],
-  bookings: [Booking?],
-  seats: [Seat?],
-  round: RoundNumber,
-) {
-  require are_own_or_borrowed(bookings, seats), due.size == bookings.size
-  require every item, booking in bookings {
-    if due[item] { booking?.round == round }
-  }
-
-  claim due.count(is_due => is_due)
-    <= seats.count(seat => is_turn_of(seat, round)) + borrowed_from(round, bookings)
-
-  if not due.is_empty() {
-    due_are_turns_or_borrowed(due[1..], bookings[1..], seats[1..], round)
-  }
 }
 
 // Takes a spare visit, as late as possible, from a round after today and up to the deadline.

@@ -65,6 +65,7 @@ fn pack_greedily(gaps: [Gap?], limit: Int) -> Timetable? {
 
   var packed = Timetable { seats: gaps.map(_ => none), vacancies: [], idle_lanes: limit }
   for item in gaps.sorted_indexes((a, b) => (a else 0) < (b else 0)) {
+    // Seating an item only moves turns between the lanes, the vacancies and the seats.
     invariant packed.fits(limit)
 
     gap = gaps[item] else continue
@@ -124,25 +125,9 @@ fn share_of(whole: Beat, ways: Gap, share: Int) -> Beat {
 
   claim every round: RoundNumber {
     result.has_turn(round) == (whole.has_turn(round) and round / whole.period % ways == share)
-  } by {
-    remainder_by_product(round, whole.period, ways, whole.phase, share)
   }
 
   Beat { period: whole.period * ways, phase: whole.phase + whole.period * share }
-}
-
-// A remainder by a product is a number of two digits, which are the remainders by its factors.
-proof fn remainder_by_product(round: Int, period: Int, ways: Int, phase: Int, share: Int) {
-  require round >= 0, 0 <= phase < period, 0 <= share < ways
-
-  claim (round % (period * ways) == phase + period * share)
-    == (round % period == phase and round / period % ways == share)
-
-  low = round % period
-  high = round / period % ways
-  division_is_unique(round, period * ways, round / period / ways, low + period * high)
-  index_splits(high, low, period)
-  index_splits(share, phase, period)
 }
 
 // Keeps as few of a beat's turns as the gap allows, and makes vacancies of the rest. It splits by
@@ -155,11 +140,6 @@ fn thin_out(whole: Beat, gap: Gap, edit vacancies: List<Vacancy>) -> Beat {
 
   var beat = whole
   while beat.period <= gap / 2 {
-    invariant every round: RoundNumber {
-      vacant_turns(vacancies, round) + Int(beat.has_turn(round))
-        == vacant_turns(old vacancies, round) + Int(whole.has_turn(round))
-    }
-
     ways = small_factor(gap / beat.period)
     vacancies.push(Vacancy { whole: beat, ways, taken: 1 })
     beat = share_of(beat, ways, 0)

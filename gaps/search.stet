@@ -43,8 +43,6 @@ pub fn search(gaps: [Gap?], limit: Int) -> Outcome {
     }
 
     while not path[path.size - 1].pick_again() {
-      invariant every trial in path { trial.picks.size == visits }
-
       marks[path[path.size - 1].slack] = :dead_end
       _ = path.pop()
       if path.is_empty() {

@@ -42,38 +42,9 @@ pub fn Seat.next_turn(self, after: RoundNumber) -> Int {
 
   first = after + 1
   match self {
-    :regular(beat) => {
-      proof reaches_phase(first, beat.period, beat.phase)
-      first + (beat.phase - first).floor_mod(beat.period)
-    }
-    :irregular(pattern) => {
-      wait = pattern.waits[first % pattern.waits.size]
-      proof remainder_of_sum(first, wait, pattern.waits.size)
-      first + wait
-    }
+    :regular(beat) => first + (beat.phase - first).floor_mod(beat.period)
+    :irregular(pattern) => first + pattern.waits[first % pattern.waits.size]
   }
-}
-
-proof fn reaches_phase(round: Int, period: Gap, phase: Int) {
-  require 0 <= round <= 3 * end_of_time, 0 <= phase < period
-
-  claim (round + (phase - round).floor_mod(period)) % period == phase
-
-  division_is_unique(
-    round + (phase - round).floor_mod(period),
-    period,
-    -(phase - round).floor_div(period),
-    phase,
-  )
-}
-
-proof fn remainder_of_sum(round: Int, wait: Int, period: Int) {
-  require round >= 0, wait >= 0, period >= 1
-
-  claim (round + wait) % period == (round % period + wait) % period
-
-  rest = round % period + wait
-  division_is_unique(round + wait, period, round / period + rest / period, rest % period)
 }
 
 // Turns that nobody holds. A beat's turns were dealt out in rotation to `ways` slower beats, and

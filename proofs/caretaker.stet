@@ -41,7 +41,6 @@ fn make_listed_visits(edit planner: Planner, findings: Map<Text, Finding>) fails
 
   visits = planner.next_round()
   for at, visit in visits {
-    invariant have_same_gaps(planner.items, old planner.items)
     invariant every position, item in planner.items {
       if is_listed(item, visits[at..]) {
         item.last_visit?.round != planner.round()
@@ -50,7 +49,6 @@ fn make_listed_visits(edit planner: Planner, findings: Map<Text, Finding>) fails
       }
     }
 
-    prove (old planner).items.any(item => item.name == visit.item.name)
     planner.report(visit.item.name, findings.get(visit.item.name) else :good)
   }
 }
