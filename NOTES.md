@@ -18,6 +18,7 @@
 - An item's first gap is counted from setup. A report before the first round says how an item starts.
 - An item that has never been visited is taken to be good as often as its class is in the long run.
 - A list is filled to the limit even if its prices are 0. A tie in price goes to the longer wait, and then to the item that was given first.
+- An item goes early for its gap only if the last 64 rounds before its gap runs out have no visit to spare.
 - An item that can't be reached keeps its price, so it may be listed in every round until it's reported.
 - Prices are for the average earnings of a round in the long run, with no discount for later rounds.
 - A class with no guess starts at one change in the time that it takes to visit every item, or in 10 rounds if that's longer.

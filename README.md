@@ -63,7 +63,7 @@ demo/main.stet looks after 24 simulated machines, and compares the result with t
 | `:high_price` | No gap needs this visit, and the item has one of the highest prices. |
 
 ## What to expect
-- **Very tight gaps may be refused though they could be met.** `:gaps_exceed_limit` and `:gaps_collide` mean that they're impossible, and `:gaps_too_tight` that no timetable was found. In trials, every random set that needed up to 80% of the visits was accepted, and all but one in 3,700 at 85%.
+- **Very tight gaps may be refused though they could be met.** `:gaps_exceed_limit` and `:gaps_collide` mean that they're impossible, and `:gaps_too_tight` that no timetable was found. In trials, every random set that needed up to 80% of the visits was accepted, and all but one in 3,800 at 85%.
 - **A repaired class's rates can be rough.** Repairs at a steady pace hardly tell a rare fault from one that soon clears, so the chance of being good is reliable only at about the waits that were seen. If your machines never mend themselves, say so in the guess.
 - **If you're unsure of a guess, leave it out.** One that's far too fast says that repairs don't last, so the class may get no visits to correct it, unless its items have gaps.
 - **Learning has a cost.** In simulated fleets with no guesses, uptime ran from 1.5 points below that of taking the machines in turn to 6 points above. It was within 4 points of a planner that knew the rates.
@@ -71,18 +71,33 @@ demo/main.stet looks after 24 simulated machines, and compares the result with t
 - **A planner lives in memory, and its items are fixed.** To carry what it learned into a new one, give its `pricing_rates` as the guesses.
 
 ## What's proved
-These hold for every call that returns.
-- A round lists exactly as many items as the visit limit, or all of them if there are fewer, and none twice.
-- An item is listed before its maximum gap runs out, counting from setup or from its last reported visit. So if you make the listed visits, no gap is broken.
-- In a list, items at or past their gaps come first, then those that are early for a gap, and then the rest by falling price.
-- No item is listed for its price while one that's at its gap, or has a higher price, is left out.
-- Planning a round changes no class's observations and no item's last visit. A report adds one observation, to its item's own class, or none if it's the item's first.
-- A report is refused only for an unknown item or for a second visit in one round, and then changes nothing.
+These hold for every call that returns. That no call panics is only tested.
 
-**Checked at run time:** Setup checks its timetable against every gap, and each round checks that the gaps need no more visits than the limit. The proofs about gaps and the limit rest on those checks, which would panic. That they never fail is only tested.
+**Setup**
+- It refuses every repeated name, and every number that's out of range. It refuses nothing else except for its gaps, so a valid setup with no gaps is always accepted.
+- It keeps each class as you gave it, and each item under its own class with the gap that you asked for. A gap above 2^60 rounds counts as 2^60.
+- The gaps that it accepts never need more visits than the limit, in any round, whatever you report or leave out.
+
+**A round**
+- It lists exactly as many items as the visit limit, or all of them if there are fewer, and none twice.
+- An item is listed before its maximum gap runs out, counting from setup or from its last reported visit. If you make the listed visits, no gap is broken, however long the run.
+- Items at or past their gaps come first, then those that are early for a gap, and then the rest. Within each of those, a higher price comes first, then a longer wait, and then the item that was given first.
+- No item is listed for its price while one that would come before it is left out.
+- A visit's class, wait, chance and price are its own item's. The chance is worked out at the class's learned rates, and the price at its pricing rates and its worth.
+- A visit is `:overdue` just when its item is past its gap, and `:at_max_gap` just when it's at it. It's `:ahead_of_gap` just when the item is short of its gap, and has no later visit booked in time.
+
+**Reports and statuses**
+- Planning a round changes no class's observations and no item's last visit.
+- A report adds one observation, to its item's own class, or none if it's the item's first. That records how the item was left, its whole wait and how it was found.
+- A report is refused only for an unknown item or for a second visit in one round, and then changes nothing.
+- The statuses cover every class and every item. A class's rates are fitted to all of its observations so far, and an item's chance is worked out at its own class's learned rates.
+
+**Checked at run time,** with a panic if the check fails. That none does is only tested.
+- Setup checks that its timetable gives every item a turn as often as its gap needs. The proofs that gaps are kept rest on that check.
+- Each round checks that every price is a number of at least 0, and that an item whose booking comes up has a gap.
 
 **Only tested:**
-- That setup refuses the right gaps. Its search is compared with an exhaustive one on small sets.
+- That setup accepts gaps that can be met, and which error a refusal gives. Its search is compared with an exhaustive one on small sets.
 - Which items are visited ahead of their gaps, and how far ahead.
-- That the price is the Whittle index, which is compared with value iteration.
-- The learned rates and the chances of being good, on simulated items.
+- That the formula for the price gives the Whittle index. It's compared with value iteration at short waits, and with the earnings of fixed plans at long ones.
+- The formulas for the default guess, the learned and pricing rates, and the chance of being good. The last three are tried on simulated items.
