@@ -71,7 +71,7 @@ demo/main.stet looks after 24 simulated machines, and compares the result with t
 - **A planner lives in memory, and its items are fixed.** To carry what it learned into a new one, give its `pricing_rates` as the guesses.
 
 ## What's proved
-These hold for every call that returns. That no call panics is only tested.
+These hold for every call that returns, and they assume that the formulas for rates, chances and prices return too. That nothing panics is only tested.
 
 **Setup**
 - It refuses every repeated name, and every number that's out of range. It refuses nothing else except for its gaps, so a valid setup with no gaps is always accepted.
