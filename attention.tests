@@ -205,6 +205,17 @@ test "an early visit that wasn't made still goes ahead of the priced ones" {
   expect visit_all(edit planner) == [("0", :at_max_gap)]
 }
 
+test "an item that can't be reached doesn't take the last visit that would keep another's gap" {
+  var planner = Planner([gapped([2, 3])], 1)
+  for _ in 1..=2 { expect names_in(planner.next_round()) == ["0"] }
+  expect visit_all(edit planner) == [("1", :at_max_gap)]
+  expect reasons_in(planner.next_round()) == [("0", :overdue)]
+  expect reasons_in(planner.next_round()) == [("1", :ahead_of_gap)]
+
+  // It's item 0's turn, but its gap is already broken.
+  expect visit_all(edit planner) == [("1", :at_max_gap)]
+}
+
 test "a visit reads as a line with its reason" {
   var planner = Planner([gapped([1])], 1)
   expect "{planner.next_round()[0]}"
