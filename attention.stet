@@ -282,6 +282,19 @@ pub fn Planner.next_round(edit self) -> List<Visit> {
     }
   }
 
+  // Whatever was missed, an item at its gap is left out only for items that are at theirs, or that
+  // were on schedule and need this visit to stay so.
+  claim every item in @items {
+    if item.is_at_gap(@round()) and not is_listed(item, result) {
+      every position, other in @items {
+        if is_listed(other, result) {
+          other.is_at_gap(@round())
+            or ((old self).is_on_schedule(position) and not @is_on_schedule(position))
+        }
+      }
+    }
+  }
+
   // Listing an item, or passing it over, is no observation of it.
   claim identical(@items, old @items) and @classes.size == old @classes.size
   claim every index, class in @classes {
@@ -363,6 +376,11 @@ spec fn is_listed(item: ItemState, visits: [Visit]) -> Bool {
 spec fn ItemState.is_within_gap(self, round: Int) -> Bool {
   gap = @gap else return true
   round - (@last_visit?.round else 0) <= gap
+}
+
+// Whether this is the last round in which a visit would be soon enough.
+spec fn ItemState.is_at_gap(self, round: Int) -> Bool {
+  @gap is some(gap) and round - (@last_visit?.round else 0) == gap
 }
 
 spec fn is_true_reason(visit: Visit, gap: Gap?, is_on_schedule: Bool) -> Bool {
