@@ -15,7 +15,7 @@ pub type Reason =
 pub data Candidate {
   // Why it would be listed, if it were.
   reason: Reason,
-  // A gap, its own or another item's, depends on this item being listed now.
+  // The diary has kept one of this round's visits for it, and its next would be too late.
   is_booked: Bool,
   price: Price,
   waited: Int,
@@ -50,6 +50,28 @@ pub spec fn outranks(candidates: [Candidate], first: Int, second: Int) -> Bool {
 
 spec fn is_at_gap(reason: Reason) -> Bool { reason is :overdue | :at_max_gap }
 
+// Who gets a visit when there are too few, lowest first. A gap that can still be kept comes before
+// one that's broken. Overdue items keep their turns among themselves, or one that can't be reached
+// could shut the others out for ever.
+fn precedence(candidate: Candidate) -> Int {
+  match (candidate.reason, candidate.is_booked) {
+    (:at_max_gap, true) | (:ahead_of_gap, true) => 0
+    (:at_max_gap, false) => 1
+    (:overdue, true) => 2
+    else => 3
+  }
+}
+
+fn is_chosen_before(a: Candidate, b: Candidate) -> Bool {
+  if precedence(a) != precedence(b) { return precedence(a) < precedence(b) }
+  comes_before(a, b)
+}
+
+// Whether a candidate has missed no visit, and its gap depends on this one.
+pub spec fn is_promised(candidate: Candidate) -> Bool {
+  candidate.is_booked and candidate.reason is :at_max_gap | :ahead_of_gap
+}
+
 // Returns the positions of the chosen candidates, in the order that they should be visited.
 pub fn choose(candidates: [Candidate], limit: Int) -> List<Int> {
   proved require candidates.count(candidate => candidate.is_booked) <= limit
@@ -58,59 +80,56 @@ pub fn choose(candidates: [Candidate], limit: Int) -> List<Int> {
   claim result.all_distinct(position => position)
   claim every position in result { 0 <= position < candidates.size }
   claim every position, candidate in candidates {
-    if candidate.is_booked { result.has(position) }
+    if is_promised(candidate) { result.has(position) }
   }
 
   claim every later in 0..result.size {
     every earlier in 0..later { not outranks(candidates, result[later], result[earlier]) }
   }
 
-  // Only a booking can take the place of a candidate that outranks it.
   claim every position in 0..candidates.size {
     every chosen in result {
-      result.has(position)
-        or candidates[chosen].is_booked
-        or not outranks(candidates, position, chosen)
+      result.has(position) or may_displace(candidates, chosen, position)
     }
   }
 
-  ranked = candidates.sorted_indexes(comes_before)
-  var unbooked_room = limit - candidates.count(candidate => candidate.is_booked)
-  var listed = List<Int>()
-  for rank, position in ranked {
-    invariant unbooked_room >= 0
-    invariant listed.size
-        + unbooked_room
-        + ranked[rank..].count(ahead => candidates[ahead].is_booked)
-      == limit
-    invariant listed.size <= rank and (unbooked_room == 0 or listed.size == rank)
-    invariant every chosen in listed { ranked[..rank].has(chosen) }
-    invariant listed.all_distinct(chosen => chosen)
-    invariant every passed in ranked[..rank] {
-      listed.has(passed) or (unbooked_room == 0 and not candidates[passed].is_booked)
-    }
-
-    invariant every later in 0..listed.size {
-      every earlier in 0..later { not outranks(candidates, listed[later], listed[earlier]) }
-    }
-
-    invariant every passed in ranked[..rank] {
-      every chosen in listed {
-        listed.has(passed)
-          or candidates[chosen].is_booked
-          or not outranks(candidates, passed, chosen)
-      }
-    }
-
-    // Without this step, the last invariant takes a long search.
-    prove every chosen in listed { not outranks(candidates, position, chosen) }
-    if candidates[position].is_booked {
-      listed.push(position)
-    } else if unbooked_room > 0 {
-      listed.push(position)
-      unbooked_room -= 1
-    }
+  ranked = candidates.sorted_indexes(is_chosen_before)
+  prove ranked.count(position => candidates[position].is_booked) <= limit
+  prove every rank, position in ranked {
+    if is_promised(candidates[position]) { rank < limit }
+  } by {
+    prove every ahead in ranked[..rank + 1] { candidates[ahead].is_booked }
+    prove ranked[..rank + 1].count(ahead => candidates[ahead].is_booked) == rank + 1
   }
+
+  var listed = copy ranked.first_items(limit)
+
+  // Without this step, the last claim takes a long search.
+  prove every later in 0..ranked.size {
+    every earlier in 0..later { may_displace(candidates, ranked[earlier], ranked[later]) }
+  }
+
+  listed.sort_with((a, b) => {
+    comes_before(candidates[a], candidates[b])
+      or (a < b and not comes_before(candidates[b], candidates[a]))
+  })
 
   listed
+}
+
+// Whether the candidate at `chosen` may be listed while the one at `left_out` isn't.
+pub spec fn may_displace(candidates: [Candidate], chosen: Int, left_out: Int) -> Bool {
+  winner = candidates.get(chosen) else return false
+  loser = candidates.get(left_out) else return false
+  if is_promised(winner) { return true }
+  if (winner.reason is :at_max_gap) != (loser.reason is :at_max_gap) {
+    return winner.reason is :at_max_gap
+  }
+
+  if has_overdue_turn(winner) != has_overdue_turn(loser) { return has_overdue_turn(winner) }
+  not outranks(candidates, left_out, chosen)
+}
+
+spec fn has_overdue_turn(candidate: Candidate) -> Bool {
+  candidate.is_booked and candidate.reason is :overdue
 }

@@ -27,3 +27,11 @@ test "an overdue item takes the place of a higher price, but not of a booking" {
   expect choose([priced(9.0), booked, overdue], 2) == [2, 1]
   expect choose([priced(9.0), booked, overdue], 1) == [1]
 }
+
+test "an overdue item's turn gives way to an item at its gap, but not to another overdue one" {
+  has_turn = Candidate { ..priced(5.0), is_booked: true, reason: :overdue }
+  overdue = Candidate { ..priced(9.0), reason: :overdue }
+  at_gap = Candidate { ..priced(0.1), reason: :at_max_gap }
+  expect choose([has_turn, overdue, at_gap], 1) == [2]
+  expect choose([has_turn, overdue, at_gap], 2) == [0, 2]
+}

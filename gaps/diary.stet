@@ -74,7 +74,7 @@ pub spec fn Diary.is_booked_by(self, item: Int, deadline: Int) -> Bool {
 
 pub fn Diary.next_booking(self, item: Int) -> Int? { @bookings[item]?.round }
 
-// Moves on one round, and says of each item whether it has to be listed in that one. An item's
+// Moves on one round, and says of each item whether it's due a visit in that one. An item's
 // deadline is the last round in which a visit would keep its gap.
 pub fn Diary.advance(edit self, deadlines: [Int?]) -> List<Bool> {
   require deadlines.size == @bookings.size
@@ -90,10 +90,12 @@ pub fn Diary.advance(edit self, deadlines: [Int?]) -> List<Bool> {
     }
   }
 
-  // An item is due only if its next booking would be too late.
+  // An item is due only if it was booked for this round, and its next booking would be too late.
   claim every item, is_due in result {
     if is_due {
-      deadlines[item] is some(last) and not @is_booked_by(item, last)
+      (old self).is_booked_by(item, @today)
+        and deadlines[item] is some(last)
+        and not @is_booked_by(item, last)
     }
   }
 
