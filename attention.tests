@@ -253,6 +253,15 @@ test "gaps that only an irregular order can meet are kept" {
   expect planner.item_statuses().all((name, item) => name == "a" or item.waited < 8)
 }
 
+test "a few short gaps are accepted beside many long ones, and all are kept" {
+  // These need 74% of the visits.
+  gaps = [3, 5, 5].list() + List.filled(20, 2000)
+  var planner = Planner([pumps(["a"]), gapped(gaps)], 1)
+  for _ in 0..4500 { expect visit_all(edit planner)[0].1 != :overdue }
+  statuses = planner.item_statuses()
+  for item, gap in gaps { expect statuses["{item}"].waited < gap }
+}
+
 fn random_classes(edit rng: random.Rng) -> List<Class> {
   longest = 1 << rng.between(1, 5)
   List.filled_by(rng.between(1, 3), class => Class {
