@@ -39,3 +39,25 @@ test "random gaps that need 85% of the visits are accepted" {
     expect_sound(timetable_for(gaps, limit), gaps, limit, 50)
   }
 }
+
+// With one visit a round, any gaps that need up to 5/6 of the visits can be met. See Kawamura,
+// "Proof of the Density Threshold Conjecture for Pinwheel Scheduling" (2024).
+test "short gaps beside long ones are accepted, if they need 80% of the visits" {
+  set_time_limit(120s)
+  limit = each(1, 2)
+  short = each(5, 9, 24)
+  long = each(50, 400, 3200)
+  for seed in 0..20 {
+    var rng = random.new(seed), gaps = List<Gap?>(), room = 0.8 * F64(limit)
+    for (low, high) in [(2, short), (long, 4 * long)] {
+      for _ in 0..100 {
+        gap = rng.between(low, high)
+        if 1.0 / F64(gap) > room { continue }
+        room -= 1.0 / F64(gap)
+        gaps.push(gap)
+      }
+    }
+
+    expect_sound(timetable_for(gaps, limit), gaps, limit, 300)
+  }
+}
