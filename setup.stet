@@ -1,5 +1,6 @@
 // What the user says about their items, and the ways in which that can be refused.
 import ./gaps/packing
+import ./gaps/pooling
 import ./gaps/search
 import ./gaps/timetable { Gap, Timetable, end_of_time }
 import ./model/drift { Rates }
@@ -172,7 +173,7 @@ fn find_timetable(gaps: [Gap?], limit: Int) -> Timetable fails SetupError {
   match search.search(gaps, limit) {
     :found(found) => found
     :impossible => fail :gaps_collide
-    :undecided => fail :gaps_too_tight
+    :undecided => pooling.pool(gaps, limit) else fail :gaps_too_tight
   }
 }
 

@@ -56,14 +56,23 @@ fn doubled_up_to(base: Gap, gap: Gap) -> Gap {
   period
 }
 
-// Seats the shortest gaps first, since they have the fewest beats to choose from.
 fn pack_greedily(gaps: [Gap?], limit: Int) -> Timetable? {
   require limit >= 1
 
   claim if result is some(packed) { packed.fits(limit) }
   claim if gaps.all(gap => gap is none) { result is not none }
 
-  var packed = Timetable { seats: gaps.map(_ => none), vacancies: [], idle_lanes: limit }
+  pack_into(Timetable { seats: gaps.map(_ => none), vacancies: [], idle_lanes: limit }, gaps, limit)
+}
+
+// Gives each of these gaps a seat from a timetable's spare visits. It seats the shortest first,
+// since they have the fewest beats to choose from.
+internal fn pack_into(take packed: Timetable, gaps: [Gap?], limit: Int) -> Timetable? {
+  proved require packed.fits(limit)
+
+  claim if result is some(filled) { filled.fits(limit) }
+  claim if gaps.all(gap => gap is none) { result is not none }
+
   for item in gaps.sorted_indexes((a, b) => (a else 0) < (b else 0)) {
     // Seating an item only moves turns between the lanes, the vacancies and the seats.
     invariant packed.fits(limit)
