@@ -64,3 +64,15 @@ test "gaps that need half of the limit are always packed" (seed: Int, limit: Sma
 
   expect_packed(gaps, limit)
 }
+
+// Seating an item reads every vacancy, and so does finding a round's spare visits.
+test "a large fleet leaves few vacancies, however varied its gaps and however high the limit" {
+  set_time_limit(120s)
+  longest = each(10_000, 1_000_000, end_of_time)
+  limit = each(10, 5000)
+  var rng = random.new(1)
+  gaps = List.filled_by(20_000, _ => some(Gap(rng.between(1000, longest))))
+  packed = pack(gaps, limit) else panic("it should fit")
+  expect packed.vacancies.size < 1000
+  expect_sound(packed, gaps, limit, 10)
+}
