@@ -9,12 +9,21 @@ const roundings = 16
 // Rounding a gap down to this many bits adds at most 3% to its visits, so more would gain little.
 const most_leading_bits = 6
 
+// Each different gap can leave vacancies of its own, and seating an item reads them all. So with
+// more than this many, rounding them comes first.
+const most_exact_gaps = 512
+
 // It always succeeds if the gaps need at most half of the limit, and nearly always well above that.
 pub fn pack(gaps: [Gap?], limit: Int) -> Timetable? {
   require limit >= 1
 
   claim if result is some(packed) { packed.fits(limit) }
   claim if gaps.all(gap => gap is none) { result is not none }
+
+  is_varied = Set.of(gaps).size > most_exact_gaps
+  if is_varied and pack_greedily(rounded_to(most_leading_bits, gaps), limit) is some(packed) {
+    return packed
+  }
 
   if pack_greedily(gaps, limit) is some(packed) { return packed }
 
@@ -28,11 +37,14 @@ pub fn pack(gaps: [Gap?], limit: Int) -> Timetable? {
   // That loses over a quarter of the visits if the gaps are spread evenly over a doubling, as from
   // 200 to 400. Those do better as a few periods that share a large power of two.
   for bits in 2..=most_leading_bits {
-    rounded = gaps.map(gap => gap.map(rounds => leading_bits(rounds, bits)))
-    if pack_greedily(rounded, limit) is some(packed) { return packed }
+    if pack_greedily(rounded_to(bits, gaps), limit) is some(packed) { return packed }
   }
 
   none
+}
+
+fn rounded_to(bits: Int, gaps: [Gap?]) -> List<Gap?> {
+  gaps.map(gap => gap.map(rounds => leading_bits(rounds, bits)))
 }
 
 // Rounds a gap down to this many significant bits.

@@ -107,6 +107,7 @@ fn timetable_of(cycle: [Trial], gaps: [Gap?], visits: Int, limit: Int) -> Timeta
 
   claim result.fits(limit)
 
+  visited = cycle.map(trial => Set.of(trial.picks.map(pick => trial.by_urgency[pick])))
   var seats = List<Seat?>(), searched = 0
   for gap in gaps {
     // Each turn so far has a pick of its own.
@@ -118,7 +119,7 @@ fn timetable_of(cycle: [Trial], gaps: [Gap?], visits: Int, limit: Int) -> Timeta
     if gap is none {
       seats.push(none)
     } else {
-      seats.push(:irregular(pattern_of(cycle, searched)))
+      seats.push(:irregular(pattern_of(visited.map(items => items.has(searched)))))
       prove every round: RoundNumber {
         seats.count(seat => is_turn_of(seat, round))
           <= picked_in(cycle, round).count(item => item < searched + 1)
@@ -145,17 +146,16 @@ proof fn one_more_below(items: [Int], bound: Int) {
     <= items.count(item => item < bound + 1)
 }
 
-fn pattern_of(cycle: [Trial], item: Int) -> Pattern {
+fn pattern_of(has_turn: [Bool]) -> Pattern {
   claim every round: RoundNumber {
-    if result.waits[round % result.waits.size] == 0 { picked_in(cycle, round).has(item) }
+    if result.waits[round % result.waits.size] == 0 { has_turn[round % has_turn.size] }
   }
 
-  has_turn = cycle.map(trial => trial.picks.any(pick => trial.by_urgency[pick] == item))
-  var waits = List.filled(cycle.size, u8(0))
-  var next_turn = cycle.size + (has_turn.find(true) else panic("a cycle visits every item"))
-  for at in reverse 0..cycle.size {
-    invariant next_turn >= at and waits.size == cycle.size
-    invariant every later in at..cycle.size { waits[later] != 0 or has_turn[later] }
+  var waits = List.filled(has_turn.size, u8(0))
+  var next_turn = has_turn.size + (has_turn.find(true) else panic("a cycle visits every item"))
+  for at in reverse 0..has_turn.size {
+    invariant next_turn >= at and waits.size == has_turn.size
+    invariant every later in at..has_turn.size { waits[later] != 0 or has_turn[later] }
 
     if has_turn[at] { next_turn = at }
     waits[at] = u8(next_turn - at)
