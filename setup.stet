@@ -166,7 +166,7 @@ pub fn timetable_for(gaps: [Gap?], limit: Int) -> Timetable fails SetupError {
 
 fn find_timetable(gaps: [Gap?], limit: Int) -> Timetable fails SetupError {
   // The margin keeps rounding from refusing gaps that fill the limit exactly.
-  needed = visits_needed(gaps)
+  needed = timetable.visits_needed(gaps)
   if needed > F64(limit) * (1.0 + 1e-6) { fail :gaps_exceed_limit(needed) }
 
   if packing.pack(gaps, limit) is some(packed) { return packed }
@@ -175,16 +175,4 @@ fn find_timetable(gaps: [Gap?], limit: Int) -> Timetable fails SetupError {
     :impossible => fail :gaps_collide
     :undecided => pooling.pool(gaps, limit) else fail :gaps_too_tight
   }
-}
-
-// How many visits the gaps need in an average round.
-fn visits_needed(gaps: [Gap?]) -> F64 {
-  claim if gaps.all(gap => gap is none) { result == 0.0 }
-
-  var needed = 0.0
-  for gap in gaps {
-    if gap is some(rounds) { needed += 1.0 / F64(rounds) }
-  }
-
-  needed
 }

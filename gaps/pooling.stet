@@ -18,7 +18,9 @@ pub fn pool(gaps: [Gap?], limit: Int) -> Timetable? {
   for boundary in boundaries {
     long = gaps.map(gap => if (gap else 0) > boundary { gap } else { none })
     if long == tried { continue }
+    needed = timetable.visits_needed(long)
     for stand_in_gap in stand_in_gaps {
+      if needed > 1.0 / F64(stand_in_gap) { break }
       if with_stand_in(gaps, long, stand_in_gap, limit) is some(found) { return found }
     }
 

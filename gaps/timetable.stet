@@ -96,3 +96,15 @@ pub spec fn Timetable.visits_in(self, round: RoundNumber) -> Int {
 pub spec fn Timetable.fits(self, limit: Int) -> Bool {
   @idle_lanes >= 0 and every round: RoundNumber { @visits_in(round) <= limit }
 }
+
+// How many visits the gaps need in an average round.
+pub fn visits_needed(gaps: [Gap?]) -> F64 {
+  claim if gaps.all(gap => gap is none) { result == 0.0 }
+
+  var needed = 0.0
+  for gap in gaps {
+    if gap is some(rounds) { needed += 1.0 / F64(rounds) }
+  }
+
+  needed
+}
