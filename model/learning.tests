@@ -83,6 +83,20 @@ test "a guess of almost no weight gives way to the findings" {
   expect evidence.likeliest_rates().chance_changed(previous).is_near(0.7, 1e-4)
 }
 
+test "a light guess doesn't keep a fast recovery from being learned" {
+  var evidence = Evidence(Rates { decay: 1e-4, recovery: 1e-4 }, 0.001)
+  previous = Sighting { left: :bad, age: 2 }
+  for i in 0..256 {
+    evidence.add(previous, if i < 252 { :good } else { :bad })
+  }
+
+  for i in 0..5 {
+    evidence.add(Sighting { left: :good, age: 100 }, if i < 4 { :good } else { :bad })
+  }
+
+  expect evidence.likeliest_rates().chance_changed(previous).is_near(252.0 / 256.0, 0.01)
+}
+
 test "no rates on a grid are likelier than those that are found" (seed: Int) {
   var rng = random.new(seed)
   grid = List.filled_by(41, i => 1.0 / (1.0 + (10.0 - 0.35 * F64(i)).exp()))
