@@ -111,6 +111,37 @@ test "no rates on a grid are likelier than those that are found" (seed: Int) {
   }
 }
 
+// The likelihood can have peaks that no start leads to, so this asks only for the top of one.
+test "whatever the guess, no nearby rates are much likelier than those that are found" {
+  set_time_limit(120s)
+  weight = each(1e-30, 1e-3, 1.0, 1000.0)
+  guessed = [0.0, 1e-4, 0.01, 0.1, 0.5, 1.0]
+  for seed in 0..500 {
+    var rng = random.new(seed)
+    guess = Rates { decay: guessed[rng.below(6)], recovery: guessed[rng.below(6)] }
+    truth = Rates { decay: 0.001.pow(rng.float()), recovery: 0.001.pow(rng.float()) }
+    var evidence = Evidence(guess, weight)
+    for _ in 0..rng.between(1, 5) {
+      age = rng.between(1, 1 << rng.below(10))
+      previous = Sighting { left: if rng.chance(0.75) { :good } else { :bad }, age }
+      chance = drift.chance_good(truth, previous)
+      for _ in 0..1 << rng.below(10) {
+        evidence.add(previous, if rng.chance(chance) { :good } else { :bad })
+      }
+    }
+
+    found = evidence.fit(evidence.likeliest_rates())
+    for _ in 0..50 {
+      nearby = Rates {
+        decay: moved(found.rates.decay, rng.float() - 0.5),
+        recovery: moved(found.rates.recovery, rng.float() - 0.5),
+      }
+
+      expect evidence.fit(nearby).log_likelihood <= found.log_likelihood + 0.1
+    }
+  }
+}
+
 test "leaning settles what the findings leave open" {
   // Repairs that are all equally far apart can't tell a rare fault from one that soon clears.
   truth = Rates { decay: 0.005, recovery: rate_margin }
