@@ -104,6 +104,8 @@ fn Evidence.fit(self, rates: Rates) -> Fit {
 // A direction or a move, in the log-odds of each rate, which treat all sizes of rate alike.
 data Step { decay: F64, recovery: F64 }
 
+fn Step.length(self) -> F64 { @decay.hypot(@recovery) }
+
 // A climb usually takes about ten steps. These only bound the work on one that doesn't settle.
 const max_steps = 200
 const max_halvings = 20
@@ -120,18 +122,18 @@ fn Evidence.climb(self, start: Rates) -> Fit {
 }
 
 fn Evidence.better_fit(self, current: Fit) -> Fit? {
-  step = @scoring_step(current.rates)
-  length = max(step.decay.abs(), step.recovery.abs())
-  var scale = min(1.0, longest_step / length)
+  terrain = @terrain_at(current.rates)
+  var reach = longest_step
   for _ in 0..max_halvings {
-    if scale * length < shortest_step { break }
+    step = terrain.step_within(reach)
+    if step.length() < shortest_step { break }
     next = @fit(Rates {
-      decay: moved(current.rates.decay, scale * step.decay),
-      recovery: moved(current.rates.recovery, scale * step.recovery),
+      decay: moved(current.rates.decay, step.decay),
+      recovery: moved(current.rates.recovery, step.recovery),
     })
 
     if next.log_likelihood > current.log_likelihood { return next }
-    scale /= 2.0
+    reach = step.length() / 2.0
   }
 
   none
@@ -142,9 +144,11 @@ fn moved(rate: F64, log_odds: F64) -> F64 {
   off_the_ends(raised / (raised + (1.0 - rate)))
 }
 
-// Fisher scoring: Newton's step, with the expected curvature in place of the actual one, so that it
-// always points uphill.
-fn Evidence.scoring_step(self, rates: Rates) -> Step {
+// The likelihood's slope and curvature at some rates. As in Fisher scoring, it's the expected
+// curvature and not the actual one, so that Newton's step always points uphill.
+data Terrain { uphill: Step, decay_curve: F64, recovery_curve: F64, shared_curve: F64 }
+
+fn Evidence.terrain_at(self, rates: Rates) -> Terrain {
   var uphill = Step { decay: 0.0, recovery: 0.0 }
   var decay_curve = 0.0, recovery_curve = 0.0, shared_curve = 0.0
   for previous, tally in @tallies {
@@ -174,10 +178,23 @@ fn Evidence.scoring_step(self, rates: Rates) -> Step {
   // Visits that are all equally far apart can't tell the two rates apart. With a guess of almost no
   // weight, the determinant would then be lost in rounding.
   shared_curve *= 1.0 - 1e-9
-  determinant = decay_curve * recovery_curve - shared_curve * shared_curve
+  Terrain { uphill, decay_curve, recovery_curve, shared_curve }
+}
+
+// A step that's too long is damped, as in Levenberg's method, and not scaled down. It's long in the
+// direction that the findings say least about, so scaling it would stall the one that matters.
+fn Terrain.step_within(self, reach: F64) -> Step {
+  newton = @damped_step(0.0)
+  if newton.length() <= reach { newton } else { @damped_step(@uphill.length() / reach) }
+}
+
+fn Terrain.damped_step(self, damping: F64) -> Step {
+  decay_curve = @decay_curve + damping
+  recovery_curve = @recovery_curve + damping
+  determinant = decay_curve * recovery_curve - @shared_curve * @shared_curve
   Step {
-    decay: (recovery_curve * uphill.decay - shared_curve * uphill.recovery) / determinant,
-    recovery: (decay_curve * uphill.recovery - shared_curve * uphill.decay) / determinant,
+    decay: (recovery_curve * @uphill.decay - @shared_curve * @uphill.recovery) / determinant,
+    recovery: (decay_curve * @uphill.recovery - @shared_curve * @uphill.decay) / determinant,
   }
 }
 
