@@ -63,11 +63,13 @@ demo/main.stet looks after 24 simulated machines, and compares the result with t
 | `:high_price` | No gap needs this visit, and the item has one of the highest prices. |
 
 ## What to expect
-- **Very tight gaps may be refused though they could be met.** `:gaps_exceed_limit` and `:gaps_collide` mean that they're impossible, and `:gaps_too_tight` that no timetable was found. In trials, every random set that needed up to 80% of the visits was accepted, and all but one in 3,800 at 85%.
+- **Tight gaps may be refused though they could be met.** `:gaps_exceed_limit` and `:gaps_collide` mean that they're impossible, and `:gaps_too_tight` that no timetable was found. In trials, every random set that needed up to 80% of the visits was accepted. At 85%, the hardest kind was a few short gaps among long ones, with one visit a round, and 7% of those were refused. Some of them are impossible.
 - **A repaired class's rates can be rough.** Repairs at a steady pace hardly tell a rare fault from one that soon clears, so the chance of being good is reliable only at about the waits that were seen. If your machines never mend themselves, say so in the guess.
+- **A class is learned only from items that are visited twice.** A large class of dead channels is tried to its last item before the planner gives up on it, unless you give it a guess.
+- **An item that can't be reached or mended may take a visit in every round.** The planner expects the next visit to work. To drop the item, make a new planner.
 - **If you're unsure of a guess, leave it out.** One that's far too fast says that repairs don't last, so the class may get no visits to correct it, unless its items have gaps.
-- **Learning has a cost.** In simulated fleets with no guesses, uptime ran from 1.5 points below that of taking the machines in turn to 6 points above. It was within 4 points of a planner that knew the rates.
-- **A round** takes about 10 ms for 100,000 items, and 60 ms for a million. Setting up a million gaps takes a few seconds.
+- **Learning has a cost.** In simulated fleets with no guesses, uptime ran from 1.5 points below that of taking the machines in turn to 6 points above. It was usually within 4 points of a planner that knew the rates. The worst was 11 points, for two machines that flip in most rounds, since visits in every second round don't show that.
+- **A round** takes about 10 ms for 100,000 items at first, and 60 ms for a million. It slows as the waits get more varied, since a class with a new report is fitted again to every different wait that it has seen. With ten classes and gaps of up to 400, those reach about 50 ms and 500 ms. Setting up a million gaps takes about a second, or ten if they need nearly all the visits.
 - **A planner lives in memory, and its items are fixed.** To carry what it learned into a new one, give its `pricing_rates` as the guesses.
 
 ## What's proved
@@ -82,6 +84,7 @@ These hold for every call that returns, and they assume that the formulas for ra
 - It lists exactly as many items as the visit limit, or all of them if there are fewer, and none twice.
 - An item is listed before its maximum gap runs out, counting from setup or from its last reported visit. If you make the listed visits, no gap is broken, however long the run.
 - Items at or past their gaps come first, then those that are early for a gap, and then the rest. Within each of those, a higher price comes first, then a longer wait, and then the item that was given first.
+- Even after missed visits, an item that has waited for exactly its gap is left out only for items that have waited for exactly theirs, or that have just come due for an early visit. It's never left out for an overdue one.
 - No item is listed for its price while one that would come before it is left out.
 - A visit's class, wait, chance and price are its own item's. The chance is worked out at the class's learned rates, and the price at its pricing rates and its worth.
 - A visit is `:overdue` just when its item is past its gap, and `:at_max_gap` just when it's at it. It's `:ahead_of_gap` just when the item is short of its gap, and has no later visit booked in time.
@@ -100,4 +103,4 @@ These hold for every call that returns, and they assume that the formulas for ra
 - That setup accepts gaps that can be met, and which error a refusal gives. Its search is compared with an exhaustive one on small sets.
 - Which items are visited ahead of their gaps, and how far ahead.
 - That the formula for the price gives the Whittle index. It's compared with value iteration at short waits, and with the earnings of fixed plans at long ones.
-- The formulas for the default guess, the learned and pricing rates, and the chance of being good. The last three are tried on simulated items.
+- The formulas for the default guess, the learned and pricing rates, and the chance of being good. The last three are tried on simulated items. The fit climbs from three starts, and now and then misses rates that are slightly likelier.
