@@ -123,8 +123,6 @@ fn timetable_of(cycle: [Trial], gaps: [Gap?], visits: Int, limit: Int) -> Timeta
       prove every round: RoundNumber {
         seats.count(seat => is_turn_of(seat, round))
           <= picked_in(cycle, round).count(item => item < searched + 1)
-      } by {
-        one_more_below(picked_in(cycle, round), searched)
       }
 
       searched += 1
@@ -141,11 +139,6 @@ spec fn picked_in(cycle: [Trial], round: RoundNumber) -> [Int] {
   trial.picks.map(pick => trial.by_urgency.get(pick) else 0)
 }
 
-proof fn one_more_below(items: [Int], bound: Int) {
-  claim items.count(item => item < bound) + Int(items.has(bound))
-    <= items.count(item => item < bound + 1)
-}
-
 fn pattern_of(has_turn: [Bool]) -> Pattern {
   claim every round: RoundNumber {
     if result.waits[round % result.waits.size] == 0 { has_turn[round % has_turn.size] }
@@ -155,7 +148,6 @@ fn pattern_of(has_turn: [Bool]) -> Pattern {
   var next_turn = has_turn.size + (has_turn.find(true) else panic("a cycle visits every item"))
   for at in reverse 0..has_turn.size {
     invariant next_turn >= at and waits.size == has_turn.size
-    invariant every later in at..has_turn.size { waits[later] != 0 or has_turn[later] }
 
     if has_turn[at] { next_turn = at }
     waits[at] = u8(next_turn - at)
