@@ -1,0 +1,47 @@
+// Who gets a visit when missed ones leave a round with too few, and what that can cost.
+import attention { Class, Item, Planner, Reason }
+
+// Items named a, b, c and so on, whose prices are always 0.
+fn with_gaps(gaps: [Int], limit: Int = 1) -> Planner {
+  items = List.filled_by(gaps.size, i => Item { name: "abcdefgh"[i..i + 1], max_gap: gaps[i] })
+  Planner([Class { name: "pumps", purpose: :repair, items, worth: 0.0 }], limit)
+}
+
+// Plans a round, and makes all of its visits but the missed ones.
+fn play(edit planner: Planner, missed: [Str] = []) -> List<(Text, Reason)> {
+  visits = planner.next_round()
+  for visit in visits {
+    if not missed.has(visit.item.name) { planner.report(visit.item.name, :good) }
+  }
+
+  visits.map(visit => (visit.item.name, visit.reason))
+}
+
+test "an item at its gap goes before one with time left, which then waits for room" {
+  var planner = with_gaps([2, 6, 8])
+  expect play(edit planner) == [("a", :high_price)]
+  expect play(edit planner, missed: ["a"]) == [("a", :ahead_of_gap)]
+  expect play(edit planner) == [("a", :at_max_gap)]
+
+  // c has been due since the last round, but it has four rounds left, and a has one.
+  expect play(edit planner) == [("a", :ahead_of_gap)]
+  expect play(edit planner) == [("b", :ahead_of_gap)]
+  expect play(edit planner) == [("a", :at_max_gap)]
+  expect play(edit planner) == [("c", :ahead_of_gap)]
+}
+
+test "an item that's crowded out of its early visit is listed at its gap" {
+  var planner = with_gaps([3, 3])
+  expect play(edit planner) == [("a", :high_price)]
+  expect play(edit planner, missed: ["b"]) == [("b", :ahead_of_gap)]
+  expect play(edit planner) == [("b", :at_max_gap)]
+  expect play(edit planner) == [("a", :at_max_gap)]
+}
+
+test "items at their gaps take all of a round's visits before an early one gets any" {
+  var planner = with_gaps([2, 2, 2, 4], limit: 2)
+  expect play(edit planner) == [("b", :ahead_of_gap), ("a", :high_price)]
+  expect play(edit planner, missed: ["a", "c"]) == [("c", :at_max_gap), ("a", :ahead_of_gap)]
+  expect play(edit planner) == [("a", :at_max_gap), ("b", :at_max_gap)]
+  expect play(edit planner) == [("d", :at_max_gap), ("a", :ahead_of_gap)]
+}
