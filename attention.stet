@@ -282,15 +282,11 @@ pub fn Planner.next_round(edit self) -> List<Visit> {
     }
   }
 
-  // Whatever was missed, an item at its gap is left out only for items that are at theirs, or that
-  // were on schedule and need this visit to stay so.
+  // Whatever was missed, an item at its gap is left out only if the whole list is of such items.
   claim every item in @items {
     if item.is_at_gap(@round()) and not is_listed(item, result) {
-      every position, other in @items {
-        if is_listed(other, result) {
-          other.is_at_gap(@round())
-            or ((old self).is_on_schedule(position) and not @is_on_schedule(position))
-        }
+      every other in @items {
+        if is_listed(other, result) { other.is_at_gap(@round()) }
       }
     }
   }
