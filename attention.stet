@@ -95,6 +95,13 @@ pub type Planner {
   }
   claim @diary.timetable.fits(@visit_limit)
   claim every item in @items { 0 <= (item.last_visit?.round else 0) <= @diary.today }
+  // An item that was listed for its gap doesn't come due again until that gap has run out.
+  claim every position, item in @items {
+    if item.was_listed_for_gap {
+      item.gap is some(gap)
+        and not @diary.is_booked_by(position, (item.last_visit?.round else 0) + gap)
+    }
+  }
   // Nothing changes what the user said about a class.
   claim every method { have_same_settings(@classes, old @classes) }
 
@@ -117,7 +124,15 @@ type ClassState {
   // What's kept is never out of date.
   claim if @fitted is some(status) { identical(status, fit(@evidence, @purpose, @reports)) }
 
-type ItemState { name: Text, class: Int, gap: Gap?, last_visit: LastVisit? = none }
+type ItemState {
+  name: Text,
+  class: Int,
+  gap: Gap?,
+  last_visit: LastVisit? = none,
+  // Whether it has been listed for its gap during this wait.
+  was_listed_for_gap: Bool = false,
+}
+
 type LastVisit { round: Int, left: Condition }
 
 pub fn Planner.new(classes: [Class], visit_limit: Int) -> Planner fails SetupError {
@@ -210,6 +225,7 @@ spec fn are_as_given(states: [ItemState], members: [setup.Member]) -> Bool {
     state.name == given.item.name
       and state.class == given.class
       and state.last_visit is none
+      and not state.was_listed_for_gap
       and if given.item.max_gap is some(asked) {
         state.gap is some(gap) and gap == min(asked, 1 << 60)
       } else {
@@ -275,12 +291,22 @@ pub fn Planner.next_round(edit self) -> List<Visit> {
     }
   }
 
-  // An item that's on schedule is listed before its gap runs out.
+  // An item that's on schedule is listed before its gap runs out, unless it's crowded out. Each one
+  // that is has given its visit to a different item, which was off schedule but still within its
+  // gap.
   claim every position, item in @items {
-    if (old self).is_on_schedule(position) {
-      item.is_within_gap(@round()) and (is_listed(item, result) or @is_on_schedule(position))
-    }
+    if (old self).is_on_schedule(position) { item.is_within_gap(@round()) }
   }
+
+  spec all = range_list(0, (old @items).size)
+  claim all.count(position => {
+    (old self).is_on_schedule(position)
+      and not @is_on_schedule(position)
+      and not is_listed(@items[position], result)
+  })
+    <= all.count(
+      position => (old self).is_at_risk(position) and is_listed(@items[position], result)
+    )
 
   // Whatever was missed, an item at its gap is left out only if the whole list is of such items.
   claim every item in @items {
@@ -291,8 +317,30 @@ pub fn Planner.next_round(edit self) -> List<Visit> {
     }
   }
 
-  // Listing an item, or passing it over, is no observation of it.
-  claim identical(@items, old @items) and @classes.size == old @classes.size
+  // Until it's first listed for its gap, an item that has come due gives way only to others that
+  // have too, and that have no more rounds left. It never gives way to an overdue one.
+  claim every position, item in old @items {
+    if not @is_on_schedule(position)
+        and item.is_within_gap(@round())
+        and not item.was_listed_for_gap
+        and not is_listed(item, result) {
+      every other in @items {
+        if is_listed(other, result) { other.is_within_gap(@round()) and other.runs_out_by(item) }
+      }
+    }
+  }
+
+  // Listing an item, or passing it over, is no observation of it. It's only noted if it's for a
+  // gap.
+  claim @items.size == old @items.size and @classes.size == old @classes.size
+  claim every position, was in old @items {
+    @items[position] == ItemState {
+      ..was,
+      was_listed_for_gap: was.was_listed_for_gap
+        or (is_listed(was, result) and not @is_on_schedule(position)),
+    }
+  }
+
   claim every index, class in @classes {
     identical(class.evidence, (old @classes)[index].evidence)
       and class.reports == (old @classes)[index].reports
@@ -307,6 +355,8 @@ pub fn Planner.next_round(edit self) -> List<Visit> {
     Candidate {
       reason: item.reason(round, @diary.next_booking(position)),
       is_booked: is_booked[position],
+      was_missed: item.was_listed_for_gap,
+      deadline: item.deadline() else Int.max_value(),
       price: @classes[item.class].price(item.sighting(round)),
       waited: item.waited(round),
     }
@@ -352,16 +402,55 @@ pub fn Planner.next_round(edit self) -> List<Visit> {
     }
   }
 
+  prove every position, item in @items { is_listed(item, visits) == chosen.has(position) }
+  prove every position, candidate in candidates {
+    ranking.is_promised(candidate)
+        == ((old self).is_on_schedule(position) and not @is_on_schedule(position))
+      and ranking.is_behind(candidate) == (old self).is_at_risk(position)
+  }
+
+  for at, position in chosen {
+    invariant every other, was in old @items {
+      @items[other] == ItemState {
+        ..was,
+        was_listed_for_gap: was.was_listed_for_gap
+          or (chosen[..at].has(other) and candidates[other].reason is not :high_price),
+      }
+    }
+
+    if candidates[position].reason is not :high_price { @items[position].was_listed_for_gap = true }
+  }
+
+  prove every position, item in @items { is_listed(item, visits) == chosen.has(position) }
+  proof count_same(
+    all,
+    position => ranking.is_promised(candidates[position]) and not chosen.has(position),
+    position => (old self).is_on_schedule(position)
+      and not @is_on_schedule(position)
+      and not is_listed(@items[position], visits),
+  )
+  proof count_same(
+    all,
+    position => ranking.is_behind(candidates[position]) and chosen.has(position),
+    position => (old self).is_at_risk(position) and is_listed(@items[position], visits),
+  )
+
   visits
 }
 
-// Whether an item has no gap, or has a visit booked within it. Every item starts out so. It only
-// stops being so by being listed, and its report makes it so again. That's why no gap is broken
-// while the listed visits are made.
+// Whether an item has no gap, or has a visit booked within it. Every item starts out so. It stops
+// being so when it comes due, and its report makes it so again. If no item is at risk, all that
+// come due are listed. That's why no gap is broken while the listed visits are made.
 spec fn Planner.is_on_schedule(self, position: Int) -> Bool {
   item = @items.get(position) else return false
   gap = item.gap else return true
   @diary.is_booked_by(position, (item.last_visit?.round else 0) + gap)
+}
+
+// Whether an item is off schedule, though a visit in the next round would still keep its gap.
+spec fn Planner.is_at_risk(self, position: Int) -> Bool {
+  item = @items.get(position) else return false
+  not @is_on_schedule(position) and item.is_within_gap(@round() + 1)
 }
 
 spec fn is_listed(item: ItemState, visits: [Visit]) -> Bool {
@@ -377,6 +466,12 @@ spec fn ItemState.is_within_gap(self, round: Int) -> Bool {
 // Whether this is the last round in which a visit would be soon enough.
 spec fn ItemState.is_at_gap(self, round: Int) -> Bool {
   @gap is some(gap) and round - (@last_visit?.round else 0) == gap
+}
+
+// Whether this item's gap runs out no later than another's.
+spec fn ItemState.runs_out_by(self, other: ItemState) -> Bool {
+  gap = other.gap else return true
+  not @is_within_gap((other.last_visit?.round else 0) + gap + 1)
 }
 
 spec fn is_true_reason(visit: Visit, gap: Gap?, is_on_schedule: Bool) -> Bool {
@@ -431,6 +526,7 @@ pub fn Planner.report(edit self, name: Str, finding: Finding) fails ReportError 
           round: @round(),
           left: if finding is :left_bad { :bad } else { :good },
         },
+        was_listed_for_gap: false,
       }
     } else {
       @items[position] == item
@@ -481,6 +577,7 @@ pub fn Planner.report(edit self, name: Str, finding: Finding) fails ReportError 
 
   class.reports += 1
   item.last_visit = LastVisit { round, left: condition_left(finding) }
+  item.was_listed_for_gap = false
 }
 
 // Every class by its name, counting all the reports so far.

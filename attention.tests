@@ -275,10 +275,18 @@ fn random_classes(edit rng: random.Rng) -> List<Class> {
   })
 }
 
-// The caretaker makes some visits of its own, and never reaches the first item of class 0.
 test "a long run keeps every rule" (seed: Int, limit_over_one: u8) {
+  expect_rules_kept(seed, 1 + Int(limit_over_one) % 4)
+}
+
+test "a long run keeps every rule when a crowded-out visit takes an overdue item's turn" {
+  expect_rules_kept(589830, 4)
+}
+
+// The caretaker makes some visits of its own, and never reaches the first item of class 0. If that
+// item is listed early and again at its gap, the extra visit may cost one item one turn.
+fn expect_rules_kept(seed: Int, limit: Int) {
   var rng = random.new(seed)
-  limit = 1 + Int(limit_over_one) % 4
   classes = random_classes(edit rng)
   items = classes.flat_map(class => copy class.items)
   var planner = Planner(classes, limit) catch :gaps_exceed_limit(_)
@@ -289,11 +297,14 @@ test "a long run keeps every rule" (seed: Int, limit_over_one: u8) {
 
   var visited_at = Map.of(items, item => (item.name, 0))
   var listed_at = Map.of(items, item => (item.name, 0)), reports = 0
+  var was_early_visit_missed = false, turns_to_lose = 0
   for round in 1..=60 {
     visits = planner.next_round()
     listed = names_in(visits)
     expect listed.size == min(limit, items.size) and Set.of(listed).size == listed.size
     expect visits.is_sorted_by(visit => (max(Int(visit.reason), 1), -visit.price))
+    if reasons_in(visits).has(("0.0", :ahead_of_gap)) { was_early_visit_missed = true }
+    if reasons_in(visits).has(("0.0", :at_max_gap)) and was_early_visit_missed { turns_to_lose = 1 }
     for item in items {
       waited = round - visited_at[item.name]
       gap = item.max_gap else Int.max_value()
@@ -304,15 +315,18 @@ test "a long run keeps every rule" (seed: Int, limit_over_one: u8) {
         expect (visit.reason == :overdue) == (waited > gap)
       }
 
-      if item.name == "0.0" {
-        expect round - listed_at[item.name] < gap
-      } else if listed.has(item.name) or rng.chance(0.05) {
-        expect waited <= gap
+      unlisted_for = round - max(listed_at[item.name], visited_at[item.name])
+      expect unlisted_for / gap < 2
+      if unlisted_for == gap {
+        turns_to_lose -= 1
+        expect turns_to_lose == 0
+        expect visits.all(visit => visit.reason is :at_max_gap | :ahead_of_gap)
+      }
+
+      if item.name != "0.0" and (listed.has(item.name) or rng.chance(0.05)) {
         planner.report(item.name, Finding.all[rng.below(3)])
         visited_at[item.name] = round
         reports += 1
-      } else {
-        expect waited < gap
       }
     }
 

@@ -1,5 +1,7 @@
 // Chooses a round's list from what's known of each item.
 
+part proofs/crowding
+
 pub type Price = F64 where it >= 0.0
 
 // Why an item is on the list.
@@ -17,6 +19,10 @@ pub data Candidate {
   reason: Reason,
   // The diary has kept one of this round's visits for it, and its next would be too late.
   is_booked: Bool,
+  // It has been listed for its gap during this wait, and that visit wasn't reported.
+  was_missed: Bool,
+  // The last round in which a visit keeps its gap.
+  deadline: Int,
   price: Price,
   waited: Int,
 }
@@ -25,6 +31,10 @@ pub data Candidate {
 // of those, a higher price comes first, and then a longer wait.
 fn comes_before(a: Candidate, b: Candidate) -> Bool {
   if tier(a) != tier(b) { return tier(a) < tier(b) }
+  has_better_case(a, b)
+}
+
+fn has_better_case(a: Candidate, b: Candidate) -> Bool {
   if a.price != b.price { return a.price > b.price }
   a.waited > b.waited
 }
@@ -50,38 +60,51 @@ pub spec fn outranks(candidates: [Candidate], first: Int, second: Int) -> Bool {
 
 spec fn is_at_gap(reason: Reason) -> Bool { reason is :overdue | :at_max_gap }
 
-// Who gets a visit when there are too few, lowest first. A gap that can still be kept comes before
-// one that's broken. Overdue items keep their turns among themselves, or one that can't be reached
-// could shut the others out for ever.
-fn precedence(candidate: Candidate) -> Int {
-  match (candidate.reason, candidate.is_booked) {
-    (:at_max_gap, true) | (:ahead_of_gap, true) => 0
-    (:at_max_gap, false) => 1
-    (:overdue, true) => 2
-    else => 3
+// Who gets a visit when there are too few, from first to last. A gap that can still be kept comes
+// before one that's broken, unless it has time left and has had its chance. Overdue items keep
+// their turns among themselves, or one that can't be reached could shut the others out for ever.
+type Need = at_gap | at_gap_again | early | overdue_turn | overdue | early_again | priced
+
+fn need(candidate: Candidate) -> Need {
+  match candidate.reason {
+    :at_max_gap => if candidate.was_missed { :at_gap_again } else { :at_gap }
+    :ahead_of_gap => if candidate.was_missed { :early_again } else { :early }
+    :overdue => if candidate.is_booked { :overdue_turn } else { :overdue }
+    :high_price => :priced
   }
 }
 
 fn is_chosen_before(a: Candidate, b: Candidate) -> Bool {
-  if precedence(a) != precedence(b) { return precedence(a) < precedence(b) }
-  comes_before(a, b)
+  if need(a) != need(b) { return Int(need(a)) < Int(need(b)) }
+  if need(a) is :early and a.deadline != b.deadline { return a.deadline < b.deadline }
+  has_better_case(a, b)
 }
 
-// Whether a candidate has missed no visit, and its gap depends on this one.
+// Whether a candidate has just come due for a visit that would keep its gap.
 pub spec fn is_promised(candidate: Candidate) -> Bool {
   candidate.is_booked and candidate.reason is :at_max_gap | :ahead_of_gap
+}
+
+// Whether a candidate came due in an earlier round, and a visit would still keep its gap.
+pub spec fn is_behind(candidate: Candidate) -> Bool {
+  not candidate.is_booked and candidate.reason is :at_max_gap | :ahead_of_gap
 }
 
 // Returns the positions of the chosen candidates, in the order that they should be visited.
 pub fn choose(candidates: [Candidate], limit: Int) -> List<Int> {
   proved require candidates.count(candidate => candidate.is_booked) <= limit
+  proved require every candidate in candidates {
+    not (is_promised(candidate) and candidate.was_missed)
+  }
 
   claim result.size == min(limit, candidates.size)
   claim result.all_distinct(position => position)
   claim every position in result { 0 <= position < candidates.size }
-  claim every position, candidate in candidates {
-    if is_promised(candidate) { result.has(position) }
-  }
+
+  // Each promised visit that's given away goes to a different candidate that's behind.
+  spec all = range_list(0, candidates.size)
+  claim all.count(position => is_promised(candidates[position]) and not result.has(position))
+    <= all.count(position => is_behind(candidates[position]) and result.has(position))
 
   claim every later in 0..result.size {
     every earlier in 0..later { not outranks(candidates, result[later], result[earlier]) }
@@ -94,14 +117,6 @@ pub fn choose(candidates: [Candidate], limit: Int) -> List<Int> {
   }
 
   ranked = candidates.sorted_indexes(is_chosen_before)
-  prove ranked.count(position => candidates[position].is_booked) <= limit
-  prove every rank, position in ranked {
-    if is_promised(candidates[position]) { rank < limit }
-  } by {
-    prove every ahead in ranked[..rank + 1] { candidates[ahead].is_booked }
-    prove ranked[..rank + 1].count(ahead => candidates[ahead].is_booked) == rank + 1
-  }
-
   var listed = copy ranked.first_items(limit)
 
   // Without this step, the last claim takes a long search.
@@ -114,6 +129,7 @@ pub fn choose(candidates: [Candidate], limit: Int) -> List<Int> {
       or (a < b and not comes_before(candidates[b], candidates[a]))
   })
 
+  proof count_crowded_out(candidates, listed, limit)
   listed
 }
 
@@ -121,13 +137,25 @@ pub fn choose(candidates: [Candidate], limit: Int) -> List<Int> {
 pub spec fn may_displace(candidates: [Candidate], chosen: Int, left_out: Int) -> Bool {
   winner = candidates.get(chosen) else return false
   loser = candidates.get(left_out) else return false
-  if is_promised(winner) { return true }
   if (winner.reason is :at_max_gap) != (loser.reason is :at_max_gap) {
     return winner.reason is :at_max_gap
   }
 
+  if winner.reason is :at_max_gap and winner.was_missed != loser.was_missed {
+    return loser.was_missed
+  }
+
+  if is_due_early(winner) != is_due_early(loser) { return is_due_early(winner) }
+  if is_due_early(winner) and winner.deadline != loser.deadline {
+    return winner.deadline < loser.deadline
+  }
+
   if has_overdue_turn(winner) != has_overdue_turn(loser) { return has_overdue_turn(winner) }
   not outranks(candidates, left_out, chosen)
+}
+
+spec fn is_due_early(candidate: Candidate) -> Bool {
+  candidate.reason is :ahead_of_gap and not candidate.was_missed
 }
 
 spec fn has_overdue_turn(candidate: Candidate) -> Bool {

@@ -1,5 +1,12 @@
 fn priced(price: Price, waited: Int = 1) -> Candidate {
-  Candidate { reason: :high_price, is_booked: false, price, waited }
+  Candidate {
+    reason: :high_price,
+    is_booked: false,
+    was_missed: false,
+    deadline: 100,
+    price,
+    waited,
+  }
 }
 
 test "the highest prices are chosen, highest first" {
@@ -34,4 +41,29 @@ test "an overdue item's turn gives way to an item at its gap, but not to another
   at_gap = Candidate { ..priced(0.1), reason: :at_max_gap }
   expect choose([has_turn, overdue, at_gap], 1) == [2]
   expect choose([has_turn, overdue, at_gap], 2) == [0, 2]
+}
+
+test "as the limit rises, the visits go to each need in turn, whatever the prices" {
+  at_gap = Candidate { ..priced(0.0), reason: :at_max_gap, deadline: 10 }
+  early = Candidate { ..priced(0.0), reason: :ahead_of_gap, deadline: 12 }
+  overdue = Candidate { ..priced(0.0), reason: :overdue, deadline: 9 }
+  by_need = [
+    at_gap,
+    Candidate { ..at_gap, price: 1.0, was_missed: true },
+    Candidate { ..early, price: 2.0, deadline: 11 },
+    Candidate { ..early, price: 4.0 },
+    Candidate { ..early, price: 3.0, waited: 2 },
+    Candidate { ..early, price: 3.0 },
+    Candidate { ..overdue, price: 5.0, is_booked: true },
+    Candidate { ..overdue, price: 7.0, was_missed: true },
+    Candidate { ..overdue, price: 6.0, deadline: 8 },
+    // Once an early visit has been missed, the rounds that are left don't count.
+    Candidate { ..early, price: 9.0, was_missed: true },
+    Candidate { ..early, price: 8.0, was_missed: true, deadline: 11 },
+    priced(10.0),
+  ]
+
+  limit = each(1..=by_need.size)
+  chosen = choose(by_need.reversed(), limit).map(position => by_need.size - 1 - position)
+  expect chosen.sorted() == List.filled_by(limit, rank => rank)
 }

@@ -90,6 +90,11 @@ pub fn Diary.advance(edit self, deadlines: [Int?]) -> List<Bool> {
     }
   }
 
+  // Nor is one brought forward.
+  claim every item, deadline in deadlines {
+    if deadline is some(last) and @is_booked_by(item, last) { (old self).is_booked_by(item, last) }
+  }
+
   // An item is due only if it was booked for this round, and its next booking would be too late.
   claim every item, is_due in result {
     if is_due {

@@ -45,3 +45,31 @@ test "items at their gaps take all of a round's visits before an early one gets 
   expect play(edit planner) == [("a", :at_max_gap), ("b", :at_max_gap)]
   expect play(edit planner) == [("d", :at_max_gap), ("a", :ahead_of_gap)]
 }
+
+test "an early visit that was crowded out goes before an overdue item" {
+  var planner = with_gaps([3, 6, 7])
+  expect play(edit planner) == [("a", :high_price)]
+  expect play(edit planner) == [("b", :high_price)]
+  expect play(edit planner, missed: ["a"]) == [("a", :ahead_of_gap)]
+  expect play(edit planner, missed: ["a"]) == [("a", :at_max_gap)]
+  expect play(edit planner, missed: ["a"]) == [("c", :ahead_of_gap)]
+  expect play(edit planner, missed: ["a"]) == [("a", :overdue)]
+}
+
+test "of two items at their gaps, the one that hasn't had its chance goes first" {
+  var planner = with_gaps([2, 3])
+  expect play(edit planner) == [("a", :high_price)]
+  expect play(edit planner, missed: ["a"]) == [("a", :ahead_of_gap)]
+  expect play(edit planner) == [("b", :at_max_gap)]
+  expect play(edit planner) == [("a", :overdue)]
+}
+
+test "with nothing missed, each item is listed as soon as it's due" {
+  var planner = with_gaps([2, 4])
+  expect play(edit planner) == [("a", :high_price)]
+  expect play(edit planner) == [("a", :ahead_of_gap)]
+  expect play(edit planner) == [("b", :ahead_of_gap)]
+  expect play(edit planner) == [("a", :at_max_gap)]
+  expect play(edit planner) == [("b", :high_price)]
+  expect play(edit planner) == [("a", :at_max_gap)]
+}
