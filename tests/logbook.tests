@@ -1,8 +1,15 @@
 // Compares the planner with a logbook, which only notes what happened, and works out all that it
-// says from that. It shares the planner's formulas, which have their own tests in model/. So
-// this checks what the planner feeds them, and what it does with their answers.
+// says from that. It shares the planner's formulas and its diary, which have their own tests in
+// model/ and gaps/. So this checks what the planner feeds them, and what it does with their
+// answers.
 import attention { Class, ClassStatus, Finding, Guess, Item, ItemStatus, Planner, Rates, Visit }
 import random
+import ./fleets
+import /gaps/diary { Diary }
+import /gaps/packing
+import /gaps/pooling
+import /gaps/search
+import /gaps/timetable { Gap }
 import /model/drift { Sighting }
 import /model/learning { Evidence }
 import /model/whittle
@@ -12,10 +19,21 @@ data Report { round: Int, name: Text, finding: Finding }
 data Logbook {
   classes: List<Class>,
   limit: Int,
+  diary: Diary,
   round: Int = 0,
   reports: List<Report> = [],
+  // The items that have come due, and haven't been reported since.
+  due: Set<Text> = Set(),
   // The items that were listed for their gaps, and haven't been reported since.
   missed: Set<Text> = Set(),
+}
+
+// It has the timetable that setup would find.
+fn diary_for(classes: [Class], limit: Int) -> Diary {
+  gaps = classes.flat_map(class => class.items.map(item => Gap.of(try item.max_gap)))
+  if packing.pack(gaps, limit) is some(packed) { return Diary(packed) }
+  if search.search(gaps, limit) is :found(found) { return Diary(found) }
+  Diary(pooling.pool(gaps, limit) else panic("setup accepted these gaps"))
 }
 
 fn sighting_in(reports: [Report], name: Str, round: Int) -> Sighting? {
@@ -44,7 +62,7 @@ fn Logbook.class_status(self, class: Class) -> ClassStatus {
   }
 }
 
-// The line that each item would have in this round's list, unless it were early for its gap.
+// The line that each item would have in this round's list.
 fn Logbook.lines(self, learned: Map<Text, ClassStatus>) -> List<Visit> {
   @classes.flat_map(class => class.items.map(item => {
     sighting = sighting_in(@reports, item.name, @round)
@@ -57,6 +75,8 @@ fn Logbook.lines(self, learned: Map<Text, ClassStatus>) -> List<Visit> {
         :overdue
       } else if waited == gap {
         :at_max_gap
+      } else if @due.has(item.name) {
+        :ahead_of_gap
       } else {
         :high_price
       },
@@ -64,6 +84,23 @@ fn Logbook.lines(self, learned: Map<Text, ClassStatus>) -> List<Visit> {
         * whittle.index(class.purpose, learned[class.name].pricing_rates, sighting),
     }
   }))
+}
+
+// Moves on one round, and says of each item whether it has just come due.
+fn Logbook.advance(edit self) -> List<Bool> {
+  items = @items()
+  deadlines: List<Int?> = items.map(item => {
+    last = @reports.last_where(report => report.name == item.name)
+    (last?.round else 0) + try item.max_gap
+  })
+
+  @round += 1
+  has_turn = @diary.advance(deadlines)
+  for at, item in items {
+    if has_turn[at] { @due.add(item.name) }
+  }
+
+  has_turn
 }
 
 // Plans some rounds with no reports between them, and returns the last one's list.
@@ -74,12 +111,12 @@ fn Logbook.follow(edit self, edit planner: Planner, rounds: Int) -> List<Visit> 
   var visits = List<Visit>()
   for _ in 0..rounds {
     visits = planner.next_round()
-    @round += 1
+    has_turn = @advance()
     lines = @lines(learned)
     expect planner.round() == @round and planner.class_statuses() == learned
     expect planner.item_statuses() == Map.of(lines, line => (line.item.name, line.item))
     expect visits.size == min(@limit, lines.size)
-    @expect_best(visits, lines)
+    expect visits == @best_of(lines, has_turn)
     for visit in visits {
       if visit.reason != :high_price { @missed.add(visit.item.name) }
     }
@@ -88,28 +125,32 @@ fn Logbook.follow(edit self, edit planner: Planner, rounds: Int) -> List<Visit> 
   visits
 }
 
-// The logbook has no timetable. So it takes the planner's word for which items go early for their
-// gaps, and for which missed ones there's room for in a round that the gaps fill.
-fn Logbook.expect_best(self, visits: [Visit], lines: [Visit]) {
+// Picks the lines that get a visit, and then puts them in the order of the list.
+fn Logbook.best_of(self, lines: [Visit], has_turn: [Bool]) -> List<Visit> {
   items = @items()
-  is_full_of_gaps = visits.all(visit => visit.reason != :high_price)
-  var ranked = List<Visit>()
-  for at, line in lines {
+  by_need = List.filled_by(lines.size, at => at).sorted_by(at => {
+    line = lines[at]
+    rounds_left = (items[at].max_gap else Int.max_value()) - line.item.waited
     was_missed = @missed.has(line.item.name)
-    listed_for = visits.first_where(visit => visit.item.name == line.item.name)?.reason
-    if listed_for == :ahead_of_gap {
-      expect items[at].max_gap is some(gap) and line.item.waited < gap
-      ranked.push(Visit { ..line, reason: :ahead_of_gap })
-    } else if not (was_missed and listed_for is none and is_full_of_gaps) {
-      ranked.push(line)
+    group = if rounds_left == 0 {
+      (1, Int(was_missed))
+    } else if rounds_left > 0 and @due.has(line.item.name) and not was_missed {
+      (2, rounds_left)
+    } else if rounds_left < 0 {
+      (3, Int(not has_turn[at]))
+    } else if was_missed {
+      (4, 0)
+    } else {
+      (5, 0)
     }
 
-    if was_missed and not is_full_of_gaps { expect listed_for is some(why) and why != :high_price }
-    if line.reason != :high_price and not was_missed { expect listed_for == :at_max_gap }
-  }
+    (group, -line.price, -line.item.waited)
+  })
 
-  ranked.sort_by(line => (max(Int(line.reason), 1), -line.price, -line.item.waited))
-  expect visits == ranked.first_items(visits.size)
+  by_need.first_items(@limit)
+    .sorted()
+    .map(at => lines[at])
+    .sorted_by(line => (max(Int(line.reason), 1), -line.price, -line.item.waited))
 }
 
 fn random_class(edit rng: random.Rng, name: Str) -> Class {
@@ -126,18 +167,32 @@ fn random_class(edit rng: random.Rng, name: Str) -> Class {
   }
 }
 
-// The caretaker misses some visits, makes some of its own, and now and then stays away for long.
 test "all that the planner says follows from the reports" (seed: Int) {
   set_time_limit(120s)
   var rng = random.new(seed)
   classes = List.filled_by(rng.between(1, 3), class => random_class(edit rng, "{class}"))
-  var logbook = Logbook { classes, limit: rng.between(1, 4) }
-  var planner = Planner(classes, logbook.limit) catch :gaps_exceed_limit(_)
+  limit = rng.between(1, 4)
+  expect_agreement(classes, limit, edit rng)
+}
+
+test "the right items are listed when the gaps need most of the visits" (seed: Int) {
+  set_time_limit(120s)
+  var rng = random.new(seed)
+  limit = rng.between(1, 3)
+  items = fleets.crowded(edit rng, limit)
+  class = Class { ..random_class(edit rng, "crowded"), items }
+  expect_agreement([class], limit, edit rng)
+}
+
+// The caretaker misses some visits, makes some of its own, and now and then stays away for long.
+fn expect_agreement(classes: [Class], limit: Int, edit rng: random.Rng) {
+  var planner = Planner(classes, limit) catch :gaps_exceed_limit(_)
       | :gaps_collide
       | :gaps_too_tight {
     return
   }
 
+  var logbook = Logbook { classes, limit, diary: diary_for(classes, limit) }
   var visits = List<Visit>()
   for _ in 0..20 {
     for item in logbook.items() {
@@ -145,6 +200,7 @@ test "all that the planner says follows from the reports" (seed: Int) {
       if not rng.chance(if is_listed { 0.8 } else { 0.05 }) { continue }
       finding = Finding.all[rng.below(3)]
       planner.report(item.name, finding)
+      logbook.due.swap_remove(item.name)
       logbook.missed.swap_remove(item.name)
       logbook.reports.push(Report { round: logbook.round, name: item.name, finding })
     }
