@@ -1,5 +1,7 @@
 // Who gets a visit when missed ones leave a round with too few, and what that can cost.
-import attention { Class, Item, Planner, Reason }
+import attention { Class, Finding, Item, Planner, Reason }
+import random
+import ./fleets
 
 // Items named a, b, c and so on, whose prices are always 0.
 fn with_gaps(gaps: [Int], limit: Int = 1) -> Planner {
@@ -72,4 +74,33 @@ test "with nothing missed, each item is listed as soon as it's due" {
   expect play(edit planner) == [("a", :at_max_gap)]
   expect play(edit planner) == [("b", :high_price)]
   expect play(edit planner) == [("a", :at_max_gap)]
+}
+
+test "items at their gaps go first, and no more gaps break than visits are missed" (seed: Int) {
+  var rng = random.new(seed)
+  limit = rng.between(1, 3)
+  items = fleets.crowded(edit rng, limit)
+  class = Class { name: "pumps", purpose: :repair, items, worth: F64(rng.below(2)) }
+  most_missed = [0, 1, 2, Int.max_value()][rng.below(4)]
+  var planner = Planner([class], limit), missed = 0, broken = 0
+  var visited_at = List.filled(items.size, 0)
+  for round in 1..=80 {
+    visits = planner.next_round()
+    for at, item in items {
+      is_at_gap = round - visited_at[at] == item.max_gap
+      is_listed = visits.any(visit => visit.item.name == item.name)
+      if is_at_gap and not is_listed { expect visits.all(visit => visit.reason == :at_max_gap) }
+
+      is_missed = is_listed and missed < most_missed and rng.chance(0.1)
+      if is_missed { missed += 1 }
+      if not is_missed and (is_listed or rng.chance(0.01)) {
+        planner.report(item.name, Finding.all[rng.below(3)])
+        visited_at[at] = round
+      } else if is_at_gap {
+        broken += 1
+      }
+    }
+
+    expect broken <= missed
+  }
 }
