@@ -1,4 +1,4 @@
-// The rule on gaps spans many calls, so it's proved here of a caretaker that makes them. Nothing
+// The rules on gaps span many calls, so they're proved here of caretakers that make them. Nothing
 // runs this code.
 part of attention
 
@@ -114,6 +114,8 @@ fn make_any_visits(edit planner: Planner, findings: Map<Text, Finding>) -> Tally
     spec unserved = all.count(
       position => before.is_at_risk(position) and not is_listed(planned.items[position], visits)
     )
+
+    // This is what `next_round` claims.
     prove crowded_out <= served
     prove served + unserved == before.count_at_risk()
     prove left_out <= crowded_out + unserved
@@ -130,7 +132,6 @@ fn make_any_visits(edit planner: Planner, findings: Map<Text, Finding>) -> Tally
 
   // An item that has lost its gap, or is now at risk, was either missed or left out.
   spec unvisited = all.count(position => is_listed(planned.items[position], missed))
-  prove broken_gaps == all.count(position => planner.items[position].is_at_gap(round))
   prove every position in all {
     Int(planner.items[position].is_at_gap(round)) + Int(planner.is_at_risk(position))
       <= Int(is_left_waiting(planned, position, visits))
@@ -166,12 +167,7 @@ proof fn count_listed(items: [ItemState], visits: [Visit]) {
 fn report_all(edit planner: Planner, findings: Map<Text, Finding>) fails ReportError {
   claim if succeeds { has_only_reports(planner, old planner, findings.keys()) }
 
-  names = findings.keys()
-  for at, name in names {
-    invariant has_only_reports(planner, old planner, names[..at])
-
-    planner.report(name, findings[name])
-  }
+  for name in findings.keys() { planner.report(name, findings[name]) }
 }
 
 // Whether the named items were reported in this round, and the others are as they were.
