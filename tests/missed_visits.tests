@@ -76,6 +76,18 @@ test "with nothing missed, each item is listed as soon as it's due" {
   expect play(edit planner) == [("a", :at_max_gap)]
 }
 
+test "a missed visit can cost another item its gap, in place of its own, and then no more" {
+  var planner = with_gaps([3, 4, 4])
+  for _ in 1..=6 { _ = play(edit planner) }
+  expect play(edit planner, missed: ["b"]) == [("b", :ahead_of_gap)]
+  expect play(edit planner) == [("b", :at_max_gap)]
+  expect play(edit planner) == [("c", :at_max_gap)]
+  expect planner.item_statuses()["a"].waited == 3
+
+  later = List.filled_by(50, _ => play(edit planner)[0])
+  expect later.filter(((_, reason)) => reason == :overdue) == [("a", :overdue)]
+}
+
 test "items at their gaps go first, and no more gaps break than visits are missed" (seed: Int) {
   var rng = random.new(seed)
   limit = rng.between(1, 3)
