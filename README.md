@@ -57,10 +57,22 @@ demo/main.stet looks after 24 simulated machines, and compares the result with t
 
 | A visit's `reason` | Why it's listed |
 |-|-|
-| `:overdue` | It's past its gap, because a listed visit wasn't reported. |
+| `:overdue` | It's past its gap, because a listed visit, to it or to another item, wasn't reported. |
 | `:at_max_gap` | It has waited for exactly its gap. |
 | `:ahead_of_gap` | No later round is sure to have room for it in time. |
 | `:high_price` | No gap needs this visit, and the item has one of the highest prices. |
+
+## If you miss a visit
+A later round may then have too few visits. They go in this order:
+1. Items that have waited for exactly their gap. One that hasn't yet been listed for its gap during this wait goes before one that has.
+2. Items that have come due for an early visit and haven't yet been listed for it, with the fewest rounds left first. One that's crowded out stays here until it's listed, is reported or reaches its gap.
+3. Overdue items. One whose turn it is in the timetable goes first.
+4. Items that are short of their gap, and whose early visit was listed but not reported.
+5. The rest, by price.
+
+Any other tie goes to the higher price, then the longer wait, and then the item that was given first. This settles who is on the list, and not the order within it.
+
+**Each missed visit can cost one gap, and no more.** It may be another item's gap, and some rounds later. Say that a, b and c have gaps of 3, 4 and 4, with one visit a round, and you miss an early visit to b. It's listed again at its gap, which can leave a and c at their gaps in the same round, so that one of them is broken. Missing a `:high_price` or an `:overdue` visit adds nothing to that count.
 
 ## What to expect
 - **Tight gaps may be refused though they could be met.** `:gaps_exceed_limit` and `:gaps_collide` mean that they're impossible, and `:gaps_too_tight` that no timetable was found. In trials, every random set that needed up to 80% of the visits was accepted. At 85%, the hardest kind was a few short gaps among long ones, with one visit a round, and 7% of those were refused. Some of them are impossible.
@@ -82,9 +94,11 @@ These hold for every call that returns, and they assume that the formulas for ra
 
 **A round**
 - It lists exactly as many items as the visit limit, or all of them if there are fewer, and none twice.
-- An item is listed before its maximum gap runs out, counting from setup or from its last reported visit. If you make the listed visits, no gap is broken, however long the run.
+- If you make the listed visits, no gap is broken, however long the run. A gap counts from setup, or from its item's last reported visit.
+- Whichever visits you make, no more gaps are ever broken than the `:at_max_gap` and `:ahead_of_gap` visits that you've missed. A gap counts as broken once, when its last round passes with no report.
 - Items at or past their gaps come first, then those that are early for a gap, and then the rest. Within each of those, a higher price comes first, then a longer wait, and then the item that was given first.
-- Even after missed visits, an item that has waited for exactly its gap is left out only for items that have waited for exactly theirs, or that have just come due for an early visit. It's never left out for an overdue one.
+- Whatever was missed, an item that has waited for exactly its gap is left out only if the whole list is of such items.
+- An item that has come due for an early visit, and hasn't yet been listed for it, is never left out for an overdue item, or for one with more rounds left.
 - No item is listed for its price while one that would come before it is left out.
 - A visit's class, wait, chance and price are its own item's. The chance is worked out at the class's learned rates, and the price at its pricing rates and its worth.
 - A visit is `:overdue` just when its item is past its gap, and `:at_max_gap` just when it's at it. It's `:ahead_of_gap` just when the item is short of its gap, and has no later visit booked in time.
@@ -102,5 +116,6 @@ These hold for every call that returns, and they assume that the formulas for ra
 **Only tested:**
 - That setup accepts gaps that can be met, and which error a refusal gives. Its search is compared with an exhaustive one on small sets.
 - Which items are visited ahead of their gaps, and how far ahead.
+- The rest of the order in which too few visits are given out. The ranking is proved to follow it, but not that the planner tells it rightly who was missed and whose turn it is. Whole lists are compared with a plain model.
 - That the formula for the price gives the Whittle index. It's compared with value iteration at short waits, and with the earnings of fixed plans at long ones.
 - The formulas for the default guess, the learned and pricing rates, and the chance of being good. The last three are tried on simulated items. The fit climbs from three starts, and now and then misses rates that are slightly likelier.
