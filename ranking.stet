@@ -75,6 +75,9 @@ fn need(candidate: Candidate) -> Need {
 }
 
 fn is_chosen_before(a: Candidate, b: Candidate) -> Bool {
+  // This only saves time, since most of a large fleet is priced.
+  if a.reason is :high_price and b.reason is :high_price { return has_better_case(a, b) }
+
   if need(a) != need(b) { return Int(need(a)) < Int(need(b)) }
   if need(a) is :early and a.deadline != b.deadline { return a.deadline < b.deadline }
   has_better_case(a, b)
