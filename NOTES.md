@@ -6,12 +6,14 @@ None.
 ## Rules that must always hold
 1. A round never lists more items than my visit limit.
 2. A round never lists an item twice.
-3. If I make the visits that are listed, no item waits longer than its maximum gap, and an item at its gap comes first in the list.
-4. Gaps that my limit can't meet are refused at setup, and not discovered later.
+3. Whatever I change, if I make the visits that are listed, no item in service loses its gap, except as rule 8 allows. An item at its gap comes first in the list.
+4. Gaps that my limit can't meet are refused at setup or when their item is added, and not discovered later.
 5. Only a visit that I report counts as an observation. Listing an item, or passing it over, teaches nothing.
-6. The visits that no gap needs go to the items with the highest break-even price, and that price is the Whittle index.
-7. Whatever was missed, an item that has waited for exactly its gap is left out only if the whole list is of such items.
-8. No more gaps are ever broken than the number of listed visits that I've missed. A gap counts as broken once, when its last round passes with no report.
+6. The visits that no gap needs go to the items in service with the highest break-even price, and that price is the Whittle index.
+7. Whatever was missed, an item in service that has waited for exactly its gap is left out only if the whole list is of such items.
+8. No more gaps are ever broken than the number of listed visits that I've missed. A gap counts as broken once, when its last round passes with its item in service and no report. An item that came due while aside, and comes back before it's overdue, counts as one missed visit.
+9. An item that's aside or retired is never listed.
+10. No change to the fleet is an observation. None alters a class's rates, or another item's wait or chance. A refused change changes nothing.
 
 ## Other rules
 - Each class says whether a visit repairs its items or only uses them.
@@ -19,14 +21,17 @@ None.
 - An item's first visit teaches nothing about its class.
 - A machine that's left bad is expected to be mended at its next visit, so it gets its class's highest price.
 - Prices give each class the benefit of the doubt. The learned rates, and each item's chance of being good, don't.
-- An item's first gap is counted from setup. A report before the first round says how an item starts.
+- An item's first gap is counted from setup, or from the round in which it's added. A report before the first round says how an item starts.
 - An item that has never been visited is taken to be good as often as its class is in the long run.
-- A list is filled to the limit even if its prices are 0. A tie in price goes to the longer wait, and then to the item that was given first.
+- A list is filled to the limit even if its prices are 0. A tie in price goes to the longer wait, and then to the item that was given first. An added item counts as given last.
 - An item goes early for its gap only if the last 64 rounds before its gap runs out have no visit to spare.
 - An overdue item never takes a visit from an item at its gap, or from one that has come due for an early visit and hasn't yet been listed for it. README.md gives the whole order.
 - Being listed for its price doesn't count as an item's being listed for its gap, so missing that visit doesn't cost it its place.
 - An item that can't be reached keeps its price, so it may be listed in every round until it's reported.
 - Prices are for the average earnings of a round in the long run, with no discount for later rounds.
-- A class with no guess starts at one change in the time that it takes to visit every item, or in 10 rounds if that's longer.
+- A class with no guess starts at one change in the time that it takes to visit every item that was given at setup, or in 10 rounds if that's longer.
 - No rate is ever exactly 0 or 1, so a report can overturn any guess.
-- Class names are unique, and item names are unique across all classes. The visit limit and each gap are at least 1, a worth is from 0 to 1e299, guessed rates are from 0 to 1, and a guess's weight is finite and above 0.
+- Class names are unique, and item names are unique across all classes. The visit limit, each gap and each term aside are at least 1, a worth is from 0 to 1e299, guessed rates are from 0 to 1, and a guess's weight is finite and above 0.
+- A change may come between a round's list and its reports. A listed item that's then set aside can still be reported, and one that's retired can't.
+- An added gap needs room for every other gap that can still be kept, including those of items that are aside or whose early visit was missed. One that takes over the room of an item just retired needs only that.
+- A term so long that its last round has no number is the same as giving none.
