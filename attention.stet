@@ -95,11 +95,14 @@ pub type Planner {
   }
   claim @diary.timetable.fits(@visit_limit)
   claim every item in @items { 0 <= (item.last_visit?.round else 0) <= @diary.today }
-  // An item that was listed for its gap doesn't come due again until that gap has run out.
+  // Until an item comes due, it has a visit booked within its gap.
   claim every position, item in @items {
-    if item.was_listed_for_gap {
-      item.gap is some(gap)
-        and not @diary.is_booked_by(position, (item.last_visit?.round else 0) + gap)
+    if item.gap is some(gap) {
+      if item.standing is :on_schedule {
+        @diary.is_booked_by(position, (item.last_visit?.round else 0) + gap)
+      }
+    } else {
+      item.standing is :on_schedule
     }
   }
   // Nothing changes what the user said about a class.
@@ -129,9 +132,16 @@ type ItemState {
   class: Int,
   gap: Gap?,
   last_visit: LastVisit? = none,
-  // Whether it has been listed for its gap during this wait.
-  was_listed_for_gap: Bool = false,
+  standing: Standing = :on_schedule,
 }
+
+// How an item stands with its gap, during this wait.
+type Standing =
+  // It has no gap, or its visit can wait for a later round.
+  | on_schedule
+  | due
+  // It has come due, and has been listed for that.
+  | offered
 
 type LastVisit { round: Int, left: Condition }
 
@@ -225,7 +235,7 @@ spec fn are_as_given(states: [ItemState], members: [setup.Member]) -> Bool {
     state.name == given.item.name
       and state.class == given.class
       and state.last_visit is none
-      and not state.was_listed_for_gap
+      and state.standing is :on_schedule
       and if given.item.max_gap is some(asked) {
         state.gap is some(gap) and gap == min(asked, 1 << 60)
       } else {
@@ -322,7 +332,7 @@ pub fn Planner.next_round(edit self) -> List<Visit> {
   claim every position, item in old @items {
     if not @is_on_schedule(position)
         and item.is_within_gap(@round())
-        and not item.was_listed_for_gap
+        and item.standing is not :offered
         and not is_listed(item, result) {
       every other in @items {
         if is_listed(other, result) { other.is_within_gap(@round()) and other.runs_out_by(item) }
@@ -330,14 +340,19 @@ pub fn Planner.next_round(edit self) -> List<Visit> {
     }
   }
 
-  // Listing an item, or passing it over, is no observation of it. It's only noted if it's for a
-  // gap.
+  // Listing an item, or passing it over, is no observation of it. Only its standing can change. It
+  // comes due once it has no later visit booked in time.
   claim @items.size == old @items.size and @classes.size == old @classes.size
   claim every position, was in old @items {
+    has_time = was.standing is :on_schedule
+      and if was.gap is some(gap) {
+        @diary.is_booked_by(position, (was.last_visit?.round else 0) + gap)
+      }
+
+    was_offered = was.standing is :offered or is_listed(was, result)
     @items[position] == ItemState {
       ..was,
-      was_listed_for_gap: was.was_listed_for_gap
-        or (is_listed(was, result) and not @is_on_schedule(position)),
+      standing: if has_time { :on_schedule } else if was_offered { :offered } else { :due },
     }
   }
 
@@ -347,15 +362,20 @@ pub fn Planner.next_round(edit self) -> List<Visit> {
   }
 
   is_booked = @diary.advance(@items.map(item => item.deadline()))
+  for position, has_booking in is_booked {
+    edit item = @items[position]
+    if has_booking and item.standing is :on_schedule { item.standing = :due }
+  }
+
   for edit class in @classes { class.fitted = class.status() }
 
   round = @round()
   candidates = List.filled_by(@items.size, position => {
     item = @items[position]
     Candidate {
-      reason: item.reason(round, @diary.next_booking(position)),
+      reason: item.reason(round),
       is_booked: is_booked[position],
-      was_missed: item.was_listed_for_gap,
+      was_missed: item.standing is :offered,
       deadline: item.deadline() else Int.max_value(),
       price: @classes[item.class].price(item.sighting(round)),
       waited: item.waited(round),
@@ -409,16 +429,9 @@ pub fn Planner.next_round(edit self) -> List<Visit> {
       and ranking.is_behind(candidate) == (old self).is_at_risk(position)
   }
 
-  for at, position in chosen {
-    invariant every other, was in old @items {
-      @items[other] == ItemState {
-        ..was,
-        was_listed_for_gap: was.was_listed_for_gap
-          or (chosen[..at].has(other) and candidates[other].reason is not :high_price),
-      }
-    }
-
-    if candidates[position].reason is not :high_price { @items[position].was_listed_for_gap = true }
+  for position in chosen {
+    edit item = @items[position]
+    if item.standing is :due { item.standing = :offered }
   }
 
   prove every position, item in @items { is_listed(item, visits) == chosen.has(position) }
@@ -438,13 +451,11 @@ pub fn Planner.next_round(edit self) -> List<Visit> {
   visits
 }
 
-// Whether an item has no gap, or has a visit booked within it. Every item starts out so. It stops
-// being so when it comes due, and its report makes it so again. If no item is at risk, all that
-// come due are listed. That's why no gap is broken while the listed visits are made.
+// Every item starts out on schedule. It stops being so when it comes due, and its report makes it
+// so again. If no item is at risk, all that come due are listed. That's why no gap is broken while
+// the listed visits are made.
 spec fn Planner.is_on_schedule(self, position: Int) -> Bool {
-  item = @items.get(position) else return false
-  gap = item.gap else return true
-  @diary.is_booked_by(position, (item.last_visit?.round else 0) + gap)
+  @items.get(position)?.standing == :on_schedule
 }
 
 // Whether an item is off schedule, though a visit in the next round would still keep its gap.
@@ -526,7 +537,7 @@ pub fn Planner.report(edit self, name: Str, finding: Finding) fails ReportError 
           round: @round(),
           left: if finding is :left_bad { :bad } else { :good },
         },
-        was_listed_for_gap: false,
+        standing: :on_schedule,
       }
     } else {
       @items[position] == item
@@ -577,7 +588,7 @@ pub fn Planner.report(edit self, name: Str, finding: Finding) fails ReportError 
 
   class.reports += 1
   item.last_visit = LastVisit { round, left: condition_left(finding) }
-  item.was_listed_for_gap = false
+  item.standing = :on_schedule
 }
 
 // Every class by its name, counting all the reports so far.
@@ -658,11 +669,11 @@ fn ItemState.waited(self, round: Int) -> Int { round - @wait_start() }
 
 fn ItemState.deadline(self) -> Int? { @wait_start() + try @gap }
 
-fn ItemState.reason(self, round: Int, next_booking: Int?) -> Reason {
+fn ItemState.reason(self, round: Int) -> Reason {
   match @deadline() {
     some(deadline) if deadline < round => :overdue
     some(deadline) if deadline == round => :at_max_gap
-    some(deadline) if next_booking is some(booked) and deadline < booked => :ahead_of_gap
+    some(_) if @standing is not :on_schedule => :ahead_of_gap
     else => :high_price
   }
 }

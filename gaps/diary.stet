@@ -72,8 +72,6 @@ pub spec fn Diary.is_booked_by(self, item: Int, deadline: Int) -> Bool {
     and @today < booking.round <= deadline
 }
 
-pub fn Diary.next_booking(self, item: Int) -> Int? { @bookings[item]?.round }
-
 // Moves on one round, and says of each item whether it's due a visit in that one. An item's
 // deadline is the last round in which a visit would keep its gap.
 pub fn Diary.advance(edit self, deadlines: [Int?]) -> List<Bool> {

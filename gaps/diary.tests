@@ -32,7 +32,7 @@ fn expect_no_room(diary: Diary, deadline: Int) {
     var borrowed = 0
     for item, seat in diary.timetable.seats {
       own = seat else continue
-      if diary.next_booking(item) == round and not own.has_turn(round) { borrowed += 1 }
+      if diary.bookings[item]?.round == round and not own.has_turn(round) { borrowed += 1 }
     }
 
     expect borrowed == diary.timetable.spare_visits(round)
