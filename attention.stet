@@ -26,6 +26,14 @@ pub type SetupError = setup.SetupError
 // What a visit found, and how it left the item. `repaired` and `left_bad` both found it bad.
 pub type Finding = good | repaired | left_bad
 
+// Whether an item may be listed.
+pub type Service =
+  | in_service
+  // It's back in service in this round.
+  | aside_until(Int)
+  // It stays aside until it's brought back.
+  | aside
+
 // An item as it stands in the current round.
 pub data ItemStatus {
   name: Text,
@@ -33,6 +41,7 @@ pub data ItemStatus {
   chance_good: F64,
   // The rounds since its last reported visit, or since setup if it has had none.
   waited: Int,
+  service: Service = :in_service,
 }
 
 // One line of a round's list.
@@ -76,6 +85,18 @@ ReportError is Shown {
     match self {
       :unknown_item(name) => "no item is named {name}"
       :already_reported(name) => "a visit to {name} was already reported in this round"
+    }
+  }
+}
+
+// Why a change to the fleet was refused.
+pub type ChangeError = unknown_item(Text) | term_below_one(Text)
+
+ChangeError is Shown {
+  fn text(self) -> Text {
+    match self {
+      :unknown_item(name) => "no item is named {name}"
+      :term_below_one(item) => "item {item} must be set aside for at least 1 round"
     }
   }
 }
@@ -133,6 +154,7 @@ type ItemState {
   gap: Gap?,
   last_visit: LastVisit? = none,
   standing: Standing = :on_schedule,
+  service: Service = :in_service,
 }
 
 // How an item stands with its gap, during this wait.
@@ -140,7 +162,7 @@ type Standing =
   // It has no gap, or its visit can wait for a later round.
   | on_schedule
   | due
-  // It has come due, and has been listed for that.
+  // It has come due, and has been listed for that or was aside at the time.
   | offered
 
 type LastVisit { round: Int, left: Condition }
@@ -270,19 +292,20 @@ pub fn Planner.round(self) -> Int { @diary.today }
 // Starts the next round, and returns its list, with the most urgent visit first. Time passes only
 // by this call, so make it once in every round, even one in which you'll visit nothing.
 pub fn Planner.next_round(edit self) -> List<Visit> {
-  claim result.size == min(@visit_limit, @items.size) and @visit_limit == old @visit_limit
-  claim @round() == (old self).round() + 1
+  claim result.size == min(@visit_limit, @items.count(item => item.service is :in_service))
+  claim @round() == (old self).round() + 1 and @visit_limit == old @visit_limit
   claim result.all_distinct(visit => visit.item.name)
   claim every later in 0..result.size {
     every earlier in 0..later { is_in_order(result[earlier], result[later], @positions) }
   }
 
-  // Each visit is to a real item, and all that it says is that item's own.
+  // Each visit is to an item in service, and all that it says is that item's own.
   claim every visit in result { @positions.has(visit.item.name) }
   claim every position, item in @items {
     every visit in result {
       if visit.item.name == item.name {
-        describes(visit.item, item, @classes[item.class], @round())
+        item.service is :in_service
+          and describes(visit.item, item, @classes[item.class], @round())
           and visit.price == @classes[item.class].price(item.sighting(@round()))
           and is_true_reason(visit, item.gap, @is_on_schedule(position))
       }
@@ -292,7 +315,7 @@ pub fn Planner.next_round(edit self) -> List<Visit> {
   // No visit is made for its price while an item with a better case is left out.
   claim every position, item in @items {
     every visit in result {
-      if visit.reason is :high_price and not is_listed(item, result) {
+      if visit.reason is :high_price and is_left_out(item, result) {
         price = @classes[item.class].price(item.sighting(@round()))
         waited = @round() - (item.last_visit?.round else 0)
         @is_on_schedule(position)
@@ -312,7 +335,7 @@ pub fn Planner.next_round(edit self) -> List<Visit> {
   claim all.count(position => {
     (old self).is_on_schedule(position)
       and not @is_on_schedule(position)
-      and not is_listed(@items[position], result)
+      and is_left_out(@items[position], result)
   })
     <= all.count(
       position => (old self).is_at_risk(position) and is_listed(@items[position], result)
@@ -320,7 +343,7 @@ pub fn Planner.next_round(edit self) -> List<Visit> {
 
   // Whatever was missed, an item at its gap is left out only if the whole list is of such items.
   claim every item in @items {
-    if item.is_at_gap(@round()) and not is_listed(item, result) {
+    if item.is_at_gap(@round()) and is_left_out(item, result) {
       every other in @items {
         if is_listed(other, result) { other.is_at_gap(@round()) }
       }
@@ -333,15 +356,15 @@ pub fn Planner.next_round(edit self) -> List<Visit> {
     if not @is_on_schedule(position)
         and item.is_within_gap(@round())
         and item.standing is not :offered
-        and not is_listed(item, result) {
+        and is_left_out(@items[position], result) {
       every other in @items {
         if is_listed(other, result) { other.is_within_gap(@round()) and other.runs_out_by(item) }
       }
     }
   }
 
-  // Listing an item, or passing it over, is no observation of it. Only its standing can change. It
-  // comes due once it has no later visit booked in time.
+  // Listing an item, or passing it over, is no observation of it. It only comes due, once it has no
+  // later visit booked in time, or comes back, once its term is over.
   claim @items.size == old @items.size and @classes.size == old @classes.size
   claim every position, was in old @items {
     has_time = was.standing is :on_schedule
@@ -349,9 +372,13 @@ pub fn Planner.next_round(edit self) -> List<Visit> {
         @diary.is_booked_by(position, (was.last_visit?.round else 0) + gap)
       }
 
-    was_offered = was.standing is :offered or is_listed(was, result)
+    service = if was.service == :aside_until(@round()) { Service.in_service } else { was.service }
+    was_offered = was.standing is :offered
+      or is_listed(was, result)
+      or (was.standing is :on_schedule and service is not :in_service)
     @items[position] == ItemState {
       ..was,
+      service,
       standing: if has_time { :on_schedule } else if was_offered { :offered } else { :due },
     }
   }
@@ -362,15 +389,16 @@ pub fn Planner.next_round(edit self) -> List<Visit> {
   }
 
   is_booked = @diary.advance(@items.map(item => item.deadline()))
-  for position, has_booking in is_booked {
-    edit item = @items[position]
-    if has_booking and item.standing is :on_schedule { item.standing = :due }
-  }
-
   for edit class in @classes { class.fitted = class.status() }
 
   round = @round()
-  candidates = List.filled_by(@items.size, position => {
+  var serving = List<Int>()
+  for position, edit item in @items {
+    item.start_round(round, is_booked[position])
+    if item.service is :in_service { serving.push(position) }
+  }
+
+  candidates = serving.map(position => {
     item = @items[position]
     Candidate {
       reason: item.reason(round),
@@ -382,71 +410,21 @@ pub fn Planner.next_round(edit self) -> List<Visit> {
     }
   })
 
-  prove every position, candidate in candidates {
-    (candidate.reason is :high_price) == @is_on_schedule(position)
-  }
-
-  prove every candidate in candidates {
-    not (candidate.is_booked and candidate.reason is :high_price)
-  }
-
   chosen = ranking.choose(candidates, @visit_limit)
-  visits = chosen.map(position => {
-    item = @items[position]
+  visits = chosen.map(at => {
+    item = @items[serving[at]]
     class = @classes[item.class]
     Visit {
       item: item.status(class.name, class.status().rates, round),
-      reason: candidates[position].reason,
-      price: candidates[position].price,
+      reason: candidates[at].reason,
+      price: candidates[at].price,
     }
   })
 
-  prove every at, position in chosen {
-    identical(case_for(visits[at], @positions), Case {
-      price: candidates[position].price,
-      waited: candidates[position].waited,
-      position,
-    })
-  }
-
-  prove every position in chosen { is_listed(@items[position], visits) }
-  prove every position, candidate in candidates {
-    every visit in visits {
-      if visit.reason is :high_price and not chosen.has(position) {
-        candidate.reason is :high_price and is_better_case(case_for(visit, @positions), Case {
-          price: candidate.price,
-          waited: candidate.waited,
-          position,
-        })
-      }
-    }
-  }
-
-  prove every position, item in @items { is_listed(item, visits) == chosen.has(position) }
-  prove every position, candidate in candidates {
-    ranking.is_promised(candidate)
-        == ((old self).is_on_schedule(position) and not @is_on_schedule(position))
-      and ranking.is_behind(candidate) == (old self).is_at_risk(position)
-  }
-
-  for position in chosen {
-    edit item = @items[position]
+  for at in chosen {
+    edit item = @items[serving[at]]
     if item.standing is :due { item.standing = :offered }
   }
-
-  prove every position, item in @items { is_listed(item, visits) == chosen.has(position) }
-  proof count_same(
-    all,
-    position => ranking.is_promised(candidates[position]) and not chosen.has(position),
-    position => (old self).is_on_schedule(position)
-      and not @is_on_schedule(position)
-      and not is_listed(@items[position], visits),
-  )
-  proof count_same(
-    all,
-    position => ranking.is_behind(candidates[position]) and chosen.has(position),
-    position => (old self).is_at_risk(position) and is_listed(@items[position], visits),
-  )
 
   visits
 }
@@ -466,6 +444,10 @@ spec fn Planner.is_at_risk(self, position: Int) -> Bool {
 
 spec fn is_listed(item: ItemState, visits: [Visit]) -> Bool {
   any visit in visits { visit.item.name == item.name }
+}
+
+spec fn is_left_out(item: ItemState, visits: [Visit]) -> Bool {
+  item.service is :in_service and not is_listed(item, visits)
 }
 
 // Whether a visit in this round would be soon enough.
@@ -591,6 +573,63 @@ pub fn Planner.report(edit self, name: Str, finding: Finding) fails ReportError 
   item.standing = :on_schedule
 }
 
+// Leaves an item off the next so many lists, or with no number, until it's brought back. This
+// replaces any earlier term. Its wait, its gap and its chance of being good all run on.
+pub fn Planner.set_aside(edit self, name: Str, rounds: Int? = none) fails ChangeError {
+  claim (fails :unknown_item(_)) == not (old @items).any(item => item.name == name)
+  claim (fails :term_below_one(_)) == ((old @positions).has(name) and (rounds else 1) < 1)
+  claim if fails { identical(self, old self) }
+  claim succeeds == ((old @positions).has(name) and (rounds else 1) >= 1)
+  claim if succeeds {
+    if rounds is some(term) and @round() + term + 1 <= Int.max_value() {
+      @differs_only_in_service(old self, name, :aside_until(@round() + term + 1))
+    } else {
+      @differs_only_in_service(old self, name, :aside)
+    }
+  }
+
+  position = @positions.get(name) else fail :unknown_item(name)
+  if rounds is some(term) and term < 1 { fail :term_below_one(name) }
+
+  // A term that ends after the last round that can be numbered never ends.
+  @items[position].service = if rounds?.checked_add(@round() + 1) is some(back) {
+    :aside_until(back)
+  } else {
+    :aside
+  }
+}
+
+// Puts an item back in service, if it was aside. It has kept its room among the gaps.
+pub fn Planner.bring_back(edit self, name: Str) fails ChangeError {
+  claim succeeds == (old @items).any(item => item.name == name)
+  claim if fails { fails :unknown_item(_) and identical(self, old self) }
+  claim if succeeds { @differs_only_in_service(old self, name, :in_service) }
+
+  position = @positions.get(name) else fail :unknown_item(name)
+  @items[position].service = :in_service
+}
+
+spec fn Planner.differs_only_in_service(
+  self,
+  earlier: Planner,
+  name: Str,
+  service: Service,
+) -> Bool {
+  @has_same_classes_and_round(earlier)
+    and identical(@diary, earlier.diary)
+    and @items.size == earlier.items.size
+    and every position, was in earlier.items {
+      @items[position] == if was.name == name { ItemState { ..was, service } } else { was }
+    }
+}
+
+// No change to the fleet teaches anything, or lets any time pass.
+spec fn Planner.has_same_classes_and_round(self, earlier: Planner) -> Bool {
+  identical(@classes, earlier.classes)
+    and @round() == earlier.round()
+    and @visit_limit == earlier.visit_limit
+}
+
 // Every class by its name, counting all the reports so far.
 pub fn Planner.class_statuses(self) -> Map<Text, ClassStatus> {
   claim result.size == @classes.size
@@ -621,6 +660,7 @@ spec fn describes(status: ItemStatus, item: ItemState, class: ClassState, round:
   rates = fit(class.evidence, class.purpose, class.reports).rates
   status.name == item.name
     and status.class == class.name
+    and status.service == item.service
     and status.waited == round - (item.last_visit?.round else 0)
     and identical(status.chance_good, drift.chance_good(rates, item.sighting(round)))
 }
@@ -669,6 +709,14 @@ fn ItemState.waited(self, round: Int) -> Int { round - @wait_start() }
 
 fn ItemState.deadline(self) -> Int? { @wait_start() + try @gap }
 
+// Ends a term that's over, and notes whether the item has come due.
+fn ItemState.start_round(edit self, round: Int, is_booked: Bool) {
+  if @service == :aside_until(round) { @service = :in_service }
+  if is_booked and @standing is :on_schedule {
+    @standing = if @service is :in_service { :due } else { :offered }
+  }
+}
+
 fn ItemState.reason(self, round: Int) -> Reason {
   match @deadline() {
     some(deadline) if deadline < round => :overdue
@@ -691,5 +739,5 @@ fn ItemState.sighting(self, round: Int) -> Sighting? {
 
 fn ItemState.status(self, class: Str, rates: Rates, round: Int) -> ItemStatus {
   chance_good = drift.chance_good(rates, @sighting(round))
-  ItemStatus { name: @name, class, chance_good, waited: @waited(round) }
+  ItemStatus { name: @name, class, chance_good, waited: @waited(round), service: @service }
 }

@@ -1,23 +1,7 @@
 // Who gets a visit when missed ones leave a round with too few, and what that can cost.
-import attention { Class, Finding, Item, Planner, Reason }
+import attention { Class, Finding, Item, Planner }
 import random
-import ./fleets
-
-// Items named a, b, c and so on, whose prices are always 0.
-fn with_gaps(gaps: [Int], limit: Int = 1) -> Planner {
-  items = List.filled_by(gaps.size, i => Item { name: "abcdefgh"[i..i + 1], max_gap: gaps[i] })
-  Planner([Class { name: "pumps", purpose: :repair, items, worth: 0.0 }], limit)
-}
-
-// Plans a round, and makes all of its visits but the missed ones.
-fn play(edit planner: Planner, missed: [Str] = []) -> List<(Text, Reason)> {
-  visits = planner.next_round()
-  for visit in visits {
-    if not missed.has(visit.item.name) { planner.report(visit.item.name, :good) }
-  }
-
-  visits.map(visit => (visit.item.name, visit.reason))
-}
+import ./fleets { play, with_gaps }
 
 test "an item at its gap goes before one with time left, which then waits for room" {
   var planner = with_gaps([2, 6, 8])
