@@ -114,7 +114,7 @@ pub type Planner {
   claim every position, item in @items {
     if item.gap is some(gap) { @diary.timetable.keeps_gap(position, gap) }
   }
-  claim @diary.timetable.fits(@visit_limit)
+  claim @diary.timetable.fits(@visit_limit) and @diary.timetable.seats.size == @items.size
   claim every item in @items { 0 <= (item.last_visit?.round else 0) <= @diary.today }
   // Until an item comes due, it has a visit booked within its gap.
   claim every position, item in @items {
@@ -607,6 +607,26 @@ pub fn Planner.bring_back(edit self, name: Str) fails ChangeError {
 
   position = @positions.get(name) else fail :unknown_item(name)
   @items[position].service = :in_service
+}
+
+// Drops an item for good, and frees its name and its room among the gaps. Its class keeps all that
+// it learned.
+pub fn Planner.retire(edit self, name: Str) fails ChangeError {
+  claim succeeds == (old @items).any(item => item.name == name)
+  claim if fails { fails :unknown_item(_) and identical(self, old self) }
+  claim @has_same_classes_and_round(old self)
+  claim every item in @items { item.name != name }
+  claim if (old @positions).get(name) is some(at) {
+    @items == (old @items)[..at] + (old @items)[at + 1..]
+  }
+
+  position = @positions.get(name) else fail :unknown_item(name)
+  @diary.remove(position)
+  @items.remove(position)
+  @positions.swap_remove(name)
+  for _, edit other in @positions {
+    if other > position { other -= 1 }
+  }
 }
 
 spec fn Planner.differs_only_in_service(

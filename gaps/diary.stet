@@ -15,7 +15,7 @@ pub type Diary {
   pub readonly timetable: Timetable,
   bookings: List<Booking?>,
   // How many spare visits are left in each future round that has been searched.
-  spare_left: Map<Int, Int>,
+  spare_left: Map<RoundNumber, Int>,
 }
   // Every item with a seat has a visit booked, and never further off than its seat would have it.
   claim @bookings.size == @timetable.seats.size
@@ -31,7 +31,7 @@ pub type Diary {
     if round > @today { is_accounted_for(@bookings, @spare_left, @timetable, round) }
   }
 
-type Booking { round: RoundNumber, is_borrowed: ProofOnly<Bool> = proof_only(false) }
+type Booking { round: RoundNumber, is_borrowed: Bool = false }
 
 spec fn are_own_or_borrowed(bookings: [Booking?], seats: [Seat?]) -> Bool {
   bookings.size == seats.size and every item, booking in bookings {
@@ -43,13 +43,17 @@ spec fn borrowed_from(round: Int, bookings: [Booking?]) -> Int {
   bookings.count(booking => booking is some(made) and made.is_borrowed and made.round == round)
 }
 
-spec fn spare_left_in(round: RoundNumber, spare_left: Map<Int, Int>, timetable: Timetable) -> Int {
+spec fn spare_left_in(
+  round: RoundNumber,
+  spare_left: Map<RoundNumber, Int>,
+  timetable: Timetable,
+) -> Int {
   spare_left.get(round) else timetable.spare_in(round)
 }
 
 spec fn is_accounted_for(
   bookings: [Booking?],
-  spare_left: Map<Int, Int>,
+  spare_left: Map<RoundNumber, Int>,
   timetable: Timetable,
   round: RoundNumber,
 ) -> Bool {
@@ -120,7 +124,7 @@ pub fn Diary.advance(edit self, deadlines: [Int?]) -> List<Bool> {
     if next_turn <= deadline {
       @bookings[item] = Booking { round: next_turn }
     } else if borrow(edit @spare_left, @timetable, @today, deadline) is some(round) {
-      @bookings[item] = Booking { round, is_borrowed: proof_only(true) }
+      @bookings[item] = Booking { round, is_borrowed: true }
     } else {
       @bookings[item] = Booking { round: next_turn }
       is_due[item] = true
@@ -130,9 +134,30 @@ pub fn Diary.advance(edit self, deadlines: [Int?]) -> List<Bool> {
   is_due
 }
 
+// Makes spare visits of an item's turns, and of any visit that it had borrowed. Later items move
+// up.
+pub fn Diary.remove(edit self, item: Int) {
+  require 0 <= item < @timetable.seats.size
+
+  spec seats = old @timetable.seats
+  claim @today == old @today and @timetable.seats == seats[..item] + seats[item + 1..]
+  claim every round: RoundNumber {
+    @timetable.visits_in(round) == (old @timetable).visits_in(round)
+  }
+
+  claim @bookings == (old @bookings)[..item] + (old @bookings)[item + 1..]
+
+  booking = @bookings.remove(item)
+  seat = @timetable.seats.remove(item) else return
+  @timetable.vacancies.append(seat.as_vacancies())
+  for round, edit left in @spare_left {
+    left += Int(seat.has_turn(round)) + Int(booking == Booking { round, is_borrowed: true })
+  }
+}
+
 // Takes a spare visit, as late as possible, from a round after today and up to the deadline.
 fn borrow(
-  edit spare_left: Map<Int, Int>,
+  edit spare_left: Map<RoundNumber, Int>,
   timetable: Timetable,
   today: RoundNumber,
   deadline: RoundNumber,

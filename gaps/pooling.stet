@@ -3,7 +3,7 @@
 // all the long gaps, and then packs them into the stand-in's turns.
 import ./packing
 import ./search
-import ./timetable { Beat, Gap, Pattern, RoundNumber, Timetable, Vacancy, vacant_turns }
+import ./timetable { Gap, RoundNumber, Timetable }
 
 // Where the line between short and long gaps is tried.
 const boundaries: [Gap] = [8, 16, 32, 64]
@@ -46,29 +46,8 @@ fn without_seat(take searched: Timetable, item: Int) -> Timetable {
   claim result.idle_lanes == old searched.idle_lanes
   claim every round: RoundNumber { result.visits_in(round) == (old searched).visits_in(round) }
 
-  some(:irregular(pattern)) = searched.seats[item] else panic("a search gives irregular seats")
-  searched.vacancies.append(vacancies_for(pattern))
+  seat = searched.seats[item] else panic("the stand-in has a seat")
+  searched.vacancies.append(seat.as_vacancies())
   searched.seats[item] = none
   searched
-}
-
-fn vacancies_for(pattern: Pattern) -> List<Vacancy> {
-  claim every round: RoundNumber {
-    vacant_turns(result, round) == Int(pattern.waits[round % pattern.waits.size] == 0)
-  }
-
-  period = pattern.waits.size
-  var vacancies = List<Vacancy>()
-  for phase, wait in pattern.waits {
-    invariant every round: RoundNumber {
-      vacant_turns(vacancies, round)
-        == Int(round % period < phase and pattern.waits[round % period] == 0)
-    }
-
-    if wait == 0 {
-      vacancies.push(Vacancy { whole: Beat { period, phase }, ways: 1, taken: 0 })
-    }
-  }
-
-  vacancies
 }

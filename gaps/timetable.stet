@@ -55,6 +55,36 @@ pub fn Vacancy.has_turn(self, round: RoundNumber) -> Bool {
   @whole.has_turn(round) and round / @whole.period % @ways >= @taken
 }
 
+pub fn Seat.as_vacancies(self) -> List<Vacancy> {
+  claim every round: RoundNumber { vacant_turns(result, round) == Int(@has_turn(round)) }
+
+  match self {
+    :regular(whole) => [Vacancy { whole, ways: 1, taken: 0 }]
+    :irregular(pattern) => vacancies_for(pattern)
+  }
+}
+
+fn vacancies_for(pattern: Pattern) -> List<Vacancy> {
+  claim every round: RoundNumber {
+    vacant_turns(result, round) == Int(pattern.waits[round % pattern.waits.size] == 0)
+  }
+
+  period = pattern.waits.size
+  var vacancies = List<Vacancy>()
+  for phase, wait in pattern.waits {
+    invariant every round: RoundNumber {
+      vacant_turns(vacancies, round)
+        == Int(round % period < phase and pattern.waits[round % period] == 0)
+    }
+
+    if wait == 0 {
+      vacancies.push(Vacancy { whole: Beat { period, phase }, ways: 1, taken: 0 })
+    }
+  }
+
+  vacancies
+}
+
 pub data Timetable {
   // A seat for each item that has a gap.
   seats: List<Seat?>,
