@@ -6,7 +6,8 @@
 pub module
 
 import ./gaps/diary { Diary }
-import ./gaps/timetable { Gap }
+import ./gaps/reseating
+import ./gaps/timetable { Gap, RoundNumber }
 import ./model/drift { Condition, Sighting }
 import ./model/learning { Evidence }
 import ./model/whittle
@@ -39,7 +40,7 @@ pub data ItemStatus {
   name: Text,
   class: Text,
   chance_good: F64,
-  // The rounds since its last reported visit, or since setup if it has had none.
+  // The rounds since its last reported visit, or since setup or its adding if it has had none.
   waited: Int,
   service: Service = :in_service,
 }
@@ -90,13 +91,33 @@ ReportError is Shown {
 }
 
 // Why a change to the fleet was refused.
-pub type ChangeError = unknown_item(Text) | term_below_one(Text)
+pub type ChangeError =
+  | unknown_item(Text)
+  | unknown_class(Text)
+  | name_in_use(Text)
+  | gap_below_one(Text)
+  | term_below_one(Text)
+  // The gaps can never be met, since they would need this many visits in an average round.
+  | gaps_exceed_limit(F64)
+  // The gaps can never be met, since every order of visits breaks one.
+  | gaps_collide
+  // No timetable was found, even for a fresh start, though there may be one.
+  | gaps_too_tight
+  // The gaps could be met from a fresh start, but no room was found as the waits stand now.
+  | no_room_now
 
 ChangeError is Shown {
   fn text(self) -> Text {
     match self {
       :unknown_item(name) => "no item is named {name}"
+      :unknown_class(name) => "no class is named {name}"
+      :name_in_use(name) => "an item is already named {name}"
+      :gap_below_one(item) => "{SetupError.gap_below_one(item)}"
       :term_below_one(item) => "item {item} must be set aside for at least 1 round"
+      :gaps_exceed_limit(needed) => "{SetupError.gaps_exceed_limit(needed)}"
+      :gaps_collide => "{SetupError.gaps_collide}"
+      :gaps_too_tight => "{SetupError.gaps_too_tight}"
+      :no_room_now => "no room was found for the gap just now: try again in a later round"
     }
   }
 }
@@ -115,12 +136,14 @@ pub type Planner {
     if item.gap is some(gap) { @diary.timetable.keeps_gap(position, gap) }
   }
   claim @diary.timetable.fits(@visit_limit) and @diary.timetable.seats.size == @items.size
-  claim every item in @items { 0 <= (item.last_visit?.round else 0) <= @diary.today }
+  claim every item in @items {
+    0 <= (item.last_visit?.round else item.added_in) <= @diary.today
+  }
   // Until an item comes due, it has a visit booked within its gap.
   claim every position, item in @items {
     if item.gap is some(gap) {
       if item.standing is :on_schedule {
-        @diary.is_booked_by(position, (item.last_visit?.round else 0) + gap)
+        @diary.is_booked_by(position, (item.last_visit?.round else item.added_in) + gap)
       }
     } else {
       item.standing is :on_schedule
@@ -152,6 +175,7 @@ type ItemState {
   name: Text,
   class: Int,
   gap: Gap?,
+  added_in: Int = 0,
   last_visit: LastVisit? = none,
   standing: Standing = :on_schedule,
   service: Service = :in_service,
@@ -250,20 +274,24 @@ fn checked_items(classes: [Class]) -> (List<ItemState>, Map<Text, Int>) fails Se
   (items, positions)
 }
 
-// A gap is kept as it was asked for, unless it's longer than any planner could run.
 spec fn are_as_given(states: [ItemState], members: [setup.Member]) -> Bool {
   states.size == members.size and every position, state in states {
-    given = members[position]
-    state.name == given.item.name
-      and state.class == given.class
-      and state.last_visit is none
-      and state.standing is :on_schedule
-      and if given.item.max_gap is some(asked) {
-        state.gap is some(gap) and gap == min(asked, 1 << 60)
-      } else {
-        state.gap is none
-      }
+    state.class == members[position].class and is_new_item(state, members[position].item, 0)
   }
+}
+
+// A gap is kept as it was asked for, unless it's longer than any planner could run.
+spec fn is_new_item(state: ItemState, given: Item, round: Int) -> Bool {
+  state.name == given.name
+    and state.added_in == round
+    and state.last_visit is none
+    and state.standing is :on_schedule
+    and state.service is :in_service
+    and if given.max_gap is some(asked) {
+      state.gap is some(gap) and gap == min(asked, 1 << 60)
+    } else {
+      state.gap is none
+    }
 }
 
 spec fn start_as_given(states: [ClassState], classes: [Class], default_guess: Guess) -> Bool {
@@ -317,7 +345,7 @@ pub fn Planner.next_round(edit self) -> List<Visit> {
     every visit in result {
       if visit.reason is :high_price and is_left_out(item, result) {
         price = @classes[item.class].price(item.sighting(@round()))
-        waited = @round() - (item.last_visit?.round else 0)
+        waited = @round() - (item.last_visit?.round else item.added_in)
         @is_on_schedule(position)
           and is_better_case(case_for(visit, @positions), Case { price, waited, position })
       }
@@ -369,7 +397,7 @@ pub fn Planner.next_round(edit self) -> List<Visit> {
   claim every position, was in old @items {
     has_time = was.standing is :on_schedule
       and if was.gap is some(gap) {
-        @diary.is_booked_by(position, (was.last_visit?.round else 0) + gap)
+        @diary.is_booked_by(position, (was.last_visit?.round else was.added_in) + gap)
       }
 
     service = if was.service == :aside_until(@round()) { Service.in_service } else { was.service }
@@ -453,18 +481,18 @@ spec fn is_left_out(item: ItemState, visits: [Visit]) -> Bool {
 // Whether a visit in this round would be soon enough.
 spec fn ItemState.is_within_gap(self, round: Int) -> Bool {
   gap = @gap else return true
-  round - (@last_visit?.round else 0) <= gap
+  round - (@last_visit?.round else @added_in) <= gap
 }
 
 // Whether this is the last round in which a visit would be soon enough.
 spec fn ItemState.is_at_gap(self, round: Int) -> Bool {
-  @gap is some(gap) and round - (@last_visit?.round else 0) == gap
+  @gap is some(gap) and round - (@last_visit?.round else @added_in) == gap
 }
 
 // Whether this item's gap runs out no later than another's.
 spec fn ItemState.runs_out_by(self, other: ItemState) -> Bool {
   gap = other.gap else return true
-  not @is_within_gap((other.last_visit?.round else 0) + gap + 1)
+  not @is_within_gap((other.last_visit?.round else other.added_in) + gap + 1)
 }
 
 spec fn is_true_reason(visit: Visit, gap: Gap?, is_on_schedule: Bool) -> Bool {
@@ -629,6 +657,57 @@ pub fn Planner.retire(edit self, name: Str) fails ChangeError {
   }
 }
 
+// Adds an item that has never been visited, as though it had been given last. Its gap is refused
+// unless it can be kept at no cost to the others.
+pub fn Planner.add(edit self, item: Item, class: Str) fails ChangeError {
+  spec is_well_formed = (old @classes).any(known => known.name == class)
+    and not (old @items).any(other => other.name == item.name)
+    and (item.max_gap else 1) >= 1
+
+  // A malformed item is refused. Any other is refused only for its gap, and only if it has one.
+  claim is_well_formed
+    == (succeeds or fails :gaps_exceed_limit(_) | :gaps_collide | :gaps_too_tight | :no_room_now)
+  claim if is_well_formed and item.max_gap is none { succeeds }
+  claim if fails { identical(self, old self) }
+
+  claim @has_same_classes_and_round(old self)
+  claim if succeeds {
+    @items.last() is some(added)
+      and @items == old @items + [added]
+      and @classes[added.class].name == class
+      and is_new_item(added, item, @round())
+  }
+
+  index = @classes.find_where(known => known.name == class) else fail :unknown_class(class)
+  if @positions.has(item.name) { fail :name_in_use(item.name) }
+  gap = setup.gap_of(item) catch _ { fail :gap_below_one(item.name) }
+  if gap is some(rounds) {
+    deadlines = @items.map(other => other.deadline())
+    gaps = @items.map(other => other.gap) + [gap]
+    @diary = replanned(gaps, deadlines + [@round() + rounds], @round(), @visit_limit)
+  } else {
+    @diary.add_without_gap()
+  }
+
+  @positions[item.name] = @items.size
+  @items.push(ItemState { name: item.name, class: index, gap, added_in: @diary.today })
+}
+
+// A diary with a new timetable, which keeps every gap that can still be kept.
+fn replanned(gaps: [Gap?], deadlines: [Int?], today: RoundNumber, limit: Int) -> Diary
+    fails ChangeError {
+  fresh = setup.timetable_for(gaps, limit) catch refusal {
+    match refusal {
+      :gaps_exceed_limit(needed) => fail :gaps_exceed_limit(needed)
+      :gaps_collide => fail :gaps_collide
+      :gaps_too_tight => fail :gaps_too_tight
+      else => panic("a timetable is refused only for its gaps")
+    }
+  }
+
+  Diary.resume(reseating.reseated(fresh, today, deadlines), today, deadlines) else fail :no_room_now
+}
+
 spec fn Planner.differs_only_in_service(
   self,
   earlier: Planner,
@@ -681,7 +760,7 @@ spec fn describes(status: ItemStatus, item: ItemState, class: ClassState, round:
   status.name == item.name
     and status.class == class.name
     and status.service == item.service
-    and status.waited == round - (item.last_visit?.round else 0)
+    and status.waited == round - (item.last_visit?.round else item.added_in)
     and identical(status.chance_good, drift.chance_good(rates, item.sighting(round)))
 }
 
@@ -722,8 +801,8 @@ fn ClassState.price(self, sighting: Sighting?) -> F64 {
   @worth * whittle.index(@purpose, @status().pricing_rates, sighting)
 }
 
-// An item's wait starts at its last visit, or at setup.
-fn ItemState.wait_start(self) -> Int { @last_visit?.round else 0 }
+// An item's wait starts at its last visit, or when it joined the fleet.
+fn ItemState.wait_start(self) -> Int { @last_visit?.round else @added_in }
 
 fn ItemState.waited(self, round: Int) -> Int { round - @wait_start() }
 

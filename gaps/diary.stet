@@ -66,8 +66,52 @@ pub fn Diary.new(take timetable: Timetable) -> Diary {
 
   claim result.today == 0 and result.timetable == old timetable
 
-  bookings = timetable.seats.map(seat => seat.map(own => Booking { round: own.next_turn(0) }))
+  bookings = first_turns(timetable, 0)
   Diary { today: 0, timetable, bookings, spare_left: Map() }
+}
+
+// Takes up a new timetable in the middle of a run. An item whose first turn would be too late has
+// to borrow a visit, and there's no diary if it can't.
+pub fn Diary.resume(take timetable: Timetable, today: RoundNumber, deadlines: [Int?]) -> Diary? {
+  require deadlines.size == timetable.seats.size, today <= end_of_time
+  proved require timetable.idle_lanes >= 0
+
+  claim if result is some(diary) {
+    diary.today == today and diary.timetable == old timetable and diary.has_room_for(deadlines)
+  }
+
+  var bookings = first_turns(timetable, today), spare_left = Map<RoundNumber, Int>()
+  var late = List<(Int, Int)>()
+  for item, deadline in deadlines {
+    if deadline is some(last) and is_too_late(bookings[item], today, last) {
+      late.push((last, item))
+    }
+  }
+
+  // The latest deadlines go first, so each search can start where the last one ended.
+  var latest = Int.max_value()
+  for (deadline, item) in reverse late.sorted() {
+    latest = try borrow(edit spare_left, timetable, today, min(latest, deadline))
+    bookings[item] = Booking { round: latest, is_borrowed: true }
+  }
+
+  Diary { today, timetable, bookings, spare_left }
+}
+
+fn first_turns(timetable: Timetable, today: RoundNumber) -> List<Booking?> {
+  timetable.seats.map(seat => seat.map(own => Booking { round: own.next_turn(today) }))
+}
+
+// Whether a booking misses a deadline that could still be met.
+fn is_too_late(booking: Booking?, today: Int, deadline: Int) -> Bool {
+  today < deadline < (booking?.round else panic("an item with a deadline has a booking"))
+}
+
+// Whether a visit is booked in time for every deadline that's still to come.
+pub spec fn Diary.has_room_for(self, deadlines: [Int?]) -> Bool {
+  every item, deadline in deadlines {
+    if deadline is some(last) and last > @today { @is_booked_by(item, last) }
+  }
 }
 
 pub spec fn Diary.is_booked_by(self, item: Int, deadline: Int) -> Bool {
@@ -132,6 +176,11 @@ pub fn Diary.advance(edit self, deadlines: [Int?]) -> List<Bool> {
   }
 
   is_due
+}
+
+pub fn Diary.add_without_gap(edit self) {
+  @timetable.seats.push(none)
+  @bookings.push(none)
 }
 
 // Makes spare visits of an item's turns, and of any visit that it had borrowed. Later items move

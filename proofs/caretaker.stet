@@ -127,7 +127,7 @@ fn make_any_visits(edit planner: Planner, findings: Map<Text, Finding>) -> Tally
   )
   round = planner.round()
   broken_gaps = planner.items.count(
-    item => item.gap is some(gap) and round - (item.last_visit?.round else 0) == gap
+    item => item.gap is some(gap) and round - (item.last_visit?.round else item.added_in) == gap
   )
 
   // An item that has lost its gap, or is now at risk, was either missed or left out.

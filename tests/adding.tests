@@ -1,0 +1,122 @@
+// Adding an item while the planner runs.
+import attention { Class, Item, Planner }
+import ./fleets { play, with_gaps }
+
+fn add(edit planner: Planner, name: Str, max_gap: Int? = none) {
+  planner.add(Item { name, max_gap }, "pumps")
+}
+
+test "an item starts as never visited, even under a retired name" {
+  var planner = with_gaps([none, none, none])
+  for name in ["a", "b", "c", "a"] { expect play(edit planner) == [(name, :high_price)] }
+  learned = planner.class_statuses()["pumps"]
+  planner.retire("a")
+  add(edit planner, "a")
+  expect planner.class_statuses()["pumps"] == learned
+
+  status = planner.item_statuses()["a"]
+  expect status.waited == 0
+  expect status.chance_good
+    == learned.rates.recovery / (learned.rates.decay + learned.rates.recovery)
+  planner.report("a", :good)
+  expect planner.class_statuses()["pumps"].rates == learned.rates
+  for name in ["b", "c", "a"] { expect play(edit planner) == [(name, :high_price)] }
+}
+
+test "an added item counts as given last" {
+  var planner = with_gaps([none, none])
+  planner.retire("a")
+  add(edit planner, "c")
+  for name in ["b", "c"] { expect play(edit planner) == [(name, :high_price)] }
+  planner.retire("b")
+  planner.set_aside("c")
+  expect planner.next_round().is_empty()
+}
+
+test "an added item joins the class that's named, and its first gap counts from that round" {
+  pumps = Class { name: "pumps", purpose: :repair, items: [], worth: 0.0 }
+  var planner =
+    Planner([Class { name: "fans", purpose: :repair, items: [Item { name: "a" }] }, pumps], 1)
+  for _ in 1..=10 { _ = play(edit planner) }
+  add(edit planner, "b", 3)
+  expect planner.item_statuses()["b"].class == "pumps"
+  for _ in 11..=12 { expect play(edit planner) == [("a", :high_price)] }
+  expect play(edit planner) == [("b", :at_max_gap)]
+}
+
+test "an item keeps its room while it's aside, and gives it up when it's retired" {
+  var planner = with_gaps([2, 2])
+  expect play(edit planner) == [("b", :ahead_of_gap)]
+  expect play(edit planner) == [("a", :at_max_gap)]
+  expect add(edit planner, "c", 10) fails :gaps_exceed_limit(needed) and needed == 1.1
+  planner.set_aside("b")
+  expect add(edit planner, "c", 10) fails :gaps_exceed_limit(still) and still == 1.1
+  planner.retire("b")
+  add(edit planner, "d", 2)
+
+  [early] = planner.next_round() else panic("one visit")
+  expect early.reason == :ahead_of_gap and early.item.waited == 1
+  planner.report(early.item.name, :good)
+  other = if early.item.name == "a" { "d" } else { "a" }
+  for _ in 0..10 {
+    expect play(edit planner) == [(other, :at_max_gap)]
+    expect play(edit planner) == [(early.item.name, :at_max_gap)]
+  }
+}
+
+test "a malformed item is refused, and changes nothing" {
+  var planner = with_gaps([none, none])
+  planner.set_aside("a")
+  before = planner.item_statuses()
+  expect add(edit planner, "a") fails :name_in_use("a")
+  expect planner.add(Item { name: "c" }, "fans") fails :unknown_class("fans")
+  expect add(edit planner, "c", each(0, Int.min_value())) fails :gap_below_one("c")
+  expect planner.retire("c") fails :unknown_item("c")
+  expect planner.item_statuses() == before
+  for _ in 1..=2 { expect play(edit planner) == [("b", :high_price)] }
+}
+
+test "a gap that setup would refuse is refused for the same reason" {
+  var planner = with_gaps([2, 3])
+  expect add(edit planner, "c", 12) fails :gaps_collide
+  expect add(edit planner, "c", 1000) fails :gaps_too_tight
+  expect add(edit planner, "c") succeeds
+}
+
+test "a gap is refused for now if the waits that have begun leave it no room" {
+  var planner = with_gaps([none, none, 4, 4, 4], limit: 2)
+  for _ in 1..=2 { _ = planner.next_round() }
+
+  // The next two rounds have four visits, and c, d and e need three of them.
+  expect add(edit planner, "f", 1) fails :no_room_now
+  for _ in 3..=4 { _ = play(edit planner) }
+  expect add(edit planner, "f", 1) succeeds
+}
+
+test "a new gap doesn't take the last visit that would make up for a missed one" {
+  var planner = with_gaps([3, 3, 3, 3], limit: 2)
+  for _ in 1..=2 { _ = play(edit planner, missed: ["a", "b", "c", "d"]) }
+  for name in ["b", "d"] { planner.retire(name) }
+
+  // Both a and c reach their gaps in the next round, though only a has a visit booked in it.
+  expect add(edit planner, "e", 1) fails :no_room_now
+  planner.report("c", :good)
+  expect add(edit planner, "e", 1) succeeds
+}
+
+test "the room of several long gaps can go to one short one" {
+  var planner = with_gaps([4, 4, 4, 4])
+  for _ in 0..each(0..8) { _ = play(edit planner) }
+  for name in ["a", "b", "c"] { planner.retire(name) }
+  expect add(edit planner, "e", 2) succeeds
+}
+
+test "the longest gap can be added, under any limit" {
+  limit = each(1, Int.max_value())
+  var planner = with_gaps([2], limit)
+  _ = play(edit planner)
+  add(edit planner, "b", Int.max_value())
+  for _ in 0..5 { expect play(edit planner).size == min(limit, 2) }
+  planner.retire("a")
+  expect play(edit planner) == [("b", :high_price)]
+}
