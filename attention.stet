@@ -135,7 +135,7 @@ pub type Planner {
   claim every position, item in @items {
     if item.gap is some(gap) { @diary.timetable.keeps_gap(position, gap) }
   }
-  claim @diary.timetable.fits(@visit_limit) and @diary.timetable.seats.size == @items.size
+  claim @diary.fits(@visit_limit) and @diary.timetable.seats.size == @items.size
   claim every item in @items {
     0 <= (item.last_visit?.round else item.added_in) <= @diary.today
   }
@@ -646,6 +646,7 @@ pub fn Planner.retire(edit self, name: Str) fails ChangeError {
   claim every item in @items { item.name != name }
   claim if (old @positions).get(name) is some(at) {
     @items == (old @items)[..at] + (old @items)[at + 1..]
+      and if (old @items)[at].gap is some(gap) { @diary.holds_seat_for(gap) }
   }
 
   position = @positions.get(name) else fail :unknown_item(name)
@@ -668,6 +669,12 @@ pub fn Planner.add(edit self, item: Item, class: Str) fails ChangeError {
   claim is_well_formed
     == (succeeds or fails :gaps_exceed_limit(_) | :gaps_collide | :gaps_too_tight | :no_room_now)
   claim if is_well_formed and item.max_gap is none { succeeds }
+  claim if is_well_formed
+      and item.max_gap is some(asked)
+      and (old @diary).holds_seat_for(min(asked, 1 << 60)) {
+    succeeds
+  }
+
   claim if fails { identical(self, old self) }
 
   claim @has_same_classes_and_round(old self)
@@ -683,8 +690,10 @@ pub fn Planner.add(edit self, item: Item, class: Str) fails ChangeError {
   gap = setup.gap_of(item) catch _ { fail :gap_below_one(item.name) }
   if gap is some(rounds) {
     deadlines = @items.map(other => other.deadline())
-    gaps = @items.map(other => other.gap) + [gap]
-    @diary = replanned(gaps, deadlines + [@round() + rounds], @round(), @visit_limit)
+    if not @diary.add(rounds, deadlines) {
+      gaps = @items.map(other => other.gap) + [gap]
+      @diary = replanned(gaps, deadlines + [@round() + rounds], @round(), @visit_limit)
+    }
   } else {
     @diary.add_without_gap()
   }

@@ -4,7 +4,8 @@
 // visited for their price. So when an item's booking comes up, it moves to the item's next turn if
 // that's soon enough, or else borrows a later visit that's nobody's turn. Only if it can do neither
 // is the item due. Its seat stays its own throughout, so there's always a turn to fall back on.
-import ./timetable { Gap, RoundNumber, Seat, Timetable, end_of_time, is_turn_of }
+import ./packing
+import ./timetable { Gap, RoundNumber, Seat, Timetable, Vacancy, end_of_time, is_turn_of }
 
 // How many rounds before a deadline are searched for a visit to borrow. This bounds a round's work.
 // Giving up only means that an item is visited sooner than it had to be.
@@ -16,6 +17,8 @@ pub type Diary {
   bookings: List<Booking?>,
   // How many spare visits are left in each future round that has been searched.
   spare_left: Map<RoundNumber, Int>,
+  // The seats of items that were removed today, which are held for those that may replace them.
+  held_seats: List<Seat> = [],
 }
   // Every item with a seat has a visit booked, and never further off than its seat would have it.
   claim @bookings.size == @timetable.seats.size
@@ -29,6 +32,10 @@ pub type Diary {
   claim @timetable.idle_lanes >= 0
   claim every round: RoundNumber {
     if round > @today { is_accounted_for(@bookings, @spare_left, @timetable, round) }
+  }
+  // Visits only change hands. None is ever made up.
+  claim every method {
+    every round: RoundNumber { @visits_in(round) <= (old self).visits_in(round) }
   }
 
 type Booking { round: RoundNumber, is_borrowed: Bool = false }
@@ -114,6 +121,19 @@ pub spec fn Diary.has_room_for(self, deadlines: [Int?]) -> Bool {
   }
 }
 
+// Whether no round is overbooked, even if all the held seats are taken.
+pub spec fn Diary.fits(self, limit: Int) -> Bool {
+  every round: RoundNumber { @visits_in(round) <= limit }
+}
+
+pub spec fn Diary.visits_in(self, round: RoundNumber) -> Int {
+  @timetable.visits_in(round) + @held_seats.count(seat => seat.has_turn(round))
+}
+
+pub spec fn Diary.holds_seat_for(self, gap: Int) -> Bool {
+  any seat in @held_seats { seat.longest_wait() <= gap }
+}
+
 pub spec fn Diary.is_booked_by(self, item: Int, deadline: Int) -> Bool {
   0 <= item < @bookings.size
     and @bookings[item] is some(booking)
@@ -125,9 +145,8 @@ pub spec fn Diary.is_booked_by(self, item: Int, deadline: Int) -> Bool {
 pub fn Diary.advance(edit self, deadlines: [Int?]) -> List<Bool> {
   require deadlines.size == @bookings.size
 
-  claim @today == old @today + 1 and @timetable == old @timetable and result.size == deadlines.size
-
-  claim result.count(is_due => is_due) <= @timetable.visits_in(@today)
+  claim @today == old @today + 1 and @timetable.seats == old @timetable.seats
+  claim result.size == deadlines.size and result.count(is_due => is_due) <= @visits_in(@today)
 
   // A booking is never put off past its deadline.
   claim every item, deadline in deadlines {
@@ -151,6 +170,10 @@ pub fn Diary.advance(edit self, deadlines: [Int?]) -> List<Bool> {
   }
 
   if @today >= end_of_time { panic("too many rounds") }
+  while @held_seats.pop() is some(seat) {
+    release(edit @spare_left, edit @timetable.vacancies, seat.as_vacancies())
+  }
+
   @today += 1
   @spare_left.swap_remove(@today)
 
@@ -183,24 +206,96 @@ pub fn Diary.add_without_gap(edit self) {
   @bookings.push(none)
 }
 
-// Makes spare visits of an item's turns, and of any visit that it had borrowed. Later items move
-// up.
+// Seats one more item, if that can be done without moving any other's seat or booking.
+pub fn Diary.add(edit self, gap: Gap, deadlines: [Int?]) -> Bool {
+  require deadlines.size == @timetable.seats.size
+
+  spec item = deadlines.size
+  claim if (old self).holds_seat_for(gap) { result }
+  claim if result {
+    @today == old @today
+      and @timetable.seats.size == item + 1
+      and @timetable.seats[..item] == old @timetable.seats
+      and @bookings[..item] == old @bookings
+      and @timetable.keeps_gap(item, gap)
+  } else {
+    identical(self, old self)
+  }
+
+  seat = @take_held_seat(gap) else @take_spare_seat(gap, deadlines) else return false
+  @bookings.push(Booking { round: seat.next_turn(@today) })
+  @timetable.seats.push(seat)
+  true
+}
+
+fn Diary.take_held_seat(edit self, gap: Gap) -> Seat? {
+  // The slowest that will do leaves the others for shorter gaps.
+  best = try @held_seats.find_max_by(seat => if seat.longest_wait() <= gap {
+    seat.longest_wait()
+  } else {
+    0
+  })
+
+  if @held_seats[best].longest_wait() > gap { return none }
+
+  seat = @held_seats.swap_remove(best)
+  :regular(whole) = seat else return seat
+  var unneeded = List<Vacancy>()
+  beat = packing.thin_out(whole, gap, edit unneeded)
+  release(edit @spare_left, edit @timetable.vacancies, unneeded)
+  :regular(beat)
+}
+
+fn Diary.take_spare_seat(edit self, gap: Gap, deadlines: [Int?]) -> Seat? {
+  // An item that has no visit booked in time may need any of the spare ones.
+  for item, deadline in deadlines {
+    if deadline is some(last) and is_too_late(@bookings[item], @today, last) { return none }
+  }
+
+  var spare = Timetable {
+    seats: [],
+    vacancies: @timetable.vacancies,
+    idle_lanes: @timetable.idle_lanes,
+  }
+
+  whole = try packing.take_beat(edit spare, gap)
+  beat = packing.thin_out(whole, gap, edit spare.vacancies)
+  if not withdraw(edit @spare_left, Vacancy { whole: beat, ways: 1, taken: 0 }) { return none }
+  @timetable.idle_lanes = spare.idle_lanes
+  @timetable.vacancies = spare.vacancies
+  :regular(beat)
+}
+
+// Makes spare visits of some turns.
+fn release(
+  edit spare_left: Map<RoundNumber, Int>,
+  edit vacancies: List<Vacancy>,
+  freed: [Vacancy],
+) {
+  vacancies.extend(freed)
+  for round, edit left in spare_left { left += freed.count(vacancy => vacancy.has_turn(round)) }
+}
+
+// Stops counting a vacancy's turns as spare, unless one of them is needed for a borrowed visit.
+fn withdraw(edit spare_left: Map<RoundNumber, Int>, vacancy: Vacancy) -> Bool {
+  if spare_left.any((round, left) => left == 0 and vacancy.has_turn(round)) { return false }
+  for round, edit left in spare_left { left -= Int(vacancy.has_turn(round)) }
+  true
+}
+
+// Gives back any visit that an item had borrowed, and holds its seat until the next round. Later
+// items move up.
 pub fn Diary.remove(edit self, item: Int) {
   require 0 <= item < @timetable.seats.size
 
   spec seats = old @timetable.seats
   claim @today == old @today and @timetable.seats == seats[..item] + seats[item + 1..]
-  claim every round: RoundNumber {
-    @timetable.visits_in(round) == (old @timetable).visits_in(round)
-  }
-
   claim @bookings == (old @bookings)[..item] + (old @bookings)[item + 1..]
+  claim if seats[item] is some(seat) { @held_seats.last() == seat }
 
-  booking = @bookings.remove(item)
-  seat = @timetable.seats.remove(item) else return
-  @timetable.vacancies.append(seat.as_vacancies())
-  for round, edit left in @spare_left {
-    left += Int(seat.has_turn(round)) + Int(booking == Booking { round, is_borrowed: true })
+  if @timetable.seats.remove(item) is some(seat) { @held_seats.push(seat) }
+  if @bookings.remove(item) is some(booking) and booking.is_borrowed {
+    @spare_left[booking.round] += 1
   }
 }
 

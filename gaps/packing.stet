@@ -99,7 +99,7 @@ internal fn pack_into(take packed: Timetable, gaps: [Gap?], limit: Int) -> Timet
 
 // Takes the free beat that can be thinned out to the longest period within the gap. Of those that
 // tie, it takes the slowest, to keep fast ones whole.
-fn take_beat(edit packed: Timetable, gap: Gap) -> Beat? {
+internal fn take_beat(edit packed: Timetable, gap: Gap) -> Beat? {
   claim packed.seats == old packed.seats
   claim if old packed.idle_lanes >= 0 { packed.idle_lanes >= 0 }
   claim if result is some(beat) {
@@ -153,7 +153,7 @@ fn share_of(whole: Beat, ways: Gap, share: Int) -> Beat {
 
 // Keeps as few of a beat's turns as the gap allows, and makes vacancies of the rest. It splits by
 // one small factor at a time, which leaves larger vacancies that suit more gaps.
-fn thin_out(whole: Beat, gap: Gap, edit vacancies: List<Vacancy>) -> Beat {
+internal fn thin_out(whole: Beat, gap: Gap, edit vacancies: List<Vacancy>) -> Beat {
   claim every round: RoundNumber {
     vacant_turns(vacancies, round) + Int(result.has_turn(round))
       == vacant_turns(old vacancies, round) + Int(whole.has_turn(round))

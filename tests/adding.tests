@@ -1,5 +1,6 @@
 // Adding an item while the planner runs.
 import attention { Class, Item, Planner }
+import random
 import ./fleets { play, with_gaps }
 
 fn add(edit planner: Planner, name: Str, max_gap: Int? = none) {
@@ -119,4 +120,54 @@ test "the longest gap can be added, under any limit" {
   for _ in 0..5 { expect play(edit planner).size == min(limit, 2) }
   planner.retire("a")
   expect play(edit planner) == [("b", :high_price)]
+}
+
+// Replaces an item now and then by one whose gap is no shorter, before or after a round's reports.
+fn expect_replaceable(take items: List<Item>, limit: Int, edit rng: random.Rng) {
+  var planner = Planner([Class { name: "pumps", purpose: :repair, items }], limit)
+  chance_of_miss = if rng.chance(0.5) { 0.0 } else { 0.3 }
+  for round in 1..=30 {
+    visits = planner.next_round()
+    change_at = rng.below(2 * visits.size + 1)
+    for at in 0..=visits.size {
+      if at == change_at {
+        edit item = items[rng.below(items.size)]
+        planner.retire(item.name)
+        item = Item {
+          name: "new {round}",
+          max_gap: item.max_gap.map(gap => gap + rng.below(8) / 7 * round),
+        }
+
+        expect planner.add(item, "pumps") succeeds
+      }
+
+      name = visits.get(at)?.item.name else break
+      if items.any(item => item.name == name) and not rng.chance(chance_of_miss) {
+        planner.report(name, :good)
+      }
+    }
+
+    statuses = planner.item_statuses()
+    if chance_of_miss == 0.0 {
+      expect items.all(item => item.max_gap is some(gap) and statuses[item.name].waited < gap)
+    }
+  }
+}
+
+test "a replacement always fits, however crowded the gaps are" (seed: Int) {
+  var rng = random.new(seed)
+  limit = rng.between(1, 3)
+  expect_replaceable(fleets.crowded(edit rng, limit), limit, edit rng)
+}
+
+test "a replacement fits where only an irregular order meets the gaps" {
+  var rng = random.new(each(0..20))
+  expect_replaceable([3, 4, 5, 8].map(gap => Item { name: "{gap}", max_gap: gap }), 1, edit rng)
+}
+
+test "several items can be retired together, and then replaced in any order" {
+  var planner = with_gaps([3, 4, 5, 8])
+  for _ in 0..each(0..10) { _ = play(edit planner) }
+  for name in ["a", "d"] { planner.retire(name) }
+  for gap in each([3, 8], [8, 3]) { expect add(edit planner, "{gap}", gap) succeeds }
 }
