@@ -135,7 +135,7 @@ pub type Planner {
   claim every position, item in @items {
     if item.gap is some(gap) { @diary.timetable.keeps_gap(position, gap) }
   }
-  claim @diary.fits(@visit_limit) and @diary.timetable.seats.size == @items.size
+  claim @diary.timetable.fits(@visit_limit) and @diary.item_count == @items.size
   claim every item in @items {
     0 <= (item.last_visit?.round else item.added_in) <= @diary.today
   }

@@ -5,7 +5,7 @@
 // that's soon enough, or else borrows a later visit that's nobody's turn. Only if it can do neither
 // is the item due. Its seat stays its own throughout, so there's always a turn to fall back on.
 import ./packing
-import ./timetable { Gap, RoundNumber, Seat, Timetable, Vacancy, end_of_time, is_turn_of }
+import ./timetable { Gap, RoundNumber, Seat, Timetable, Vacancy, end_of_time }
 
 // How many rounds before a deadline are searched for a visit to borrow. This bounds a round's work.
 // Giving up only means that an item is visited sooner than it had to be.
@@ -14,36 +14,51 @@ const rounds_searched = 64
 pub type Diary {
   pub readonly today: RoundNumber,
   pub readonly timetable: Timetable,
+  // The seats and bookings after this many are those of items that were removed today. They're held
+  // for any that replace them.
+  pub readonly item_count: Int,
   bookings: List<Booking?>,
   // How many spare visits are left in each future round that has been searched.
   spare_left: Map<RoundNumber, Int>,
-  // The seats of items that were removed today, which are held for those that may replace them.
-  held_seats: List<Seat> = [],
 }
-  // Every item with a seat has a visit booked, and never further off than its seat would have it.
-  claim @bookings.size == @timetable.seats.size
-  claim every item, seat in @timetable.seats {
-    if seat is some(own) {
-      @bookings[item] is some(booking) and @today < booking.round <= @today + own.longest_wait()
-    }
-  }
-  // A booking is its item's own turn, or else a spare visit that nobody else has borrowed.
-  claim are_own_or_borrowed(@bookings, @timetable.seats)
+  claim 0 <= @item_count <= @bookings.size and @today <= end_of_time
+  claim are_sound(@bookings, @timetable.seats, @today)
   claim @timetable.idle_lanes >= 0
+  // No spare visit is borrowed twice.
   claim every round: RoundNumber {
     if round > @today { is_accounted_for(@bookings, @spare_left, @timetable, round) }
   }
   // Visits only change hands. None is ever made up.
   claim every method {
-    every round: RoundNumber { @visits_in(round) <= (old self).visits_in(round) }
+    every round: RoundNumber {
+      @timetable.visits_in(round) <= (old @timetable).visits_in(round)
+    }
   }
 
-type Booking { round: RoundNumber, is_borrowed: Bool = false }
+type Booking {
+  round: RoundNumber,
+  is_borrowed: Bool = false,
+  // An earlier turn of its own that the item has made spare in return.
+  lent_turn: RoundNumber? = none,
+}
 
-spec fn are_own_or_borrowed(bookings: [Booking?], seats: [Seat?]) -> Bool {
-  bookings.size == seats.size and every item, booking in bookings {
-    if booking is some(made) { made.is_borrowed or is_turn_of(seats[item], made.round) }
-  }
+spec fn are_sound(bookings: [Booking?], seats: [Seat?], today: Int) -> Bool {
+  bookings.size == seats.size
+    and every item, booking in bookings { is_sound(booking, seats[item], today) }
+}
+
+// Every item with a seat has a visit booked, and never further off than its seat would have it.
+// That is its own turn, or else a spare visit that it has borrowed.
+spec fn is_sound(booking: Booking?, seat: Seat?, today: Int) -> Bool {
+  own = seat else return booking is none
+  booking is some(made)
+    and today < made.round <= today + own.longest_wait()
+    and (made.is_borrowed or own.has_turn(made.round))
+    and if made.lent_turn is some(turn) { turn < made.round and own.has_turn(turn) }
+}
+
+spec fn lent_to(round: Int, bookings: [Booking?]) -> Int {
+  bookings.count(booking => booking?.lent_turn is some(turn) and turn == round)
 }
 
 spec fn borrowed_from(round: Int, bookings: [Booking?]) -> Int {
@@ -65,7 +80,9 @@ spec fn is_accounted_for(
   round: RoundNumber,
 ) -> Bool {
   left = spare_left_in(round, spare_left, timetable)
-  left >= 0 and borrowed_from(round, bookings) + left == timetable.spare_in(round)
+  left >= 0
+    and borrowed_from(round, bookings) + left
+      == timetable.spare_in(round) + lent_to(round, bookings)
 }
 
 pub fn Diary.new(take timetable: Timetable) -> Diary {
@@ -74,7 +91,7 @@ pub fn Diary.new(take timetable: Timetable) -> Diary {
   claim result.today == 0 and result.timetable == old timetable
 
   bookings = first_turns(timetable, 0)
-  Diary { today: 0, timetable, bookings, spare_left: Map() }
+  Diary { today: 0, timetable, item_count: bookings.size, bookings, spare_left: Map() }
 }
 
 // Takes up a new timetable in the middle of a run. An item whose first turn would be too late has
@@ -87,22 +104,53 @@ pub fn Diary.resume(take timetable: Timetable, today: RoundNumber, deadlines: [I
     diary.today == today and diary.timetable == old timetable and diary.has_room_for(deadlines)
   }
 
-  var bookings = first_turns(timetable, today), spare_left = Map<RoundNumber, Int>()
-  var late = List<(Int, Int)>()
-  for item, deadline in deadlines {
-    if deadline is some(last) and is_too_late(bookings[item], today, last) {
-      late.push((last, item))
-    }
+  diary = Diary {
+    today,
+    timetable,
+    item_count: deadlines.size,
+    bookings: first_turns(timetable, today),
+    spare_left: Map(),
   }
 
-  // The latest deadlines go first, so each search can start where the last one ended.
+  by_deadline = deadlines.sorted_indexes((a, b) => (a else 0) > (b else 0))
+
+  // Lending comes second, since it's slow and leaves more rounds with nothing to spare.
+  diary.with_late_items_booked(deadlines, by_deadline)
+    else diary.with_turns_lent(deadlines, by_deadline)
+      .with_late_items_booked(deadlines, by_deadline)
+}
+
+// The latest deadlines go first, so each search can start where the last one ended.
+fn Diary.with_late_items_booked(take self, deadlines: [Int?], by_deadline: [Int]) -> Diary? {
   var latest = Int.max_value()
-  for (deadline, item) in reverse late.sorted() {
-    latest = try borrow(edit spare_left, timetable, today, min(latest, deadline))
-    bookings[item] = Booking { round: latest, is_borrowed: true }
+  for item in by_deadline {
+    deadline = deadlines[item] else continue
+    if not is_too_late(@bookings[item], @today, deadline) { continue }
+    latest = min(latest, deadline)
+
+    // Each of the other items may have filled one more round.
+    after = max(@today, latest - rounds_searched - @item_count)
+    latest = try borrow(edit @spare_left, @timetable, after, latest)
+    @bookings[item] = Booking { round: latest, is_borrowed: true }
   }
 
-  Diary { today, timetable, bookings, spare_left }
+  self
+}
+
+// Has each item that can wait borrow a later visit, and give up its first turn in return.
+fn Diary.with_turns_lent(take self, deadlines: [Int?], by_deadline: [Int]) -> Diary {
+  for item in by_deadline {
+    deadline = deadlines[item] else continue
+    seat = @timetable.seats[item] else panic("an item with a deadline has a seat")
+    turn = seat.next_turn(@today)
+    latest = min(deadline, @today + seat.longest_wait())
+    after = max(turn, latest - rounds_searched)
+    round = borrow(edit @spare_left, @timetable, after, latest) else continue
+    @bookings[item] = Booking { round, is_borrowed: true, lent_turn: turn }
+    change_spare(edit @spare_left, @timetable, turn, 1)
+  }
+
+  self
 }
 
 fn first_turns(timetable: Timetable, today: RoundNumber) -> List<Booking?> {
@@ -121,17 +169,8 @@ pub spec fn Diary.has_room_for(self, deadlines: [Int?]) -> Bool {
   }
 }
 
-// Whether no round is overbooked, even if all the held seats are taken.
-pub spec fn Diary.fits(self, limit: Int) -> Bool {
-  every round: RoundNumber { @visits_in(round) <= limit }
-}
-
-pub spec fn Diary.visits_in(self, round: RoundNumber) -> Int {
-  @timetable.visits_in(round) + @held_seats.count(seat => seat.has_turn(round))
-}
-
-pub spec fn Diary.holds_seat_for(self, gap: Int) -> Bool {
-  any seat in @held_seats { seat.longest_wait() <= gap }
+pub spec fn Diary.holds_seat_for(self, gap: Gap) -> Bool {
+  any held in @item_count..@timetable.seats.size { @timetable.keeps_gap(held, gap) }
 }
 
 pub spec fn Diary.is_booked_by(self, item: Int, deadline: Int) -> Bool {
@@ -143,10 +182,12 @@ pub spec fn Diary.is_booked_by(self, item: Int, deadline: Int) -> Bool {
 // Moves on one round, and says of each item whether it's due a visit in that one. An item's
 // deadline is the last round in which a visit would keep its gap.
 pub fn Diary.advance(edit self, deadlines: [Int?]) -> List<Bool> {
-  require deadlines.size == @bookings.size
+  require deadlines.size == @item_count
 
-  claim @today == old @today + 1 and @timetable.seats == old @timetable.seats
-  claim result.size == deadlines.size and result.count(is_due => is_due) <= @visits_in(@today)
+  claim @today == old @today + 1 and @item_count == old @item_count
+  claim @timetable.seats == (old @timetable.seats)[..@item_count]
+  claim result.size == deadlines.size
+    and result.count(is_due => is_due) <= @timetable.visits_in(@today)
 
   // A booking is never put off past its deadline.
   claim every item, deadline in deadlines {
@@ -170,10 +211,7 @@ pub fn Diary.advance(edit self, deadlines: [Int?]) -> List<Bool> {
   }
 
   if @today >= end_of_time { panic("too many rounds") }
-  while @held_seats.pop() is some(seat) {
-    release(edit @spare_left, edit @timetable.vacancies, seat.as_vacancies())
-  }
-
+  while @bookings.size > @item_count { @release_held_seat() }
   @today += 1
   @spare_left.swap_remove(@today)
 
@@ -188,9 +226,10 @@ pub fn Diary.advance(edit self, deadlines: [Int?]) -> List<Bool> {
     seat = @timetable.seats[item] else panic("a booked item has a seat")
     deadline = deadlines[item] else panic("a booked item has a deadline")
     next_turn = seat.next_turn(@today)
+    after = max(@today, deadline - rounds_searched)
     if next_turn <= deadline {
       @bookings[item] = Booking { round: next_turn }
-    } else if borrow(edit @spare_left, @timetable, @today, deadline) is some(round) {
+    } else if borrow(edit @spare_left, @timetable, after, deadline) is some(round) {
       @bookings[item] = Booking { round, is_borrowed: true }
     } else {
       @bookings[item] = Booking { round: next_turn }
@@ -202,51 +241,62 @@ pub fn Diary.advance(edit self, deadlines: [Int?]) -> List<Bool> {
 }
 
 pub fn Diary.add_without_gap(edit self) {
-  @timetable.seats.push(none)
-  @bookings.push(none)
+  claim @is_one_more_than(old self)
+
+  @timetable.seats.insert(@item_count, none)
+  @bookings.insert(@item_count, none)
+  @item_count += 1
 }
 
 // Seats one more item, if that can be done without moving any other's seat or booking.
 pub fn Diary.add(edit self, gap: Gap, deadlines: [Int?]) -> Bool {
-  require deadlines.size == @timetable.seats.size
+  require deadlines.size == @item_count
 
-  spec item = deadlines.size
-  claim if (old self).holds_seat_for(gap) { result }
+  claim if (old self).holds_seat_for(gap) {
+    result
+  } else if result {
+    (old self).has_room_for(deadlines)
+  }
+
   claim if result {
-    @today == old @today
-      and @timetable.seats.size == item + 1
-      and @timetable.seats[..item] == old @timetable.seats
-      and @bookings[..item] == old @bookings
-      and @timetable.keeps_gap(item, gap)
+    @is_one_more_than(old self) and @timetable.keeps_gap(old @item_count, gap)
   } else {
     identical(self, old self)
   }
 
-  seat = @take_held_seat(gap) else @take_spare_seat(gap, deadlines) else return false
-  @bookings.push(Booking { round: seat.next_turn(@today) })
-  @timetable.seats.push(seat)
+  held = @best_held_seat(gap) else @hold_spare_seat(gap, deadlines) else return false
+  @thin_out(held, gap)
+  @timetable.seats.swap(held, @item_count)
+  @bookings.swap(held, @item_count)
+  @item_count += 1
   true
 }
 
-fn Diary.take_held_seat(edit self, gap: Gap) -> Seat? {
-  // The slowest that will do leaves the others for shorter gaps.
-  best = try @held_seats.find_max_by(seat => if seat.longest_wait() <= gap {
-    seat.longest_wait()
-  } else {
-    0
-  })
-
-  if @held_seats[best].longest_wait() > gap { return none }
-
-  seat = @held_seats.swap_remove(best)
-  :regular(whole) = seat else return seat
-  var unneeded = List<Vacancy>()
-  beat = packing.thin_out(whole, gap, edit unneeded)
-  release(edit @spare_left, edit @timetable.vacancies, unneeded)
-  :regular(beat)
+pub spec fn Diary.is_one_more_than(self, earlier: Diary) -> Bool {
+  @today == earlier.today
+    and @item_count == earlier.item_count + 1
+    and every item in 0..earlier.item_count {
+      @timetable.seats.get(item) == earlier.timetable.seats.get(item)
+        and @bookings.get(item) == earlier.bookings.get(item)
+    }
 }
 
-fn Diary.take_spare_seat(edit self, gap: Gap, deadlines: [Int?]) -> Seat? {
+// The slowest seat that will do leaves the others for shorter gaps.
+fn Diary.best_held_seat(self, gap: Gap) -> Int? {
+  var best: Int? = none, slowest = 0
+  for held in @item_count..@timetable.seats.size {
+    wait = @timetable.seats[held]?.longest_wait() else continue
+    if slowest < wait <= gap {
+      best = held
+      slowest = wait
+    }
+  }
+
+  best
+}
+
+// Makes one more held seat out of spare visits, and returns its position.
+fn Diary.hold_spare_seat(edit self, gap: Gap, deadlines: [Int?]) -> Int? {
   // An item that has no visit booked in time may need any of the spare ones.
   for item, deadline in deadlines {
     if deadline is some(last) and is_too_late(@bookings[item], @today, last) { return none }
@@ -261,9 +311,73 @@ fn Diary.take_spare_seat(edit self, gap: Gap, deadlines: [Int?]) -> Seat? {
   whole = try packing.take_beat(edit spare, gap)
   beat = packing.thin_out(whole, gap, edit spare.vacancies)
   if not withdraw(edit @spare_left, Vacancy { whole: beat, ways: 1, taken: 0 }) { return none }
+
+  seat = Seat.regular(beat)
   @timetable.idle_lanes = spare.idle_lanes
   @timetable.vacancies = spare.vacancies
-  :regular(beat)
+  @timetable.seats.push(seat)
+  @bookings.push(Booking { round: seat.next_turn(@today) })
+  @bookings.size - 1
+}
+
+// Makes spare visits of the turns of a held seat that this gap doesn't need. A seat that has lent a
+// turn is left whole, so that no turn is given away twice.
+fn Diary.thin_out(edit self, held: Int, gap: Gap) {
+  some(:regular(whole)) = @timetable.seats[held] else return
+  booking = @bookings[held] else panic("a seat has a booking")
+  if booking.lent_turn is not none { return }
+
+  var unneeded = List<Vacancy>()
+  seat = Seat.regular(packing.thin_out(whole, gap, edit unneeded))
+  release(edit @spare_left, edit @timetable.vacancies, unneeded)
+  @timetable.seats[held] = seat
+  if not booking.is_borrowed { @bookings[held] = Booking { round: seat.next_turn(@today) } }
+}
+
+// Holds an item's seat and its booking until the next round. Later items move up.
+pub fn Diary.remove(edit self, item: Int) {
+  require 0 <= item < @item_count
+
+  claim @today == old @today and @item_count == old @item_count - 1
+  claim every other in 0..@item_count {
+    was = if other < item { other } else { other + 1 }
+    @timetable.seats[other] == (old @timetable.seats)[was]
+      and @bookings[other] == (old @bookings)[was]
+  }
+
+  claim every gap: Gap {
+    if (old @timetable).keeps_gap(item, gap) { @holds_seat_for(gap) }
+  }
+
+  @item_count -= 1
+  booking = @bookings.remove(item)
+  seat = @timetable.seats.remove(item) else return
+  @bookings.push(booking)
+  @timetable.seats.push(seat)
+}
+
+// Makes spare visits of all that the last held seat has.
+fn Diary.release_held_seat(edit self) {
+  require @bookings.size > @item_count
+
+  some(some(seat)) = @timetable.seats.pop() else panic("only a seat is held")
+  some(some(booking)) = @bookings.pop() else panic("a seat has a booking")
+  release(edit @spare_left, edit @timetable.vacancies, seat.as_vacancies())
+  if booking.is_borrowed { change_spare(edit @spare_left, @timetable, booking.round, 1) }
+
+  // That turn was spare already.
+  if booking.lent_turn is some(turn) and turn > @today {
+    change_spare(edit @spare_left, @timetable, turn, -1)
+  }
+}
+
+fn change_spare(
+  edit spare_left: Map<RoundNumber, Int>,
+  timetable: Timetable,
+  round: RoundNumber,
+  by: Int,
+) {
+  spare_left.get_or_insert_by(round, () => timetable.spare_visits(round)) += by
 }
 
 // Makes spare visits of some turns.
@@ -283,31 +397,15 @@ fn withdraw(edit spare_left: Map<RoundNumber, Int>, vacancy: Vacancy) -> Bool {
   true
 }
 
-// Gives back any visit that an item had borrowed, and holds its seat until the next round. Later
-// items move up.
-pub fn Diary.remove(edit self, item: Int) {
-  require 0 <= item < @timetable.seats.size
-
-  spec seats = old @timetable.seats
-  claim @today == old @today and @timetable.seats == seats[..item] + seats[item + 1..]
-  claim @bookings == (old @bookings)[..item] + (old @bookings)[item + 1..]
-  claim if seats[item] is some(seat) { @held_seats.last() == seat }
-
-  if @timetable.seats.remove(item) is some(seat) { @held_seats.push(seat) }
-  if @bookings.remove(item) is some(booking) and booking.is_borrowed {
-    @spare_left[booking.round] += 1
-  }
-}
-
-// Takes a spare visit, as late as possible, from a round after today and up to the deadline.
+// Takes a spare visit, as late as possible, from a round after `after` and up to the deadline.
 fn borrow(
   edit spare_left: Map<RoundNumber, Int>,
   timetable: Timetable,
-  today: RoundNumber,
+  after: RoundNumber,
   deadline: RoundNumber,
 ) -> RoundNumber? {
   claim if result is some(round) {
-    today < round <= deadline and spare_left_in(round, spare_left, timetable) >= 0
+    after < round <= deadline and spare_left_in(round, spare_left, timetable) >= 0
   }
 
   claim every round: RoundNumber {
@@ -315,7 +413,7 @@ fn borrow(
       == spare_left_in(round, old spare_left, timetable) - Int(result == round)
   }
 
-  for round in reverse max(today, deadline - rounds_searched) + 1..deadline + 1 {
+  for round in reverse after + 1..deadline + 1 {
     invariant every other: RoundNumber {
       spare_left_in(other, spare_left, timetable) == spare_left_in(other, old spare_left, timetable)
     }

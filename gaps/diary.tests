@@ -78,3 +78,41 @@ test "no gap is missed and no round is overbooked, whatever else is visited" (se
   extras = List.filled_by(301, _ => rng.below(gaps.size))
   _ = due_by_round(gaps, limit, 300, round => extras[round])
 }
+
+// Item 0's turns are the even rounds, item 1's are 1, 5, 9 and so on, and item 2's are the rest.
+fn resumed(deadlines: [Int?]) -> Diary? {
+  Diary.resume(packing.pack([2, 4, 4], 1) else panic("it should fit"), 0, deadlines)
+}
+
+test "a full timetable is taken up only if every first turn is in time, or too late to matter" {
+  expect resumed([2, 1, 3]) is not none
+  expect resumed([2, 1, 2]) is none
+  expect resumed([2, 1, 0]) is not none
+}
+
+// Item 0 needs round 1, which is item 1's turn. Only rounds 3, 7, 11 and so on are spare.
+fn with_a_turn_lent() -> Diary {
+  packed = packing.pack([2, 4], 1) else panic("it should fit")
+  Diary.resume(packed, 0, [1, 4]) else panic("item 1 can wait")
+}
+
+test "an item that can wait lends its first turn to one that can't" {
+  var diary = with_a_turn_lent()
+  expect diary.advance([1, 4]) == [true, false]
+}
+
+test "a turn that was lent isn't given away again when its item is removed" {
+  var diary = with_a_turn_lent()
+  diary.remove(1)
+  if each(false, true) {
+    diary.release_held_seat()
+
+    // Rounds 3, 7 and so on are free again, but round 1 isn't.
+    expect diary.add(4, [1])
+    expect not diary.add(4, [1, 4])
+  } else {
+    gap = each(4, 8)
+    expect diary.add(gap, [1])
+    expect diary.advance([1, gap]) == [true, false]
+  }
+}
