@@ -35,3 +35,4 @@ None.
 - A change may come between a round's list and its reports. A listed item that's then set aside can still be reported, and one that's retired can't.
 - An added gap needs room for every other gap that can still be kept, including those of items that are aside or whose early visit was missed. One that takes over the room of an item just retired needs only that.
 - A term so long that its last round has no number is the same as giving none.
+- After many changes the timetable is made afresh. If the waits don't allow that, its rarest spare turns are given up until it next is, so an item may go early, or a gap be refused, for want of them.

@@ -650,6 +650,9 @@ pub fn Planner.retire(edit self, name: Str) fails ChangeError {
   }
 
   position = @positions.get(name) else fail :unknown_item(name)
+
+  // Tidying comes first, so that this item's seat is still there for a replacement.
+  @tidy()
   @diary.remove(position)
   @items.remove(position)
   @positions.swap_remove(name)
@@ -700,6 +703,21 @@ pub fn Planner.add(edit self, item: Item, class: Str) fails ChangeError {
 
   @positions[item.name] = @items.size
   @items.push(ItemState { name: item.name, class: index, gap, added_in: @diary.today })
+  @tidy()
+}
+
+// Keeps what changes leave behind from slowing the rounds down.
+fn Planner.tidy(edit self) {
+  claim @has_same_classes_and_round(old self)
+    and @items == old @items
+    and identical(@positions, old @positions)
+
+  if not @diary.is_cluttered() { return }
+  gaps = @items.map(item => item.gap)
+  @diary = replanned(gaps, @items.map(item => item.deadline()), @round(), @visit_limit) catch _ {
+    @diary.forget_rarest_vacancies()
+    return
+  }
 }
 
 // A diary with a new timetable, which keeps every gap that can still be kept.

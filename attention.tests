@@ -353,3 +353,40 @@ test "prices and chances stay in range at the extremes that setup accepts" (seed
 }
 
 fn pick(edit rng: random.Rng, choices: [F64]) -> F64 { choices[rng.below(choices.size)] }
+
+// A round reads every vacancy, so these count them.
+test "retired items leave little behind, and their turns can all be used again" {
+  set_time_limit(120s)
+  var planner = Planner([gapped(List.filled(1000, 1000))], 1)
+  for item in 1..1000 { planner.retire("{item}") }
+  _ = planner.next_round()
+  timetable = planner.diary.timetable
+  expect timetable.seats.size == 1 and timetable.vacancies.size < 200
+  expect List.filled_by(1000, round => timetable.spare_visits(round)).sum() == 999
+}
+
+test "endless replacements leave little behind" {
+  set_time_limit(120s)
+  var planner = Planner([gapped([4, 4, 4])], 1), rng = random.new(1)
+  for _ in 0..3000 {
+    planner.add(Item { name: "new", max_gap: rng.between(1000, 1_000_000) }, "gapped")
+    planner.retire("new")
+    expect planner.diary.timetable.vacancies.size + planner.diary.timetable.seats.size < 200
+  }
+}
+
+test "retired items leave little behind even when no new timetable is found" {
+  var planner = Planner([gapped(List.filled(400, 20))], 20)
+
+  // Every gap now runs out in the next round, so no timetable can keep them all.
+  for _ in 1..=19 { _ = planner.next_round() }
+  for item in 50..400 { planner.retire("{item}") }
+  expect planner.add(Item { name: "new", max_gap: 20 }, "gapped") succeeds
+
+  for item in 0..50 { planner.report("{item}", :good) }
+  for _ in 0..60 {
+    expect visit_all(edit planner).all(((_, reason)) => reason != :overdue)
+  }
+
+  expect planner.diary.timetable.vacancies.size < 200
+}

@@ -11,6 +11,10 @@ import ./timetable { Gap, RoundNumber, Seat, Timetable, Vacancy, end_of_time }
 // Giving up only means that an item is visited sooner than it had to be.
 const rounds_searched = 64
 
+// How many pieces changes may add to a timetable's spare turns before it should be tidied. A round
+// reads them all.
+const most_clutter = 128
+
 pub type Diary {
   pub readonly today: RoundNumber,
   pub readonly timetable: Timetable,
@@ -20,6 +24,8 @@ pub type Diary {
   bookings: List<Booking?>,
   // How many spare visits are left in each future round that has been searched.
   spare_left: Map<RoundNumber, Int>,
+  // How many vacancies the timetable had when it was new.
+  tidy_size: Int,
 }
   claim 0 <= @item_count <= @bookings.size and @today <= end_of_time
   claim are_sound(@bookings, @timetable.seats, @today)
@@ -91,7 +97,14 @@ pub fn Diary.new(take timetable: Timetable) -> Diary {
   claim result.today == 0 and result.timetable == old timetable
 
   bookings = first_turns(timetable, 0)
-  Diary { today: 0, timetable, item_count: bookings.size, bookings, spare_left: Map() }
+  Diary {
+    today: 0,
+    tidy_size: timetable.vacancies.size,
+    timetable,
+    item_count: bookings.size,
+    bookings,
+    spare_left: Map(),
+  }
 }
 
 // Takes up a new timetable in the middle of a run. An item whose first turn would be too late has
@@ -106,6 +119,7 @@ pub fn Diary.resume(take timetable: Timetable, today: RoundNumber, deadlines: [I
 
   diary = Diary {
     today,
+    tidy_size: timetable.vacancies.size,
     timetable,
     item_count: deadlines.size,
     bookings: first_turns(timetable, today),
@@ -211,7 +225,7 @@ pub fn Diary.advance(edit self, deadlines: [Int?]) -> List<Bool> {
   }
 
   if @today >= end_of_time { panic("too many rounds") }
-  while @bookings.size > @item_count { @release_held_seat() }
+  @release_held_seats()
   @today += 1
   @spare_left.swap_remove(@today)
 
@@ -241,7 +255,7 @@ pub fn Diary.advance(edit self, deadlines: [Int?]) -> List<Bool> {
 }
 
 pub fn Diary.add_without_gap(edit self) {
-  claim @is_one_more_than(old self)
+  claim @has_items_of(old self) and @item_count == old @item_count + 1
 
   @timetable.seats.insert(@item_count, none)
   @bookings.insert(@item_count, none)
@@ -259,7 +273,9 @@ pub fn Diary.add(edit self, gap: Gap, deadlines: [Int?]) -> Bool {
   }
 
   claim if result {
-    @is_one_more_than(old self) and @timetable.keeps_gap(old @item_count, gap)
+    @has_items_of(old self)
+      and @item_count == old @item_count + 1
+      and @timetable.keeps_gap(old @item_count, gap)
   } else {
     identical(self, old self)
   }
@@ -272,13 +288,12 @@ pub fn Diary.add(edit self, gap: Gap, deadlines: [Int?]) -> Bool {
   true
 }
 
-pub spec fn Diary.is_one_more_than(self, earlier: Diary) -> Bool {
-  @today == earlier.today
-    and @item_count == earlier.item_count + 1
-    and every item in 0..earlier.item_count {
-      @timetable.seats.get(item) == earlier.timetable.seats.get(item)
-        and @bookings.get(item) == earlier.bookings.get(item)
-    }
+// Whether every item of an earlier diary has the same seat and booking in this one.
+pub spec fn Diary.has_items_of(self, earlier: Diary) -> Bool {
+  @today == earlier.today and every item in 0..earlier.item_count {
+    @timetable.seats.get(item) == earlier.timetable.seats.get(item)
+      and @bookings.get(item) == earlier.bookings.get(item)
+  }
 }
 
 // The slowest seat that will do leaves the others for shorter gaps.
@@ -354,6 +369,30 @@ pub fn Diary.remove(edit self, item: Int) {
   seat = @timetable.seats.remove(item) else return
   @bookings.push(booking)
   @timetable.seats.push(seat)
+}
+
+pub fn Diary.is_cluttered(self) -> Bool {
+  held = @bookings.size - @item_count
+  @timetable.vacancies.size + held > @tidy_size + most_clutter
+}
+
+// Halves the clutter without a new timetable, by giving up the vacancies that have the fewest
+// turns. Their visits are still made, but only for a price.
+pub fn Diary.forget_rarest_vacancies(edit self) {
+  claim @has_items_of(old self) and @item_count == old @item_count
+
+  @release_held_seats()
+  @timetable.vacancies.sort_by(vacancy => -vacancy.turns_per_round())
+  for at in reverse 0..@timetable.vacancies.size {
+    if @timetable.vacancies.size <= @tidy_size + most_clutter / 2 { break }
+    if withdraw(edit @spare_left, @timetable.vacancies[at]) { @timetable.vacancies.swap_remove(at) }
+  }
+}
+
+fn Diary.release_held_seats(edit self) {
+  claim @has_items_of(old self) and @item_count == old @item_count and @bookings.size == @item_count
+
+  while @bookings.size > @item_count { @release_held_seat() }
 }
 
 // Makes spare visits of all that the last held seat has.

@@ -55,6 +55,10 @@ pub fn Vacancy.has_turn(self, round: RoundNumber) -> Bool {
   @whole.has_turn(round) and round / @whole.period % @ways >= @taken
 }
 
+pub fn Vacancy.turns_per_round(self) -> F64 {
+  F64(@ways - @taken) / F64(@ways) / F64(@whole.period)
+}
+
 pub fn Seat.as_vacancies(self) -> List<Vacancy> {
   claim every round: RoundNumber { vacant_turns(result, round) == Int(@has_turn(round)) }
 
