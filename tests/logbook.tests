@@ -8,32 +8,61 @@ import ./fleets
 import /gaps/diary { Diary }
 import /gaps/packing
 import /gaps/pooling
+import /gaps/reseating
 import /gaps/search
-import /gaps/timetable { Gap }
+import /gaps/timetable { Gap, Timetable }
 import /model/drift { Sighting }
 import /model/learning { Evidence }
 import /model/whittle
 
-data Report { round: Int, name: Text, finding: Finding }
+data Report { round: Int, name: Text, class: Text, finding: Finding }
+data Member { name: Text, max_gap: Int?, class: Int, added_in: Int = 0, term: Term? = none }
+
+// An item's latest setting aside, and the number of lists that it was to be left off.
+data Term { given_in: Int, lists: Int? }
+
+fn Member.service(self, round: Int) -> attention.Service {
+  term = @term else return :in_service
+  lists = term.lists else return :aside
+  if round - term.given_in <= lists { :aside_until(term.given_in + lists + 1) } else { :in_service }
+}
 
 data Logbook {
   classes: List<Class>,
   limit: Int,
+  members: List<Member>,
   diary: Diary,
   round: Int = 0,
   reports: List<Report> = [],
   // The items that have come due, and haven't been reported since.
   due: Set<Text> = Set(),
-  // The items that were listed for their gaps, and haven't been reported since.
+  // The items that were listed for their gaps or came due while aside, and haven't been reported
+  // since.
   missed: Set<Text> = Set(),
 }
 
-// It has the timetable that setup would find.
-fn diary_for(classes: [Class], limit: Int) -> Diary {
-  gaps = classes.flat_map(class => class.items.map(item => Gap.of(try item.max_gap)))
-  if packing.pack(gaps, limit) is some(packed) { return Diary(packed) }
-  if search.search(gaps, limit) is :found(found) { return Diary(found) }
-  Diary(pooling.pool(gaps, limit) else panic("setup accepted these gaps"))
+// The timetable that setup would find.
+fn timetable_for(members: [Member], limit: Int) -> Timetable? {
+  gaps = members.map(member => Gap.of(try member.max_gap))
+  if packing.pack(gaps, limit) is some(packed) { return packed }
+  if timetable.visits_needed(gaps) > F64(limit) + 1e-6 { return none }
+  match search.search(gaps, limit) {
+    :found(found) => found
+    :impossible => none
+    :undecided => pooling.pool(gaps, limit)
+  }
+}
+
+fn Logbook.new(classes: [Class], limit: Int) -> Logbook {
+  var members = List<Member>()
+  for class, given in classes {
+    for item in given.items {
+      members.push(Member { name: item.name, max_gap: item.max_gap, class })
+    }
+  }
+
+  diary = Diary(timetable_for(members, limit) else panic("setup accepted these gaps"))
+  Logbook { classes, limit, members, diary }
 }
 
 fn sighting_in(reports: [Report], name: Str, round: Int) -> Sighting? {
@@ -41,14 +70,12 @@ fn sighting_in(reports: [Report], name: Str, round: Int) -> Sighting? {
   Sighting { left: if last.finding is :left_bad { :bad } else { :good }, age: round - last.round }
 }
 
-fn Logbook.items(self) -> List<Item> { @classes.flat_map(class => copy class.items) }
-
 fn Logbook.class_status(self, class: Class) -> ClassStatus {
-  tour = max((F64(@items().size) / F64(@limit)).ceil(), 10.0)
+  tour = max((F64(@classes.sum(given => given.items.size)) / F64(@limit)).ceil(), 10.0)
   guess = class.guess
     else Guess { rates: Rates { decay: 1.0 / tour, recovery: 1.0 / tour }, weight: tour }
 
-  own = @reports.filter(report => class.items.any(item => item.name == report.name))
+  own = @reports.filter(report => report.class == class.name)
   var evidence = Evidence(guess.rates, guess.weight)
   for at, report in own {
     previous = sighting_in(own[..at], report.name, report.round) else continue
@@ -64,13 +91,20 @@ fn Logbook.class_status(self, class: Class) -> ClassStatus {
 
 // The line that each item would have in this round's list.
 fn Logbook.lines(self, learned: Map<Text, ClassStatus>) -> List<Visit> {
-  @classes.flat_map(class => class.items.map(item => {
+  @members.map(item => {
+    class = @classes[item.class]
     sighting = sighting_in(@reports, item.name, @round)
-    waited = sighting?.age else @round
+    waited = sighting?.age else (@round - item.added_in)
     gap = item.max_gap else Int.max_value()
     chance_good = drift.chance_good(learned[class.name].rates, sighting)
     Visit {
-      item: ItemStatus { name: item.name, class: class.name, chance_good, waited },
+      item: ItemStatus {
+        name: item.name,
+        class: class.name,
+        chance_good,
+        waited,
+        service: item.service(@round),
+      },
       reason: if waited > gap {
         :overdue
       } else if waited == gap {
@@ -83,24 +117,103 @@ fn Logbook.lines(self, learned: Map<Text, ClassStatus>) -> List<Visit> {
       price: class.worth
         * whittle.index(class.purpose, learned[class.name].pricing_rates, sighting),
     }
-  }))
+  })
+}
+
+fn Logbook.deadlines(self, members: [Member]) -> List<Int?> {
+  members.map(member => {
+    last = @reports.last_where(report => report.name == member.name)
+    (last?.round else member.added_in) + try member.max_gap
+  })
 }
 
 // Moves on one round, and says of each item whether it has just come due.
 fn Logbook.advance(edit self) -> List<Bool> {
-  items = @items()
-  deadlines: List<Int?> = items.map(item => {
-    last = @reports.last_where(report => report.name == item.name)
-    (last?.round else 0) + try item.max_gap
-  })
-
   @round += 1
-  has_turn = @diary.advance(deadlines)
-  for at, item in items {
-    if has_turn[at] { @due.add(item.name) }
+  has_turn = @diary.advance(@deadlines(@members))
+  for at, member in @members {
+    if has_turn[at] and not @due.has(member.name) {
+      @due.add(member.name)
+      if member.service(@round) != :in_service { @missed.add(member.name) }
+    }
   }
 
   has_turn
+}
+
+fn Logbook.replanned(self, members: [Member]) -> Diary? {
+  deadlines = @deadlines(members)
+  fresh = reseating.reseated(try timetable_for(members, @limit), @round, deadlines)
+  Diary.resume(fresh, @round, deadlines)
+}
+
+fn Logbook.tidy(edit self) {
+  if not @diary.is_cluttered() { return }
+  if @replanned(@members) is some(diary) {
+    @diary = diary
+  } else {
+    @diary.forget_rarest_vacancies()
+  }
+}
+
+// Returns whether there was room.
+fn Logbook.add(edit self, member: Member) -> Bool {
+  if member.max_gap is some(gap) {
+    if not @diary.add(gap, @deadlines(@members)) {
+      @diary = @replanned(@members + [member]) else return false
+    }
+  } else {
+    @diary.add_without_gap()
+  }
+
+  @members.push(member)
+  @tidy()
+  true
+}
+
+fn Logbook.retire(edit self, at: Int) {
+  @tidy()
+  @diary.remove(at)
+  name = @members.remove(at).name
+  @due.swap_remove(name)
+  @missed.swap_remove(name)
+
+  // Its reports still count for its class, but not for the next item of that name.
+  former = "{name}, retired after {@reports.size} reports"
+  for edit report in @reports {
+    if report.name == name { report.name = former }
+  }
+}
+
+// Makes the same random change here and in the planner.
+fn Logbook.change(edit self, edit planner: Planner, edit rng: random.Rng) {
+  name = "new {rng.below(3)}"
+  if not @members.any(member => member.name == name) and rng.chance(0.5) {
+    max_gap = if rng.chance(0.7) { some(rng.between(2, 16)) } else { none }
+    class = rng.below(@classes.size)
+    if @add(Member { name, max_gap, class, added_in: @round }) {
+      planner.add(Item { name, max_gap }, @classes[class].name)
+    } else {
+      expect planner.add(Item { name, max_gap }, @classes[class].name) fails _
+    }
+  } else if not @members.is_empty() {
+    at = rng.below(@members.size)
+    match rng.below(4) {
+      0 => {
+        planner.retire(@members[at].name)
+        @retire(at)
+      }
+      1 => {
+        planner.bring_back(@members[at].name)
+        @members[at].term = none
+      }
+      else => {
+        lists = if rng.chance(0.8) { some(rng.between(1, 4)) } else { none }
+        planner.set_aside(@members[at].name, lists)
+        @members[at].term = Term { given_in: @round, lists }
+      }
+    }
+  }
 }
 
 // Plans some rounds with no reports between them, and returns the last one's list.
@@ -115,7 +228,7 @@ fn Logbook.follow(edit self, edit planner: Planner, rounds: Int) -> List<Visit> 
     lines = @lines(learned)
     expect planner.round() == @round and planner.class_statuses() == learned
     expect planner.item_statuses() == Map.of(lines, line => (line.item.name, line.item))
-    expect visits.size == min(@limit, lines.size)
+    expect visits.size == min(@limit, lines.count(line => line.item.service == :in_service))
     expect visits == @best_of(lines, has_turn)
     for visit in visits {
       if visit.reason != :high_price { @missed.add(visit.item.name) }
@@ -127,10 +240,10 @@ fn Logbook.follow(edit self, edit planner: Planner, rounds: Int) -> List<Visit> 
 
 // Picks the lines that get a visit, and then puts them in the order of the list.
 fn Logbook.best_of(self, lines: [Visit], has_turn: [Bool]) -> List<Visit> {
-  items = @items()
-  by_need = List.filled_by(lines.size, at => at).sorted_by(at => {
+  serving = List.filled_by(lines.size, at => at).filter(at => lines[at].item.service == :in_service)
+  by_need = serving.sorted_by(at => {
     line = lines[at]
-    rounds_left = (items[at].max_gap else Int.max_value()) - line.item.waited
+    rounds_left = (@members[at].max_gap else Int.max_value()) - line.item.waited
     was_missed = @missed.has(line.item.name)
     group = if rounds_left == 0 {
       (1, Int(was_missed))
@@ -185,6 +298,7 @@ test "the right items are listed when the gaps need most of the visits" (seed: I
 }
 
 // The caretaker misses some visits, makes some of its own, and now and then stays away for long.
+// In one of its two runs it also changes the fleet, both before and after a round's reports.
 fn expect_agreement(classes: [Class], limit: Int, edit rng: random.Rng) {
   var planner = Planner(classes, limit) catch :gaps_exceed_limit(_)
       | :gaps_collide
@@ -192,19 +306,27 @@ fn expect_agreement(classes: [Class], limit: Int, edit rng: random.Rng) {
     return
   }
 
-  var logbook = Logbook { classes, limit, diary: diary_for(classes, limit) }
+  chance_of_change = each(0.0, 0.4)
+  var logbook = Logbook(classes, limit)
   var visits = List<Visit>()
   for _ in 0..20 {
-    for item in logbook.items() {
+    while rng.chance(chance_of_change) { logbook.change(edit planner, edit rng) }
+    for item in logbook.members {
       is_listed = visits.any(visit => visit.item.name == item.name)
       if not rng.chance(if is_listed { 0.8 } else { 0.05 }) { continue }
       finding = Finding.all[rng.below(3)]
       planner.report(item.name, finding)
       logbook.due.swap_remove(item.name)
       logbook.missed.swap_remove(item.name)
-      logbook.reports.push(Report { round: logbook.round, name: item.name, finding })
+      logbook.reports.push(Report {
+        round: logbook.round,
+        name: item.name,
+        class: classes[item.class].name,
+        finding,
+      })
     }
 
+    while rng.chance(chance_of_change) { logbook.change(edit planner, edit rng) }
     visits = logbook.follow(edit planner, if rng.chance(0.1) { rng.between(2, 150) } else { 1 })
   }
 }
