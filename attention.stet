@@ -416,15 +416,22 @@ pub fn Planner.next_round(edit self) -> List<Visit> {
       and class.reports == (old @classes)[index].reports
   }
 
-  is_booked = @diary.advance(@items.map(item => item.deadline()))
-  for edit class in @classes { class.fitted = class.status() }
-
-  round = @round()
-  var serving = List<Int>()
+  round = @round() + 1
+  var serving = List<Int>(), deadlines = List<Int?>()
+  serving.reserve(@items.size)
+  deadlines.reserve(@items.size)
   for position, edit item in @items {
-    item.start_round(round, is_booked[position])
+    if item.service == :aside_until(round) { item.service = :in_service }
     if item.service is :in_service { serving.push(position) }
+    deadlines.push(item.deadline())
   }
+
+  is_booked = @diary.advance(deadlines)
+  for position, has_booking in is_booked {
+    if has_booking { @items[position].come_due() }
+  }
+
+  for edit class in @classes { class.fitted = class.status() }
 
   candidates = serving.map(position => {
     item = @items[position]
@@ -835,10 +842,9 @@ fn ItemState.waited(self, round: Int) -> Int { round - @wait_start() }
 
 fn ItemState.deadline(self) -> Int? { @wait_start() + try @gap }
 
-// Ends a term that's over, and notes whether the item has come due.
-fn ItemState.start_round(edit self, round: Int, is_booked: Bool) {
-  if @service == :aside_until(round) { @service = :in_service }
-  if is_booked and @standing is :on_schedule {
+// An item that comes due while it's aside ranks as though that visit had been listed and missed.
+fn ItemState.come_due(edit self) {
+  if @standing is :on_schedule {
     @standing = if @service is :in_service { :due } else { :offered }
   }
 }
