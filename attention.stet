@@ -14,7 +14,7 @@ import ./model/whittle
 import ./ranking { Candidate }
 import ./setup
 
-part proofs/caretaker
+part proofs/caretaker, proofs/serving
 
 pub type Class = setup.Class
 pub type Guess = setup.Guess
@@ -141,12 +141,10 @@ pub type Planner {
   }
   // Until an item comes due, it has a visit booked within its gap.
   claim every position, item in @items {
-    if item.gap is some(gap) {
-      if item.standing is :on_schedule {
-        @diary.is_booked_by(position, (item.last_visit?.round else item.added_in) + gap)
-      }
+    if item.standing is :on_schedule {
+      item.has_booking_in_time(@diary, position)
     } else {
-      item.standing is :on_schedule
+      item.gap is not none
     }
   }
   // Nothing changes what the user said about a class.
@@ -360,14 +358,8 @@ pub fn Planner.next_round(edit self) -> List<Visit> {
   }
 
   spec all = range_list(0, (old @items).size)
-  claim all.count(position => {
-    (old self).is_on_schedule(position)
-      and not @is_on_schedule(position)
-      and is_left_out(@items[position], result)
-  })
-    <= all.count(
-      position => (old self).is_at_risk(position) and is_listed(@items[position], result)
-    )
+  claim all.count(position => is_crowded_out(old self, self, position, result))
+    <= all.count(position => is_rescued(old self, position, result))
 
   // Whatever was missed, an item at its gap is left out only if the whole list is of such items.
   claim every item in @items {
@@ -395,12 +387,8 @@ pub fn Planner.next_round(edit self) -> List<Visit> {
   // later visit booked in time, or comes back, once its term is over.
   claim @items.size == old @items.size and @classes.size == old @classes.size
   claim every position, was in old @items {
-    has_time = was.standing is :on_schedule
-      and if was.gap is some(gap) {
-        @diary.is_booked_by(position, (was.last_visit?.round else was.added_in) + gap)
-      }
-
-    service = if was.service == :aside_until(@round()) { Service.in_service } else { was.service }
+    has_time = was.standing is :on_schedule and was.has_booking_in_time(@diary, position)
+    service = was.service_in(@round())
     was_offered = was.standing is :offered
       or is_listed(was, result)
       or (was.standing is :on_schedule and service is not :in_service)
@@ -416,23 +404,71 @@ pub fn Planner.next_round(edit self) -> List<Visit> {
       and class.reports == (old @classes)[index].reports
   }
 
-  round = @round() + 1
-  var serving = List<Int>(), deadlines = List<Int?>()
-  serving.reserve(@items.size)
-  deadlines.reserve(@items.size)
-  for position, edit item in @items {
-    if item.service == :aside_until(round) { item.service = :in_service }
-    if item.service is :in_service { serving.push(position) }
-    deadlines.push(item.deadline())
-  }
-
-  is_booked = @diary.advance(deadlines)
-  for position, has_booking in is_booked {
-    if has_booking { @items[position].come_due() }
-  }
-
+  (serving, is_booked) = @start_round()
   for edit class in @classes { class.fitted = class.status() }
 
+  spec started = @items
+  visits = @list(serving, is_booked)
+  @note_offers(visits)
+  prove every position in all {
+    (if is_crowded_out(old self, self, position, visits) {
+      loses_its_visit(started, is_booked, position, visits, @round())
+    })
+      and if takes_a_visit(started, is_booked, position, visits, @round()) {
+        is_rescued(old self, position, visits)
+      }
+  }
+
+  visits
+}
+
+// Ranks the items in service. `next_round` says what these claims are for.
+fn Planner.list(self, serving: [Int], is_booked: [Bool]) -> List<Visit> {
+  proved require serving == in_service(@items) and is_booked.size == @items.size
+  proved require is_booked.count(has_booking => has_booking) <= @visit_limit
+
+  claim result.size == min(@visit_limit, serving.size)
+  claim result.all_distinct(visit => visit.item.name)
+  claim every later in 0..result.size {
+    every earlier in 0..later { is_in_order(result[earlier], result[later], @positions) }
+  }
+
+  claim every visit in result { @positions.has(visit.item.name) }
+  claim every position, item in @items {
+    every visit in result {
+      if visit.item.name == item.name {
+        item.service is :in_service
+          and describes(visit.item, item, @classes[item.class], @round())
+          and visit.price == @classes[item.class].price(item.sighting(@round()))
+          and is_true_reason(visit, item.gap, @is_on_schedule(position))
+      }
+    }
+  }
+
+  claim every position, item in @items {
+    every visit in result {
+      if visit.reason is :high_price and is_left_out(item, result) {
+        price = @classes[item.class].price(item.sighting(@round()))
+        waited = @round() - (item.last_visit?.round else item.added_in)
+        @is_on_schedule(position)
+          and is_better_case(case_for(visit, @positions), Case { price, waited, position })
+      }
+    }
+  }
+
+  claim every item in @items {
+    every other in @items {
+      if is_left_out(item, result) and is_listed(other, result) {
+        may_give_way(item, other, @round())
+      }
+    }
+  }
+
+  spec all = range_list(0, @items.size)
+  claim all.count(position => loses_its_visit(@items, is_booked, position, result, @round()))
+    <= all.count(position => takes_a_visit(@items, is_booked, position, result, @round()))
+
+  round = @round()
   candidates = serving.map(position => {
     item = @items[position]
     Candidate {
@@ -445,6 +481,16 @@ pub fn Planner.next_round(edit self) -> List<Visit> {
     }
   })
 
+  prove every at, candidate in candidates { stands_for(candidate, @items[serving[at]], round) }
+  prove every at, position in serving {
+    item = @items[position]
+    candidates[at].price == @classes[item.class].price(item.sighting(round))
+  }
+
+  prove candidates.count(candidate => candidate.is_booked) <= @visit_limit by {
+    count_bookings(@items, is_booked, candidates)
+  }
+
   chosen = ranking.choose(candidates, @visit_limit)
   visits = chosen.map(at => {
     item = @items[serving[at]]
@@ -456,12 +502,132 @@ pub fn Planner.next_round(edit self) -> List<Visit> {
     }
   })
 
-  for at in chosen {
-    edit item = @items[serving[at]]
-    if item.standing is :due { item.standing = :offered }
+  prove every line, at in chosen {
+    identical(case_for(visits[line], @positions), Case {
+      price: candidates[at].price,
+      waited: candidates[at].waited,
+      position: serving[at],
+    })
   }
 
+  prove every a, first in serving {
+    every b, second in serving { (a < b) == (first < second) }
+  }
+
+  prove every at, candidate in candidates {
+    every other in chosen {
+      if candidates[other].reason is :high_price and not chosen.has(at) {
+        candidate.reason is :high_price and ranking.outranks(candidates, other, at)
+      }
+    }
+  }
+
+  prove every at, candidate in candidates {
+    every visit in visits {
+      if visit.reason is :high_price and not chosen.has(at) {
+        candidate.reason is :high_price and is_better_case(case_for(visit, @positions), Case {
+          price: candidate.price,
+          waited: candidate.waited,
+          position: serving[at],
+        })
+      }
+    }
+  }
+
+  proof listed_just_if_chosen(@items, chosen, visits)
+  proof keeps_gaps_first(@items, candidates, chosen, visits, round)
+  proof count_taken_visits(@items, is_booked, candidates, chosen, visits, round)
   visits
+}
+
+fn Planner.note_offers(edit self, visits: [Visit]) {
+  claim @items.size == old @items.size and identical(@classes, old @classes)
+  claim identical(@positions, old @positions) and identical(@diary, old @diary)
+  claim every position, was in old @items {
+    is_offered = was.standing is :due and is_listed(was, visits)
+    @items[position]
+      == ItemState { ..was, standing: if is_offered { :offered } else { was.standing } }
+  }
+
+  for line, visit in visits {
+    invariant every position, was in old @items {
+      is_offered = was.standing is :due and is_listed(was, visits[..line])
+      @items[position]
+        == ItemState { ..was, standing: if is_offered { :offered } else { was.standing } }
+    }
+
+    edit item = @items[@positions[visit.item.name]]
+    if item.standing is :due { item.standing = :offered }
+  }
+}
+
+// Moves on one round. Returns the positions of the items in service, and whether the diary has kept
+// one of this round's visits for each item.
+fn Planner.start_round(edit self) -> (List<Int>, List<Bool>) {
+  claim @round() == (old self).round() + 1 and @items.size == old @items.size
+  claim result.0 == in_service(@items)
+  claim result.1.size == @items.size and result.1.count(is_booked => is_booked) <= @visit_limit
+  claim every position, was in old @items {
+    service = was.service_in(@round())
+    comes_due = was.standing is :on_schedule and result.1[position]
+    @items[position] == ItemState {
+      ..was,
+      service,
+      standing: if not comes_due {
+        was.standing
+      } else if service is :in_service {
+        :due
+      } else {
+        :offered
+      },
+    }
+  }
+
+  claim every position, was in old @items {
+    if was.standing is :on_schedule {
+      was.is_within_gap(@round())
+        and result.1[position] != was.has_booking_in_time(@diary, position)
+    }
+  }
+
+  round = @round() + 1
+  var serving = List<Int>(), deadlines = List<Int?>()
+  serving.reserve(@items.size)
+  deadlines.reserve(@items.size)
+  for position, edit item in @items {
+    invariant deadlines.size == position and serving == in_service(@items[..position])
+    invariant every other, was in old @items {
+      if other < position {
+        @items[other] == ItemState { ..was, service: was.service_in(round) }
+          and deadlines[other] == was.deadline()
+      } else {
+        @items[other] == was
+      }
+    }
+
+    if item.service == :aside_until(round) { item.service = :in_service }
+    if item.service is :in_service { serving.push(position) }
+    deadlines.push(item.deadline())
+  }
+
+  spec back = @items
+  is_booked = @diary.advance(deadlines)
+  for position, has_booking in is_booked {
+    if has_booking { @items[position].come_due() }
+  }
+
+  proof same_in_service(back, @items)
+  (serving, is_booked)
+}
+
+// How an item stands once this round has begun.
+spec fn ItemState.service_in(self, round: Int) -> Service {
+  if @service is :aside_until(back) and back == round { :in_service } else { @service }
+}
+
+spec fn ItemState.has_booking_in_time(self, diary: Diary, position: Int) -> Bool {
+  gap = @gap else return true
+  diary.is_booked_by(position, (@last_visit?.round else @added_in) + gap)
 }
 
 // Every item starts out on schedule. It stops being so when it comes due, and its report makes it
@@ -475,6 +641,19 @@ spec fn Planner.is_on_schedule(self, position: Int) -> Bool {
 spec fn Planner.is_at_risk(self, position: Int) -> Bool {
   item = @items.get(position) else return false
   not @is_on_schedule(position) and item.is_within_gap(@round() + 1)
+}
+
+// Whether an item in service came due in a round, and was left off its list.
+spec fn is_crowded_out(before: Planner, after: Planner, position: Int, visits: [Visit]) -> Bool {
+  item = after.items.get(position) else return false
+  before.is_on_schedule(position)
+    and not after.is_on_schedule(position)
+    and is_left_out(item, visits)
+}
+
+spec fn is_rescued(before: Planner, position: Int, visits: [Visit]) -> Bool {
+  item = before.items.get(position) else return false
+  before.is_at_risk(position) and is_listed(item, visits)
 }
 
 spec fn is_listed(item: ItemState, visits: [Visit]) -> Bool {
@@ -730,6 +909,20 @@ fn Planner.tidy(edit self) {
 // A diary with a new timetable, which keeps every gap that can still be kept.
 fn replanned(gaps: [Gap?], deadlines: [Int?], today: RoundNumber, limit: Int) -> Diary
     fails ChangeError {
+  claim if fails {
+    fails :gaps_exceed_limit(_) | :gaps_collide | :gaps_too_tight | :no_room_now
+  }
+
+  claim if succeeds {
+    result.today == today
+      and result.item_count == deadlines.size
+      and result.timetable.fits(limit)
+      and result.has_room_for(deadlines)
+      and every item, gap in gaps {
+        if gap is some(rounds) { result.timetable.keeps_gap(item, rounds) }
+      }
+  }
+
   fresh = setup.timetable_for(gaps, limit) catch refusal {
     match refusal {
       :gaps_exceed_limit(needed) => fail :gaps_exceed_limit(needed)

@@ -83,22 +83,21 @@ fn is_chosen_before(a: Candidate, b: Candidate) -> Bool {
   has_better_case(a, b)
 }
 
-// Whether a candidate has just come due for a visit that would keep its gap.
+// Whether this round has a visit for a candidate, as its first chance to keep its gap.
 pub spec fn is_promised(candidate: Candidate) -> Bool {
-  candidate.is_booked and candidate.reason is :at_max_gap | :ahead_of_gap
+  candidate.is_booked
+    and not candidate.was_missed
+    and candidate.reason is :at_max_gap | :ahead_of_gap
 }
 
 // Whether a candidate came due in an earlier round, and a visit would still keep its gap.
 pub spec fn is_behind(candidate: Candidate) -> Bool {
-  not candidate.is_booked and candidate.reason is :at_max_gap | :ahead_of_gap
+  not is_promised(candidate) and candidate.reason is :at_max_gap | :ahead_of_gap
 }
 
 // Returns the positions of the chosen candidates, in the order that they should be visited.
 pub fn choose(candidates: [Candidate], limit: Int) -> List<Int> {
   proved require candidates.count(candidate => candidate.is_booked) <= limit
-  proved require every candidate in candidates {
-    not (is_promised(candidate) and candidate.was_missed)
-  }
 
   claim result.size == min(limit, candidates.size)
   claim result.all_distinct(position => position)

@@ -147,7 +147,7 @@ pub fn timetable_for(gaps: [Gap?], limit: Int) -> Timetable fails SetupError {
   }
 
   claim if gaps.all(gap => gap is none) { succeeds }
-  claim if succeeds { result.fits(limit) }
+  claim if succeeds { result.fits(limit) and result.seats.size == gaps.size }
   claim if succeeds {
     every item, gap in gaps {
       if gap is some(rounds) { result.keeps_gap(item, rounds) }
@@ -155,6 +155,7 @@ pub fn timetable_for(gaps: [Gap?], limit: Int) -> Timetable fails SetupError {
   }
 
   found = find_timetable(gaps, limit)
+  if found.seats.size != gaps.size { panic("a timetable is for other items") }
   for item, gap in gaps {
     if gap is some(rounds) and not found.keeps_gap(item, rounds) {
       panic("a timetable breaks a gap")

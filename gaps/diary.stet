@@ -5,7 +5,9 @@
 // that's soon enough, or else borrows a later visit that's nobody's turn. Only if it can do neither
 // is the item due. Its seat stays its own throughout, so there's always a turn to fall back on.
 import ./packing
-import ./timetable { Gap, RoundNumber, Seat, Timetable, Vacancy, end_of_time }
+import ./timetable {
+  Gap, RoundNumber, Seat, Timetable, Vacancy, end_of_time, is_turn_of, vacant_turns,
+}
 
 // How many rounds before a deadline are searched for a visit to borrow. This bounds a round's work.
 // Giving up only means that an item is visited sooner than it had to be.
@@ -28,12 +30,8 @@ pub type Diary {
   tidy_size: Int,
 }
   claim 0 <= @item_count <= @bookings.size and @today <= end_of_time
-  claim are_sound(@bookings, @timetable.seats, @today)
   claim @timetable.idle_lanes >= 0
-  // No spare visit is borrowed twice.
-  claim every round: RoundNumber {
-    if round > @today { is_accounted_for(@bookings, @spare_left, @timetable, round) }
-  }
+  claim are_in_order(@bookings, @spare_left, @timetable, @today)
   // Visits only change hands. None is ever made up.
   claim every method {
     every round: RoundNumber {
@@ -48,9 +46,18 @@ type Booking {
   lent_turn: RoundNumber? = none,
 }
 
-spec fn are_sound(bookings: [Booking?], seats: [Seat?], today: Int) -> Bool {
-  bookings.size == seats.size
-    and every item, booking in bookings { is_sound(booking, seats[item], today) }
+// Whether every booking is sound, and no spare visit is borrowed twice.
+spec fn are_in_order(
+  bookings: [Booking?],
+  spare_left: Map<RoundNumber, Int>,
+  timetable: Timetable,
+  today: Int,
+) -> Bool {
+  bookings.size == timetable.seats.size
+    and (every item, booking in bookings { is_sound(booking, timetable.seats[item], today) })
+    and every round: RoundNumber {
+      if round > today { is_accounted_for(bookings, spare_left, timetable, round) }
+    }
 }
 
 // Every item with a seat has a visit booked, and never further off than its seat would have it.
@@ -114,7 +121,10 @@ pub fn Diary.resume(take timetable: Timetable, today: RoundNumber, deadlines: [I
   proved require timetable.idle_lanes >= 0
 
   claim if result is some(diary) {
-    diary.today == today and diary.timetable == old timetable and diary.has_room_for(deadlines)
+    diary.today == today
+      and diary.item_count == deadlines.size
+      and diary.timetable == old timetable
+      and diary.has_room_for(deadlines)
   }
 
   diary = Diary {
@@ -136,8 +146,24 @@ pub fn Diary.resume(take timetable: Timetable, today: RoundNumber, deadlines: [I
 
 // The latest deadlines go first, so each search can start where the last one ended.
 fn Diary.with_late_items_booked(take self, deadlines: [Int?], by_deadline: [Int]) -> Diary? {
+  proved require deadlines.size == @bookings.size and @has_no_late_loans(deadlines)
+  proved require every item in 0..deadlines.size { by_deadline.has(item) }
+
+  claim if result is some(diary) {
+    diary.has_timetable_of(old self) and diary.has_room_for(deadlines)
+  }
+
   var latest = Int.max_value()
-  for item in by_deadline {
+  for at, item in by_deadline {
+    invariant are_in_order(@bookings, @spare_left, @timetable, @today)
+    invariant every other, deadline in deadlines {
+      if deadline is some(last)
+          and @bookings[other] is some(booking)
+          and @today < last < booking.round {
+        booking == Booking { round: booking.round } and not by_deadline[..at].has(other)
+      }
+    }
+
     deadline = deadlines[item] else continue
     if not is_too_late(@bookings[item], @today, deadline) { continue }
     latest = min(latest, deadline)
@@ -153,7 +179,18 @@ fn Diary.with_late_items_booked(take self, deadlines: [Int?], by_deadline: [Int]
 
 // Has each item that can wait borrow a later visit, and give up its first turn in return.
 fn Diary.with_turns_lent(take self, deadlines: [Int?], by_deadline: [Int]) -> Diary {
-  for item in by_deadline {
+  proved require deadlines.size == @bookings.size and by_deadline.all_distinct(item => item)
+  proved require every booking in @bookings { is_plain(booking) }
+
+  claim result.has_timetable_of(old self) and result.has_no_late_loans(deadlines)
+
+  for at, item in by_deadline {
+    invariant are_in_order(@bookings, @spare_left, @timetable, @today)
+    invariant every other, booking in @bookings {
+      is_plain(booking)
+        or (by_deadline[..at].has(other) and (booking?.round else 0) <= (deadlines[other] else 0))
+    }
+
     deadline = deadlines[item] else continue
     seat = @timetable.seats[item] else panic("an item with a deadline has a seat")
     turn = seat.next_turn(@today)
@@ -165,6 +202,20 @@ fn Diary.with_turns_lent(take self, deadlines: [Int?], by_deadline: [Int]) -> Di
   }
 
   self
+}
+
+spec fn is_plain(booking: Booking?) -> Bool {
+  if booking is some(made) { not made.is_borrowed and made.lent_turn is none }
+}
+
+spec fn Diary.has_no_late_loans(self, deadlines: [Int?]) -> Bool {
+  every item, deadline in deadlines {
+    item < @bookings.size and (is_plain(@bookings[item]) or @is_booked_by(item, deadline else 0))
+  }
+}
+
+spec fn Diary.has_timetable_of(self, other: Diary) -> Bool {
+  @today == other.today and @timetable == other.timetable and @item_count == other.item_count
 }
 
 fn first_turns(timetable: Timetable, today: RoundNumber) -> List<Booking?> {
@@ -226,14 +277,28 @@ pub fn Diary.advance(edit self, deadlines: [Int?]) -> List<Bool> {
 
   if @today >= end_of_time { panic("too many rounds") }
   @release_held_seats()
+  spec booked = @bookings
+  proof count_booked(booked, @timetable.seats, @today)
   @today += 1
   @spare_left.swap_remove(@today)
 
   var is_due = List.filled(deadlines.size, false)
   for item in 0..deadlines.size {
     // Only today's bookings fall due, and each of those is a turn or a borrowed spare visit.
-    invariant every other, booking in old @bookings {
+    invariant every other, booking in booked {
       if is_due[other] { booking?.round == @today }
+    }
+
+    invariant every other, booking in @bookings {
+      if other < item {
+        is_sound(booking, @timetable.seats[other], @today)
+      } else {
+        booking == booked[other]
+      }
+    }
+
+    invariant every round: RoundNumber {
+      if round > @today { is_accounted_for(@bookings, @spare_left, @timetable, round) }
     }
 
     if @bookings[item]?.round != @today { continue }
@@ -252,6 +317,19 @@ pub fn Diary.advance(edit self, deadlines: [Int?]) -> List<Bool> {
   }
 
   is_due
+}
+
+// Each of a round's bookings is a borrowed visit, or a turn that wasn't lent.
+proof fn count_booked(bookings: [Booking?], seats: [Seat?], today: RoundNumber) {
+  require today < end_of_time and bookings.size == seats.size
+  require every item, booking in bookings { is_sound(booking, seats[item], today) }
+
+  claim bookings.count(booking => booking?.round == today + 1) + lent_to(today + 1, bookings)
+    <= seats.count(seat => is_turn_of(seat, today + 1)) + borrowed_from(today + 1, bookings)
+
+  if not bookings.is_empty() {
+    count_booked(bookings[..bookings.size - 1], seats[..seats.size - 1], today)
+  }
 }
 
 pub fn Diary.add_without_gap(edit self) {
@@ -298,8 +376,20 @@ pub spec fn Diary.has_items_of(self, earlier: Diary) -> Bool {
 
 // The slowest seat that will do leaves the others for shorter gaps.
 fn Diary.best_held_seat(self, gap: Gap) -> Int? {
+  claim if result is some(held) {
+    held >= @item_count and @timetable.keeps_gap(held, gap)
+  } else {
+    not @holds_seat_for(gap)
+  }
+
   var best: Int? = none, slowest = 0
   for held in @item_count..@timetable.seats.size {
+    invariant if best is some(found) {
+      found >= @item_count and @timetable.keeps_gap(found, gap)
+    } else {
+      slowest == 0 and every other in @item_count..held { not @timetable.keeps_gap(other, gap) }
+    }
+
     wait = @timetable.seats[held]?.longest_wait() else continue
     if slowest < wait <= gap {
       best = held
@@ -312,6 +402,15 @@ fn Diary.best_held_seat(self, gap: Gap) -> Int? {
 
 // Makes one more held seat out of spare visits, and returns its position.
 fn Diary.hold_spare_seat(edit self, gap: Gap, deadlines: [Int?]) -> Int? {
+  claim if result is some(held) {
+    (old self).has_room_for(deadlines)
+      and @has_items_of(old self)
+      and held >= @item_count
+      and @timetable.keeps_gap(held, gap)
+  } else {
+    identical(self, old self)
+  }
+
   // An item that has no visit booked in time may need any of the spare ones.
   for item, deadline in deadlines {
     if deadline is some(last) and is_too_late(@bookings[item], @today, last) { return none }
@@ -338,6 +437,10 @@ fn Diary.hold_spare_seat(edit self, gap: Gap, deadlines: [Int?]) -> Int? {
 // Makes spare visits of the turns of a held seat that this gap doesn't need. A seat that has lent a
 // turn is left whole, so that no turn is given away twice.
 fn Diary.thin_out(edit self, held: Int, gap: Gap) {
+  proved require held >= @item_count and @timetable.keeps_gap(held, gap)
+
+  claim @has_items_of(old self) and @timetable.keeps_gap(held, gap)
+
   some(:regular(whole)) = @timetable.seats[held] else return
   booking = @bookings[held] else panic("a seat has a booking")
   if booking.lent_turn is not none { return }
@@ -384,6 +487,11 @@ pub fn Diary.forget_rarest_vacancies(edit self) {
   @release_held_seats()
   @timetable.vacancies.sort_by(vacancy => -vacancy.turns_per_round())
   for at in reverse 0..@timetable.vacancies.size {
+    invariant are_in_order(@bookings, @spare_left, @timetable, @today)
+    invariant every round: RoundNumber {
+      @timetable.visits_in(round) <= (old @timetable).visits_in(round)
+    }
+
     if @timetable.vacancies.size <= @tidy_size + most_clutter / 2 { break }
     if withdraw(edit @spare_left, @timetable.vacancies[at]) { @timetable.vacancies.swap_remove(at) }
   }
@@ -392,12 +500,21 @@ pub fn Diary.forget_rarest_vacancies(edit self) {
 fn Diary.release_held_seats(edit self) {
   claim @has_items_of(old self) and @item_count == old @item_count and @bookings.size == @item_count
 
-  while @bookings.size > @item_count { @release_held_seat() }
+  while @bookings.size > @item_count {
+    invariant @has_items_of(old self)
+    invariant every round: RoundNumber {
+      @timetable.visits_in(round) <= (old @timetable).visits_in(round)
+    }
+
+    @release_held_seat()
+  }
 }
 
 // Makes spare visits of all that the last held seat has.
 fn Diary.release_held_seat(edit self) {
   require @bookings.size > @item_count
+
+  claim @has_items_of(old self)
 
   some(some(seat)) = @timetable.seats.pop() else panic("only a seat is held")
   some(some(booking)) = @bookings.pop() else panic("a seat has a booking")
@@ -416,6 +533,11 @@ fn change_spare(
   round: RoundNumber,
   by: Int,
 ) {
+  claim every other: RoundNumber {
+    spare_left_in(other, spare_left, timetable)
+      == spare_left_in(other, old spare_left, timetable) + if other == round { by } else { 0 }
+  }
+
   spare_left.get_or_insert_by(round, () => timetable.spare_visits(round)) += by
 }
 
@@ -425,15 +547,40 @@ fn release(
   edit vacancies: List<Vacancy>,
   freed: [Vacancy],
 ) {
+  claim every round: RoundNumber {
+    vacant_turns(vacancies, round)
+      == vacant_turns(old vacancies, round) + vacant_turns(freed, round)
+  }
+
+  claim every round: RoundNumber {
+    is_changed_by(spare_left.get(round), (old spare_left).get(round), vacant_turns(freed, round))
+  }
+
   vacancies.extend(freed)
   for round, edit left in spare_left { left += freed.count(vacancy => vacancy.has_turn(round)) }
 }
 
 // Stops counting a vacancy's turns as spare, unless one of them is needed for a borrowed visit.
 fn withdraw(edit spare_left: Map<RoundNumber, Int>, vacancy: Vacancy) -> Bool {
+  claim if result {
+    every round: RoundNumber {
+      is_changed_by(
+        spare_left.get(round),
+        (old spare_left).get(round),
+        -Int(vacancy.has_turn(round)),
+      ) and not ((old spare_left).get(round) == 0 and vacancy.has_turn(round))
+    }
+  } else {
+    identical(spare_left, old spare_left)
+  }
+
   if spare_left.any((round, left) => left == 0 and vacancy.has_turn(round)) { return false }
   for round, edit left in spare_left { left -= Int(vacancy.has_turn(round)) }
   true
+}
+
+spec fn is_changed_by(left: Int?, earlier: Int?, change: Int) -> Bool {
+  if earlier is some(was) { left is some(now) and now == was + change } else { left is none }
 }
 
 // Takes a spare visit, as late as possible, from a round after `after` and up to the deadline.

@@ -154,6 +154,7 @@ fn share_of(whole: Beat, ways: Gap, share: Int) -> Beat {
 // Keeps as few of a beat's turns as the gap allows, and makes vacancies of the rest. It splits by
 // one small factor at a time, which leaves larger vacancies that suit more gaps.
 internal fn thin_out(whole: Beat, gap: Gap, edit vacancies: List<Vacancy>) -> Beat {
+  claim whole.period <= result.period <= max(whole.period, gap)
   claim every round: RoundNumber {
     vacant_turns(vacancies, round) + Int(result.has_turn(round))
       == vacant_turns(old vacancies, round) + Int(whole.has_turn(round))

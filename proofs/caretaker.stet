@@ -23,7 +23,7 @@ fn look_after(
   var planner = Planner(classes, visit_limit)
   spec given = planner.items
   for findings in findings_by_round {
-    invariant have_same_gaps(planner.items, given)
+    invariant have_same_gaps(planner.items, given) and planner.has_none_aside()
     invariant every position in 0..planner.items.size { planner.is_on_schedule(position) }
 
     make_listed_visits(edit planner, findings)
@@ -35,8 +35,9 @@ fn look_after(
 
 fn make_listed_visits(edit planner: Planner, findings: Map<Text, Finding>) fails ReportError {
   proved require every position in 0..planner.items.size { planner.is_on_schedule(position) }
+  proved require planner.has_none_aside()
 
-  claim succeeds and have_same_gaps(planner.items, old planner.items)
+  claim succeeds and have_same_gaps(planner.items, old planner.items) and planner.has_none_aside()
   claim every position in 0..planner.items.size { planner.is_on_schedule(position) }
 
   visits = planner.next_round()
@@ -51,6 +52,10 @@ fn make_listed_visits(edit planner: Planner, findings: Map<Text, Finding>) fails
 
     planner.report(visit.item.name, findings.get(visit.item.name) else :good)
   }
+}
+
+spec fn Planner.has_none_aside(self) -> Bool {
+  every item in @items { item.service is :in_service }
 }
 
 spec fn have_same_gaps(items: [ItemState], earlier: [ItemState]) -> Bool {
@@ -76,6 +81,7 @@ fn look_after_unreliably(
   for findings in findings_by_round {
     // Each miss puts at most one item at risk, and only an item at risk can lose its gap.
     invariant total.broken_gaps + planner.count_at_risk() <= total.missed_visits
+    invariant planner.has_none_aside()
 
     tally = make_any_visits(edit planner, findings)
     total.missed_visits += tally.missed_visits
@@ -90,6 +96,9 @@ spec fn Planner.count_at_risk(self) -> Int {
 }
 
 fn make_any_visits(edit planner: Planner, findings: Map<Text, Finding>) -> Tally fails ReportError {
+  proved require planner.has_none_aside()
+
+  claim if succeeds { planner.has_none_aside() }
   claim if succeeds {
     result.broken_gaps + planner.count_at_risk()
       <= (old planner).count_at_risk() + result.missed_visits
@@ -103,14 +112,8 @@ fn make_any_visits(edit planner: Planner, findings: Map<Text, Finding>) -> Tally
   spec all = range_list(0, planner.items.size)
   spec left_out = all.count(position => is_left_waiting(planned, position, visits))
   prove left_out <= before.count_at_risk() by {
-    spec crowded_out = all.count(
-      position => before.is_on_schedule(position)
-        and not planned.is_on_schedule(position)
-        and not is_listed(planned.items[position], visits)
-    )
-    spec served = all.count(
-      position => before.is_at_risk(position) and is_listed(planned.items[position], visits)
-    )
+    spec crowded_out = all.count(position => is_crowded_out(before, planned, position, visits))
+    spec served = all.count(position => is_rescued(before, position, visits))
     spec unserved = all.count(
       position => before.is_at_risk(position) and not is_listed(planned.items[position], visits)
     )
@@ -178,6 +181,7 @@ spec fn has_only_reports(planner: Planner, earlier: Planner, names: [Text]) -> B
       item = planner.items[position]
       if names.has(was.name) {
         item.name == was.name
+          and item.service == was.service
           and item.last_visit?.round == planner.round()
           and planner.is_on_schedule(position)
       } else {

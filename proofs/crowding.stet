@@ -4,7 +4,6 @@ part of ranking
 // If a promised candidate is left out, the list is full, and all of it is promised or behind.
 proof fn count_crowded_out(candidates: [Candidate], listed: [Int], limit: Int) {
   require candidates.count(candidate => candidate.is_booked) <= limit
-  require every candidate in candidates { not (is_promised(candidate) and candidate.was_missed) }
   require listed.size == min(limit, candidates.size) and listed.all_distinct(position => position)
   require every position in listed { 0 <= position < candidates.size }
   require every position in 0..candidates.size {
