@@ -14,7 +14,7 @@ import ./model/whittle
 import ./ranking { Candidate }
 import ./setup
 
-part proofs/caretaker, proofs/serving
+part proofs/caretaker, proofs/changes, proofs/serving
 
 pub type Class = setup.Class
 pub type Guess = setup.Guess
@@ -144,7 +144,7 @@ pub type Planner {
     if item.standing is :on_schedule {
       item.has_booking_in_time(@diary, position)
     } else {
-      item.gap is not none
+      item.gap is not none and (item.last_visit?.round else item.added_in) < @diary.today
     }
   }
   // Nothing changes what the user said about a class.
