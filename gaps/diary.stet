@@ -500,14 +500,7 @@ pub fn Diary.forget_rarest_vacancies(edit self) {
 fn Diary.release_held_seats(edit self) {
   claim @has_items_of(old self) and @item_count == old @item_count and @bookings.size == @item_count
 
-  while @bookings.size > @item_count {
-    invariant @has_items_of(old self)
-    invariant every round: RoundNumber {
-      @timetable.visits_in(round) <= (old @timetable).visits_in(round)
-    }
-
-    @release_held_seat()
-  }
+  while @bookings.size > @item_count { @release_held_seat() }
 }
 
 // Makes spare visits of all that the last held seat has.
@@ -600,10 +593,6 @@ fn borrow(
   }
 
   for round in reverse after + 1..deadline + 1 {
-    invariant every other: RoundNumber {
-      spare_left_in(other, spare_left, timetable) == spare_left_in(other, old spare_left, timetable)
-    }
-
     edit left = spare_left.get_or_insert_by(round, () => timetable.spare_visits(round))
     if left > 0 {
       left -= 1

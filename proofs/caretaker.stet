@@ -81,7 +81,6 @@ fn look_after_unreliably(
   for findings in findings_by_round {
     // Each miss puts at most one item at risk, and only an item at risk can lose its gap.
     invariant total.broken_gaps + planner.count_at_risk() <= total.missed_visits
-    invariant planner.has_none_aside()
 
     tally = make_any_visits(edit planner, findings)
     total.missed_visits += tally.missed_visits

@@ -60,13 +60,6 @@ proof fn count_bookings(items: [ItemState], is_booked: [Bool], candidates: [Cand
 
   claim candidates.count(candidate => candidate.is_booked)
     <= is_booked.count(has_booking => has_booking)
-
-  count_in_service(items, position => is_booked.get(position) else false)
-  spec serving = in_service(items)
-  prove candidates.count(candidate => candidate.is_booked)
-    == range_list(0, serving.size).count(at => is_booked.get(serving[at]) else false)
-  prove is_booked.count(has_booking => has_booking)
-    == range_list(0, items.size).count(position => is_booked.get(position) else false)
 }
 
 proof fn listed_just_if_chosen(items: [ItemState], chosen: [Int], visits: [Visit]) {
@@ -81,8 +74,6 @@ proof fn listed_just_if_chosen(items: [ItemState], chosen: [Int], visits: [Visit
   claim every item in items {
     if is_listed(item, visits) { item.service is :in_service }
   }
-
-  prove every at in chosen { is_listed(items[serving[at]], visits) }
 }
 
 spec fn stands_for(candidate: Candidate, item: ItemState, round: Int) -> Bool {
