@@ -33,6 +33,6 @@ None.
 - No rate is ever exactly 0 or 1, so a report can overturn any guess.
 - Class names are unique, and item names are unique across all classes. The visit limit, each gap and each term aside are at least 1, a worth is from 0 to 1e299, guessed rates are from 0 to 1, and a guess's weight is finite and above 0.
 - A change may come between a round's list and its reports. A listed item that's then set aside can still be reported, and one that's retired can't.
-- An added gap needs room for every other gap that can still be kept, including those of items that are aside or whose early visit was missed. One that takes over the room of an item just retired needs only that.
+- An added gap needs room for every other gap that can still be kept, including those of items that are aside or whose early visit was missed. One that takes over the room of an item retired in the same round needs only that.
 - A term so long that its last round has no number is the same as giving none.
 - After many changes the timetable is made afresh. If the waits don't allow that, its rarest spare turns are given up until it next is, so an item may go early, or a gap be refused, for want of them.

@@ -44,8 +44,12 @@ demo/main.stet looks after 24 simulated machines, and compares the result with t
 | `Planner(classes, visit_limit)` | Sets up, or fails with a `SetupError`. |
 | `next_round()` | Moves on one round, and returns its visits, most urgent first. Call it once in every round. |
 | `report(name, finding)` | Records a visit in this round, listed or not, as `:good`, `:repaired` or `:left_bad`. If you couldn't make a visit, report nothing. |
+| `set_aside(name, rounds)` | Leaves an item off the next so many lists, or with no number, until you bring it back. This replaces any earlier term. |
+| `bring_back(name)` | Puts an item back in service, if it was aside. |
+| `retire(name)` | Drops an item for good. Its name and its room among the gaps can be used again. |
+| `add(item, class)` | Adds an item to the class of that name. |
 | `class_statuses()` | Returns each class's learned rates, and those that it's priced at. |
-| `item_statuses()` | Returns each item's chance of being good, and how long it has waited. |
+| `item_statuses()` | Returns each item's chance of being good, how long it has waited, and its `service`, which is `:in_service`, `:aside_until(round)` if it's back in that round, or `:aside`. |
 | `round()` | Returns the current round's number. |
 
 | Setting | What it means |
@@ -57,13 +61,52 @@ demo/main.stet looks after 24 simulated machines, and compares the result with t
 
 | A visit's `reason` | Why it's listed |
 |-|-|
-| `:overdue` | It's past its gap, because a listed visit, to it or to another item, wasn't reported. |
+| `:overdue` | It's past its gap, because a listed visit, to it or to another item, wasn't reported, or because one of them came due while aside. |
 | `:at_max_gap` | It has waited for exactly its gap. |
 | `:ahead_of_gap` | No later round is sure to have room for it in time. |
 | `:high_price` | No gap needs this visit, and the item has one of the highest prices. |
 
+## Changing the fleet
+You can change it in any round, or before the first, and each change applies from the next list. Say that north is waiting for parts, and the well's pump is replaced. Put this before the loop above:
+
+```stet
+planner.report("north", :left_bad)
+planner.set_aside("north", 2)  // The parts take two rounds.
+
+planner.retire("well")
+planner.add(Item { name: "new well", max_gap: 2 }, "pumps")
+```
+```text
+south: high price (price 3.79, 50% likely good, waited 1 round)
+new well: at its maximum gap (price 3.79, 50% likely good, waited 2 rounds)
+north: high price (price 4.49, 24% likely good, waited 3 rounds)
+new well: at its maximum gap (price 0.38, 81% likely good, waited 2 rounds)
+```
+
+**While an item is aside,** its wait, its gap and its chance of being good all run on, and it keeps its room among the gaps. A report of it counts as usual, and doesn't bring it back. If it comes due for its gap meanwhile, it ranks as though that visit had been listed and missed, until it's reported. If it's then back before it's overdue, that can cost one gap, as a missed visit can.
+
+**An added item** starts as never visited, even under a retired name. Its wait and its first gap count from the current round, and in ties it counts as given last. One with no gap always fits. So does one that's added straight after you retire an item with a gap, if its own is no shorter.
+
+A change that's refused fails with a `ChangeError`, and changes nothing.
+
+| Error | What it means |
+|-|-|
+| `:unknown_item`, `:unknown_class`, `:name_in_use`, `:gap_below_one`, `:term_below_one` | A name or a number is wrong. |
+| `:gaps_exceed_limit`, `:gaps_collide` | The new gap can never be met beside the others. |
+| `:no_room_now` | The gaps could be met from a fresh start, but no room was found as the waits stand now. Try again in a later round. |
+| `:gaps_too_tight` | No timetable was found even for a fresh start, though there may be one. Waiting is unlikely to help. |
+
+test/added_gaps.stet measures how many gaps are accepted. It has four visits a round, and gaps of 7, 14, 30, 90, 180 and 365 that need just under half of them, and it tries one more in each of 10,000 rounds. None of those is a replacement.
+
+| The fleet | With every visit made | With one visit in ten missed |
+|-|-|-|
+| Machines come and go, in about 20,000 changes | 100% | 99.9% |
+| 216 machines that were set up together | 99.7% | 99.1% |
+
+The refusals aren't evenly spread. Over its first 1,500 rounds, while its long gaps still ran out together, a fleet like the second accepted 99%, or 90% with visits missed and each item added before its round's reports.
+
 ## If you miss a visit
-A later round may then have too few visits. They go in this order:
+A later round may then have too few visits. They go to the items in service, in this order:
 1. Items that have waited for exactly their gap. One that hasn't yet been listed for its gap during this wait goes before one that has.
 2. Items that have come due for an early visit and haven't yet been listed for it, with the fewest rounds left first. One that's crowded out stays here until it's listed, is reported or reaches its gap.
 3. Overdue items. One whose turn it is in the timetable goes first.
@@ -78,11 +121,12 @@ Any other tie goes to the higher price, then the longer wait, and then the item 
 - **Tight gaps may be refused though they could be met.** `:gaps_exceed_limit` and `:gaps_collide` mean that they're impossible, and `:gaps_too_tight` that no timetable was found. In trials, every random set that needed up to 80% of the visits was accepted. At 85%, the hardest kind was a few short gaps among long ones, with one visit a round, and 7% of those were refused. Some of them are impossible.
 - **A repaired class's rates can be rough.** Repairs at a steady pace hardly tell a rare fault from one that soon clears, so the chance of being good is reliable only at about the waits that were seen. If your machines never mend themselves, say so in the guess.
 - **A class is learned only from items that are visited twice.** A large class of dead channels is tried to its last item before the planner gives up on it, unless you give it a guess.
-- **An item that can't be reached or mended may take a visit in every round.** The planner expects the next visit to work. To drop the item, make a new planner.
+- **An item that can't be reached or mended may take a visit in every round.** The planner expects the next visit to work. Set the item aside, or retire it.
 - **If you're unsure of a guess, leave it out.** One that's far too fast says that repairs don't last, so the class may get no visits to correct it, unless its items have gaps.
 - **Learning has a cost.** In simulated fleets with no guesses, uptime ran from 1.5 points below that of taking the machines in turn to 6 points above. It was usually within 4 points of a planner that knew the rates. The worst was 11 points, for two machines that flip in most rounds, since visits in every second round don't show that.
 - **A round** takes about 10 ms for 100,000 items at first, and 60 ms for a million. It slows as the waits get more varied, since a class with a new report is fitted again to every different wait that it has seen. With ten classes and gaps of up to 400, those reach about 50 ms and 500 ms. Setting up a million gaps takes about a second, or ten if they need nearly all the visits.
-- **A planner lives in memory, and its items are fixed.** To carry what it learned into a new one, give its `pricing_rates` as the guesses.
+- **Retiring an item, or adding one with a gap,** takes 1 or 2 ms on average among 100,000 items, and about 20 ms among a million. Now and then it needs a new timetable, which takes about as long as setup. So give a large fleet at setup, and not one item at a time. Retired items don't slow the rounds down.
+- **A planner lives in memory, and its classes and its visit limit are fixed.** To carry what it learned into a new one, give its `pricing_rates` as the guesses.
 
 ## What's proved
 These hold for every call that returns, and they assume that the formulas for rates, chances and prices return too. That nothing panics is only tested.
@@ -92,16 +136,24 @@ These hold for every call that returns, and they assume that the formulas for ra
 - It keeps each class as you gave it, and each item under its own class with the gap that you asked for. A gap above 2^60 rounds counts as 2^60.
 - The gaps that it accepts never need more visits than the limit, in any round, whatever you report or leave out.
 
-**A round**
-- It lists exactly as many items as the visit limit, or all of them if there are fewer, and none twice.
-- If you make the listed visits, no gap is broken, however long the run. A gap counts from setup, or from its item's last reported visit.
-- Whichever visits you make, no more gaps are ever broken than the `:at_max_gap` and `:ahead_of_gap` visits that you've missed. A gap counts as broken once, when its last round passes with no report.
+**A round,** where the rules on who is left out speak of the items in service
+- It lists exactly as many items as the visit limit, or all those in service if there are fewer, and none twice. It never lists one that's aside or retired.
+- If you change nothing and make the listed visits, no gap is broken, however long the run. A gap counts from setup, or from its item's last reported visit.
+- If you change nothing, then whichever visits you make, no more gaps are ever broken than the `:at_max_gap` and `:ahead_of_gap` visits that you've missed. A gap counts as broken once, when its last round passes with no report.
 - Items at or past their gaps come first, then those that are early for a gap, and then the rest. Within each of those, a higher price comes first, then a longer wait, and then the item that was given first.
 - Whatever was missed, an item that has waited for exactly its gap is left out only if the whole list is of such items.
 - An item that has come due for an early visit, and hasn't yet been listed for it, is never left out for an overdue item, or for one with more rounds left.
 - No item is listed for its price while one that would come before it is left out.
 - A visit's class, wait, chance and price are its own item's. The chance is worked out at the class's learned rates, and the price at its pricing rates and its worth.
-- A visit is `:overdue` just when its item is past its gap, and `:at_max_gap` just when it's at it. It's `:ahead_of_gap` just when the item is short of its gap, and has no later visit booked in time.
+- A visit is `:overdue` just when its item is past its gap, and `:at_max_gap` just when it's at it. It's `:ahead_of_gap` just when the item is short of its gap, and has come due since its last report. An item comes due when it has no later visit booked in time.
+
+**Changes**
+- Whatever calls you make, in any order, no more gaps are broken than the `:at_max_gap` and `:ahead_of_gap` visits that you've missed, plus one for each time that an item came due while aside and was back before it was overdue. So with neither, none is. A gap counts here if its item is in service for its last round.
+- No change alters a class, the round, the visit limit or another item's wait, last visit or service. A refused change changes nothing.
+- An item that's set aside comes back by itself just when its term ends, and a report doesn't bring it back.
+- Setting aside, bringing back and retiring are refused just for an unknown item, or a term below 1.
+- Adding refuses every unknown class, name in use and gap below 1. It refuses nothing else except for its gap, and never straight after retiring an item whose gap was no longer.
+- An added item comes last, in the class that you named and with the gap that you asked for, as never visited, and with its wait counted from that round.
 
 **Reports and statuses**
 - Planning a round changes no class's observations and no item's last visit.
@@ -110,12 +162,14 @@ These hold for every call that returns, and they assume that the formulas for ra
 - The statuses cover every class and every item. A class's rates are fitted to all of its observations so far, and an item's chance is worked out at its own class's learned rates.
 
 **Checked at run time,** with a panic if the check fails. That none does is only tested.
-- Setup checks that its timetable gives every item a turn as often as its gap needs. The proofs that gaps are kept rest on that check.
+- Each new timetable, at setup or in a change, is checked to have a place for every item, and to give each a turn as often as its gap needs. The proofs that gaps are kept rest on that check.
 - Each round checks that every price is a number of at least 0, and that an item whose booking comes up has a gap.
 
 **Only tested:**
 - That setup accepts gaps that can be met, and which error a refusal gives. Its search is compared with an exhaustive one on small sets.
+- How often an added gap is accepted, which error a refused addition gives, and that it leaves room for an item whose early visit was missed.
+- That retired items leave little behind.
 - Which items are visited ahead of their gaps, and how far ahead.
-- The rest of the order in which too few visits are given out. The ranking is proved to follow it, but not that the planner tells it rightly who was missed and whose turn it is. Whole lists are compared with a plain model.
+- The rest of the order in which too few visits are given out. The ranking is proved to follow it, but not that the planner tells it rightly who was missed and whose turn it is. Whole lists are compared with a plain model, with and without changes.
 - That the formula for the price gives the Whittle index. It's compared with value iteration at short waits, and with the earnings of fixed plans at long ones.
 - The formulas for the default guess, the learned and pricing rates, and the chance of being good. The last three are tried on simulated items. The fit climbs from three starts, and now and then misses rates that are slightly likelier.
