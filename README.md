@@ -96,7 +96,7 @@ A change that's refused fails with a `ChangeError`, and changes nothing.
 | `:no_room_now` | The gaps could be met from a fresh start, but no room was found as the waits stand now. Try again in a later round. |
 | `:gaps_too_tight` | No timetable was found even for a fresh start, though there may be one. Waiting is unlikely to help. |
 
-test/added_gaps.stet measures how many gaps are accepted. It has four visits a round, and gaps of 7, 14, 30, 90, 180 and 365 that need just under half of them, and it tries one more in each of 10,000 rounds. None of those is a replacement.
+test/added_gaps.stet measures how many gaps are accepted. It has four visits a round, and gaps of 7, 14, 30, 90, 180 and 365 that need 45% to 50% of them, and it tries one more in each of 10,000 rounds. None of those is a replacement.
 
 | The fleet | With every visit made | With one visit in ten missed |
 |-|-|-|
