@@ -1,7 +1,8 @@
 # Notes
 
 ## Open questions
-None.
+- Should a request wait for a gap? I asked for a requested item to be on the next list, but rules 3, 7 and 9 forbid that when the item is aside, or the list is full of items at their gaps or due their first early visit. The rules win, so the request stands and waits. Gaps that need every visit keep it waiting until its own item's turn, or for ever if that has no gap.
+- Should an overdue item give way to a request? No rule below protects it, so it does, as does an item whose early visit was missed. Enough requests in every round would keep an overdue item off the list for as long as they lasted.
 
 ## Rules that must always hold
 1. A round never lists more items than my visit limit.
@@ -9,11 +10,14 @@ None.
 3. Whatever I change, if I make the visits that are listed, no item in service loses its gap, except as rule 8 allows. An item at its gap comes first in the list.
 4. Gaps that my limit can't meet are refused at setup or when their item is added, and not discovered later.
 5. Only a visit that I report counts as an observation. Listing an item, or passing it over, teaches nothing.
-6. The visits that no gap needs go to the items in service with the highest break-even price, and that price is the Whittle index.
+6. The visits that no gap needs and no request takes go to the items in service with the highest break-even price, and that price is the Whittle index.
 7. Whatever was missed, an item in service that has waited for exactly its gap is left out only if the whole list is of such items.
 8. No more gaps are ever broken than the number of listed visits that I've missed. A gap counts as broken once, when its last round passes with its item in service and no report. An item that came due while aside, and comes back before it's overdue, counts as one missed visit.
 9. An item that's aside or retired is never listed.
 10. No change to the fleet is an observation. None alters a class's rates, or another item's wait or chance. A refused change changes nothing.
+11. A request is never forgotten. Only a report of its item, or retiring that item, ends it.
+12. A request is no observation. It alters no rate, wait, chance or price.
+13. Requests make no difference to a planner that's given none.
 
 ## Other rules
 - Each class says whether a visit repairs its items or only uses them.
@@ -35,4 +39,8 @@ None.
 - A change may come between a round's list and its reports. A listed item that's then set aside can still be reported, and one that's retired can't.
 - An added gap needs room for every other gap that can still be kept, including those of items that are aside or whose early visit was missed. One that takes over the room of an item retired in the same round needs only that.
 - A term so long that its last round has no number is the same as giving none.
+- A request that's made after its item's report, in the same round, stands until the next one. A refused report doesn't end a request.
+- A request for an item that's aside keeps its place in the order, and doesn't hold up newer ones.
+- A requested item that's listed for its gap keeps that visit, even if an older request has to wait.
+- Where a request has to displace one of several overdue items, one whose turn it is in the timetable is the last to go, wherever it would have come in the list.
 - After many changes the timetable is made afresh. If the waits don't allow that, its rarest spare turns are given up until it next is, so an item may go early, or a gap be refused, for want of them.
