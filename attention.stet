@@ -43,6 +43,8 @@ pub data ItemStatus {
   // The rounds since its last reported visit, or since setup or its adding if it has had none.
   waited: Int,
   service: Service = :in_service,
+  // Whether a request for a visit to it stands.
+  is_requested: Bool = false,
 }
 
 // One line of a round's list.
@@ -90,7 +92,7 @@ ReportError is Shown {
   }
 }
 
-// Why a change to the fleet was refused.
+// Why a change to the fleet, or a request, was refused.
 pub type ChangeError =
   | unknown_item(Text)
   | unknown_class(Text)
@@ -128,6 +130,7 @@ pub type Planner {
   items: List<ItemState>,
   positions: Map<Text, Int>,
   diary: Diary,
+  requests_made: Int = 0,
 }
   claim @classes.all_distinct(class => class.name)
   claim is_index_of(@positions, @items)
@@ -177,6 +180,8 @@ type ItemState {
   last_visit: LastVisit? = none,
   standing: Standing = :on_schedule,
   service: Service = :in_service,
+  // If a request for it stands, how many were made before that one.
+  request: Int? = none,
 }
 
 // How an item stands with its gap, during this wait.
@@ -285,6 +290,7 @@ spec fn is_new_item(state: ItemState, given: Item, round: Int) -> Bool {
     and state.last_visit is none
     and state.standing is :on_schedule
     and state.service is :in_service
+    and state.request is none
     and if given.max_gap is some(asked) {
       state.gap is some(gap) and gap == min(asked, 1 << 60)
     } else {
@@ -734,6 +740,7 @@ pub fn Planner.report(edit self, name: Str, finding: Finding) fails ReportError 
           left: if finding is :left_bad { :bad } else { :good },
         },
         standing: :on_schedule,
+        request: none,
       }
     } else {
       @items[position] == item
@@ -785,6 +792,16 @@ pub fn Planner.report(edit self, name: Str, finding: Finding) fails ReportError 
   class.reports += 1
   item.last_visit = LastVisit { round, left: condition_left(finding) }
   item.standing = :on_schedule
+  item.request = none
+}
+
+// Asks for a visit to an item, whatever its price. The request stands until the item is reported or
+// retired, and asking again meanwhile changes nothing.
+pub fn Planner.request(edit self, name: Str) fails ChangeError {
+  position = @positions.get(name) else fail :unknown_item(name)
+  if @items[position].request is not none { return }
+  @items[position].request = @requests_made
+  @requests_made += 1
 }
 
 // Leaves an item off the next so many lists, or with no number, until it's brought back. This
@@ -987,6 +1004,7 @@ spec fn describes(status: ItemStatus, item: ItemState, class: ClassState, round:
   status.name == item.name
     and status.class == class.name
     and status.service == item.service
+    and status.is_requested == (item.request is not none)
     and status.waited == round - (item.last_visit?.round else item.added_in)
     and identical(status.chance_good, drift.chance_good(rates, item.sighting(round)))
 }
@@ -1064,5 +1082,12 @@ fn ItemState.sighting(self, round: Int) -> Sighting? {
 
 fn ItemState.status(self, class: Str, rates: Rates, round: Int) -> ItemStatus {
   chance_good = drift.chance_good(rates, @sighting(round))
-  ItemStatus { name: @name, class, chance_good, waited: @waited(round), service: @service }
+  ItemStatus {
+    name: @name,
+    class,
+    chance_good,
+    waited: @waited(round),
+    service: @service,
+    is_requested: @request is not none,
+  }
 }
