@@ -61,6 +61,7 @@ Visit is Shown {
       :overdue => "past its maximum gap"
       :at_max_gap => "at its maximum gap"
       :ahead_of_gap => "early, to keep its maximum gap"
+      :requested => "requested"
       :high_price => "high price"
     }
 
@@ -475,7 +476,7 @@ fn Planner.list(self, serving: [Int], is_booked: [Bool]) -> List<Visit> {
     <= all.count(position => takes_a_visit(@items, is_booked, position, result, @round()))
 
   round = @round()
-  candidates = serving.map(position => {
+  var candidates = serving.map(position => {
     item = @items[position]
     Candidate {
       reason: item.reason(round),
@@ -484,8 +485,11 @@ fn Planner.list(self, serving: [Int], is_booked: [Bool]) -> List<Visit> {
       deadline: item.deadline() else Int.max_value(),
       price: @classes[item.class].price(item.sighting(round)),
       waited: item.waited(round),
+      request: item.request,
     }
   })
+
+  ranking.apply_requests(edit candidates)
 
   prove every at, candidate in candidates { stands_for(candidate, @items[serving[at]], round) }
   prove every at, position in serving {
@@ -692,15 +696,18 @@ spec fn is_true_reason(visit: Visit, gap: Gap?, is_on_schedule: Bool) -> Bool {
     :overdue => gap is some(rounds) and visit.item.waited > rounds
     :at_max_gap => gap is some(rounds) and visit.item.waited == rounds
     :ahead_of_gap => gap is some(rounds) and visit.item.waited < rounds and not is_on_schedule
-    :high_price => is_on_schedule
+    :requested => visit.item.is_requested
+    :high_price => is_on_schedule and not visit.item.is_requested
   }
 }
 
 spec fn is_in_order(earlier: Visit, later: Visit, positions: Map<Text, Int>) -> Bool {
   is_ahead = is_better_case(case_for(earlier, positions), case_for(later, positions))
   match earlier.reason {
-    :overdue | :at_max_gap => later.reason is :ahead_of_gap | :high_price or is_ahead
-    :ahead_of_gap => later.reason is :high_price or (later.reason is :ahead_of_gap and is_ahead)
+    :overdue | :at_max_gap => later.reason is :ahead_of_gap | :requested | :high_price or is_ahead
+    :ahead_of_gap =>
+      later.reason is :requested | :high_price or (later.reason is :ahead_of_gap and is_ahead)
+    :requested => later.reason is :requested | :high_price
     :high_price => later.reason is :high_price and is_ahead
   }
 }

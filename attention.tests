@@ -227,6 +227,7 @@ test "each reason has its own words" {
   (reason, words) = each(
     (Reason.overdue, "past its maximum gap"),
     (Reason.ahead_of_gap, "early, to keep its maximum gap"),
+    (Reason.requested, "requested"),
     (Reason.high_price, "high price"),
   )
 

@@ -11,6 +11,8 @@ pub type Reason =
   | at_max_gap
   // It's short of its gap, but no later round is sure to have room for it in time.
   | ahead_of_gap
+  // A request for it stands, and it wouldn't have been listed for its gap.
+  | requested
   // No gap needs this visit, and it has one of the highest prices.
   | high_price
 
@@ -25,14 +27,19 @@ pub data Candidate {
   deadline: Int,
   price: Price,
   waited: Int,
+  // If a request for it stands, how many were made before that one.
+  request: Int? = none,
 }
 
-// Items at their gap come first, then those that are early for one, and then the rest. Within each
-// of those, a higher price comes first, and then a longer wait.
+// Items at their gap come first, then those that are early for one, then the requests, and then the
+// rest. An older request comes first. Otherwise a higher price does, and then a longer wait.
 fn comes_before(a: Candidate, b: Candidate) -> Bool {
   if tier(a) != tier(b) { return tier(a) < tier(b) }
+  if a.reason is :requested { return is_older_request(a, b) }
   has_better_case(a, b)
 }
+
+fn is_older_request(a: Candidate, b: Candidate) -> Bool { (a.request else 0) < (b.request else 0) }
 
 fn has_better_case(a: Candidate, b: Candidate) -> Bool {
   if a.price != b.price { return a.price > b.price }
@@ -43,7 +50,8 @@ fn tier(candidate: Candidate) -> Int {
   match candidate.reason {
     :overdue | :at_max_gap => 0
     :ahead_of_gap => 1
-    :high_price => 2
+    :requested => 2
+    :high_price => 3
   }
 }
 
@@ -63,13 +71,22 @@ spec fn is_at_gap(reason: Reason) -> Bool { reason is :overdue | :at_max_gap }
 // Who gets a visit when there are too few, from first to last. A gap that can still be kept comes
 // before one that's broken, unless it has time left and has had its chance. Overdue items keep
 // their turns among themselves, or one that can't be reached could shut the others out for ever.
-type Need = at_gap | at_gap_again | early | overdue_turn | overdue | early_again | priced
+type Need =
+  | at_gap
+  | at_gap_again
+  | early
+  | overdue_turn
+  | overdue
+  | early_again
+  | requested
+  | priced
 
 fn need(candidate: Candidate) -> Need {
   match candidate.reason {
     :at_max_gap => if candidate.was_missed { :at_gap_again } else { :at_gap }
     :ahead_of_gap => if candidate.was_missed { :early_again } else { :early }
     :overdue => if candidate.is_booked { :overdue_turn } else { :overdue }
+    :requested => :requested
     :high_price => :priced
   }
 }
@@ -80,7 +97,17 @@ fn is_chosen_before(a: Candidate, b: Candidate) -> Bool {
 
   if need(a) != need(b) { return Int(need(a)) < Int(need(b)) }
   if need(a) is :early and a.deadline != b.deadline { return a.deadline < b.deadline }
+  if need(a) is :requested { return is_older_request(a, b) }
   has_better_case(a, b)
+}
+
+// Makes its request the reason for each candidate that has one, and isn't due for its gap.
+pub fn apply_requests(edit candidates: [Candidate]) {
+  for edit candidate in candidates {
+    if candidate.request is not none and candidate.reason is :high_price {
+      candidate.reason = :requested
+    }
+  }
 }
 
 // Whether this round has a visit for a candidate, as its first chance to keep its gap.

@@ -1,9 +1,102 @@
 // Asking for a visit to a named item.
-import attention { Item, Planner }
+import attention { Class, Finding, Item, ItemStatus, Planner }
 import ./fleets { play, with_gaps }
 
 fn requested(planner: Planner) -> List<Text> {
   planner.item_statuses().values().filter(item => item.is_requested).map(item => item.name)
+}
+
+test "a requested item is on the next list, and then takes its turn as usual" {
+  var planner = with_gaps([none, none, none])
+  planner.request("c")
+  expect play(edit planner) == [("c", :requested)]
+  for name in ["a", "b", "c"] { expect play(edit planner) == [(name, :high_price)] }
+}
+
+test "a request takes the last visit's place, and comes before the priced ones" {
+  var planner = with_gaps([none, none, none, none], limit: 2)
+  planner.request("d")
+  expect play(edit planner) == [("d", :requested), ("a", :high_price)]
+  expect play(edit planner) == [("b", :high_price), ("c", :high_price)]
+}
+
+test "requests are served in order, and asking again changes nothing" {
+  var planner = with_gaps([none, none, none, none], limit: 2)
+  for name in ["d", "c", "b", "d"] { planner.request(name) }
+  expect play(edit planner) == [("d", :requested), ("c", :requested)]
+  expect play(edit planner) == [("b", :requested), ("a", :high_price)]
+}
+
+test "a requested visit that's missed is listed again" {
+  var planner = with_gaps([none, none, none])
+  planner.request("c")
+  expect play(edit planner, missed: ["c"]) == [("c", :requested)]
+  expect requested(planner) == ["c"]
+  [visit] = planner.next_round() else panic("one visit")
+  expect visit.reason == :requested and visit.item is ItemStatus { name: "c", waited: 2, .. }
+  planner.report("c", :left_bad)
+  expect requested(planner).is_empty()
+  expect play(edit planner) == [("a", :high_price)]
+}
+
+test "a report ends a request, though its item wasn't listed" {
+  var planner = with_gaps([none, none, none])
+  expect play(edit planner) == [("a", :high_price)]
+  for name in ["c", "a"] { planner.request(name) }
+  planner.report("c", :good)
+  [visit] = planner.next_round() else panic("one visit")
+  expect visit.reason == :requested and visit.item is ItemStatus { name: "a", waited: 1, .. }
+  planner.report("a", :good)
+  expect play(edit planner) == [("b", :high_price)]
+}
+
+test "a requested item that's listed for its gap keeps that reason" {
+  var planner = with_gaps([1, none, none], limit: 2)
+  planner.request("a")
+  expect play(edit planner) == [("a", :at_max_gap), ("b", :high_price)]
+  expect requested(planner).is_empty()
+}
+
+test "a request is no observation, and is served whatever the prices" {
+  dear = Class { name: "dear", purpose: :repair, items: [Item { name: "a" }] }
+  free = Class { name: "free", purpose: :repair, items: [Item { name: "b" }], worth: 0.0 }
+  var planner = Planner([dear, free], 1)
+  before = planner
+  planner.request("b")
+  expect planner.class_statuses() == before.class_statuses()
+  for name, was in before.item_statuses() {
+    expect planner.item_statuses()[name] == ItemStatus { ..was, is_requested: name == "b" }
+  }
+
+  [visit] = planner.next_round() else panic("one visit")
+  expect visit.item.name == "b" and visit.reason == :requested and visit.price == 0.0
+  planner.report("b", :good)
+  expect play(edit planner) == [("a", :high_price)]
+}
+
+test "a request waits for an item at its gap, and for a first early visit" {
+  var planner = with_gaps([2, 4, none])
+  expect play(edit planner) == [("a", :high_price)]
+  planner.request("c")
+  expect play(edit planner) == [("a", :ahead_of_gap)]
+  expect play(edit planner) == [("b", :ahead_of_gap)]
+  expect play(edit planner) == [("a", :at_max_gap)]
+  expect play(edit planner) == [("c", :requested)]
+}
+
+test "a request stands for as long as the gaps need every visit" {
+  var planner = with_gaps([1, none])
+  planner.request("b")
+  for _ in 0..20 { expect play(edit planner) == [("a", :at_max_gap)] }
+  planner.retire("a")
+  expect play(edit planner) == [("b", :requested)]
+}
+
+test "a request waits while its item is aside, and keeps its place in the order" {
+  var planner = with_gaps([none, none, none, none])
+  for name in ["d", "c", "b"] { planner.request(name) }
+  planner.set_aside("d", 1)
+  for name in ["c", "d", "b"] { expect play(edit planner) == [(name, :requested)] }
 }
 
 test "a request stands until its item's next report, whatever that finds" {
@@ -12,7 +105,7 @@ test "a request stands until its item's next report, whatever that finds" {
   for _ in 0..each(0, 3) { _ = planner.next_round() }
   planner.report("a", :good)
   expect requested(planner) == ["b"]
-  planner.report("b", each(attention.Finding.all))
+  planner.report("b", each(Finding.all))
   expect requested(planner).is_empty()
 }
 
