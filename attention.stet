@@ -489,7 +489,7 @@ fn Planner.list(self, serving: [Int], is_booked: [Bool]) -> List<Visit> {
     }
   })
 
-  ranking.apply_requests(edit candidates)
+  ranking.apply_requests(edit candidates, @visit_limit)
 
   prove every at, candidate in candidates { stands_for(candidate, @items[serving[at]], round) }
   prove every at, position in serving {

@@ -29,6 +29,8 @@ pub data Candidate {
   waited: Int,
   // If a request for it stands, how many were made before that one.
   request: Int? = none,
+  // It's requested, and would be listed for its gap anyway, so no other request takes its place.
+  keeps_place: Bool = false,
 }
 
 // Items at their gap come first, then those that are early for one, then the requests, and then the
@@ -71,22 +73,27 @@ spec fn is_at_gap(reason: Reason) -> Bool { reason is :overdue | :at_max_gap }
 // Who gets a visit when there are too few, from first to last. A gap that can still be kept comes
 // before one that's broken, unless it has time left and has had its chance. Overdue items keep
 // their turns among themselves, or one that can't be reached could shut the others out for ever.
+//
+// A request can't have a visit that a gap is owed, but it goes before the rest.
 type Need =
   | at_gap
   | at_gap_again
   | early
+  | kept
+  | requested
   | overdue_turn
   | overdue
   | early_again
-  | requested
   | priced
 
 fn need(candidate: Candidate) -> Need {
   match candidate.reason {
     :at_max_gap => if candidate.was_missed { :at_gap_again } else { :at_gap }
-    :ahead_of_gap => if candidate.was_missed { :early_again } else { :early }
-    :overdue => if candidate.is_booked { :overdue_turn } else { :overdue }
+    :ahead_of_gap if not candidate.was_missed => :early
+    :ahead_of_gap | :overdue if candidate.keeps_place => :kept
     :requested => :requested
+    :overdue => if candidate.is_booked { :overdue_turn } else { :overdue }
+    :ahead_of_gap => :early_again
     :high_price => :priced
   }
 }
@@ -101,15 +108,6 @@ fn is_chosen_before(a: Candidate, b: Candidate) -> Bool {
   has_better_case(a, b)
 }
 
-// Makes its request the reason for each candidate that has one, and isn't due for its gap.
-pub fn apply_requests(edit candidates: [Candidate]) {
-  for edit candidate in candidates {
-    if candidate.request is not none and candidate.reason is :high_price {
-      candidate.reason = :requested
-    }
-  }
-}
-
 // Whether this round has a visit for a candidate, as its first chance to keep its gap.
 pub spec fn is_promised(candidate: Candidate) -> Bool {
   candidate.is_booked
@@ -120,6 +118,23 @@ pub spec fn is_promised(candidate: Candidate) -> Bool {
 // Whether a candidate came due in an earlier round, and a visit would still keep its gap.
 pub spec fn is_behind(candidate: Candidate) -> Bool {
   not is_promised(candidate) and candidate.reason is :at_max_gap | :ahead_of_gap
+}
+
+// Has the requests count in the next choice. A requested candidate that would be listed for its gap
+// anyway keeps that reason and that place, and any other now has its request as its reason.
+pub fn apply_requests(edit candidates: [Candidate], limit: Int) {
+  proved require candidates.count(candidate => candidate.is_booked) <= limit
+
+  if candidates.all(candidate => candidate.request is none) { return }
+  listed_anyway = Set.of(choose(candidates, limit))
+  for position, edit candidate in candidates {
+    if candidate.request is none or need(candidate) is :at_gap | :at_gap_again | :early { continue }
+    if candidate.reason is not :high_price and listed_anyway.has(position) {
+      candidate.keeps_place = true
+    } else {
+      candidate.reason = :requested
+    }
+  }
 }
 
 // Returns the positions of the chosen candidates, in the order that they should be visited.

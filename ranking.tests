@@ -54,6 +54,9 @@ test "as the limit rises, the visits go to each need in turn, whatever the price
     Candidate { ..early, price: 4.0 },
     Candidate { ..early, price: 3.0, waited: 2 },
     Candidate { ..early, price: 3.0 },
+    Candidate { ..overdue, request: 2, keeps_place: true },
+    Candidate { ..priced(0.0), reason: :requested, request: 0 },
+    Candidate { ..priced(11.0), reason: :requested, request: 1 },
     Candidate { ..overdue, price: 5.0, is_booked: true },
     Candidate { ..overdue, price: 7.0, was_missed: true },
     Candidate { ..overdue, price: 6.0, deadline: 8 },

@@ -39,6 +39,8 @@ data Logbook {
   // The items that were listed for their gaps or came due while aside, and haven't been reported
   // since.
   missed: Set<Text> = Set(),
+  // The items whose requests stand, oldest first.
+  requests: List<Text> = [],
 }
 
 // The timetable that setup would find.
@@ -104,6 +106,7 @@ fn Logbook.lines(self, learned: Map<Text, ClassStatus>) -> List<Visit> {
         chance_good,
         waited,
         service: item.service(@round),
+        is_requested: @requests.has(item.name),
       },
       reason: if waited > gap {
         :overdue
@@ -177,6 +180,7 @@ fn Logbook.retire(edit self, at: Int) {
   name = @members.remove(at).name
   @due.swap_remove(name)
   @missed.swap_remove(name)
+  @requests.retain(other => other != name)
 
   // Its reports still count for its class, but not for the next item of that name.
   former = "{name}, retired after {@reports.size} reports"
@@ -216,6 +220,13 @@ fn Logbook.change(edit self, edit planner: Planner, edit rng: random.Rng) {
   }
 }
 
+// Makes the same random request here and in the planner.
+fn Logbook.request(edit self, edit planner: Planner, edit rng: random.Rng) {
+  member = rng.choice(@members) else return
+  planner.request(member.name)
+  @requests.push_unique(member.name)
+}
+
 // Plans some rounds with no reports between them, and returns the last one's list.
 fn Logbook.follow(edit self, edit planner: Planner, rounds: Int) -> List<Visit> {
   learned = Map.of(@classes, class => (class.name, @class_status(class)))
@@ -231,12 +242,14 @@ fn Logbook.follow(edit self, edit planner: Planner, rounds: Int) -> List<Visit> 
     expect visits.size == min(@limit, lines.count(line => line.item.service == :in_service))
     expect visits == @best_of(lines, has_turn)
     for visit in visits {
-      if visit.reason != :high_price { @missed.add(visit.item.name) }
+      if is_for_gap(visit) { @missed.add(visit.item.name) }
     }
   }
 
   visits
 }
+
+fn is_for_gap(line: Visit) -> Bool { line.reason is :overdue | :at_max_gap | :ahead_of_gap }
 
 // Picks the lines that get a visit, and then puts them in the order of the list.
 fn Logbook.best_of(self, lines: [Visit], has_turn: [Bool]) -> List<Visit> {
@@ -260,10 +273,30 @@ fn Logbook.best_of(self, lines: [Visit], has_turn: [Bool]) -> List<Visit> {
     (group, -line.price, -line.item.waited)
   })
 
-  by_need.first_items(@limit)
-    .sorted()
+  var chosen = copy by_need.first_items(@limit), granted = List<Visit>()
+  for name in @requests {
+    at = serving.first_where(at => lines[at].item.name == name) else continue
+    if chosen.has(at) and is_for_gap(lines[at]) { continue }
+    place =
+      chosen.find(at) else chosen.find_last_where(other => @gives_way(lines[other])) else break
+    chosen.remove(place)
+    granted.push(Visit { ..lines[at], reason: :requested })
+  }
+
+  others = chosen.sorted()
     .map(at => lines[at])
     .sorted_by(line => (max(Int(line.reason), 1), -line.price, -line.item.waited))
+  others.filter(is_for_gap) + granted + others.filter(line => not is_for_gap(line))
+}
+
+// Whether a request may take this line's place.
+fn Logbook.gives_way(self, line: Visit) -> Bool {
+  match line.reason {
+    :at_max_gap | :requested => false
+    :ahead_of_gap => @missed.has(line.item.name) and not line.item.is_requested
+    :overdue => not line.item.is_requested
+    :high_price => true
+  }
 }
 
 fn random_class(edit rng: random.Rng, name: Str) -> Class {
@@ -298,7 +331,8 @@ test "the right items are listed when the gaps need most of the visits" (seed: I
 }
 
 // The caretaker misses some visits, makes some of its own, and now and then stays away for long.
-// In one of its two runs it also changes the fleet, both before and after a round's reports.
+// In some of its runs it also changes the fleet, or makes requests, both before and after a round's
+// reports.
 fn expect_agreement(classes: [Class], limit: Int, edit rng: random.Rng) {
   var planner = Planner(classes, limit) catch :gaps_exceed_limit(_)
       | :gaps_collide
@@ -307,10 +341,12 @@ fn expect_agreement(classes: [Class], limit: Int, edit rng: random.Rng) {
   }
 
   chance_of_change = each(0.0, 0.4)
+  chance_of_request = each(0.0, 0.35)
   var logbook = Logbook(classes, limit)
   var visits = List<Visit>()
   for _ in 0..20 {
     while rng.chance(chance_of_change) { logbook.change(edit planner, edit rng) }
+    while rng.chance(chance_of_request) { logbook.request(edit planner, edit rng) }
     for item in logbook.members {
       is_listed = visits.any(visit => visit.item.name == item.name)
       if not rng.chance(if is_listed { 0.8 } else { 0.05 }) { continue }
@@ -318,6 +354,7 @@ fn expect_agreement(classes: [Class], limit: Int, edit rng: random.Rng) {
       planner.report(item.name, finding)
       logbook.due.swap_remove(item.name)
       logbook.missed.swap_remove(item.name)
+      logbook.requests.retain(name => name != item.name)
       logbook.reports.push(Report {
         round: logbook.round,
         name: item.name,
@@ -327,6 +364,7 @@ fn expect_agreement(classes: [Class], limit: Int, edit rng: random.Rng) {
     }
 
     while rng.chance(chance_of_change) { logbook.change(edit planner, edit rng) }
+    while rng.chance(chance_of_request) { logbook.request(edit planner, edit rng) }
     visits = logbook.follow(edit planner, if rng.chance(0.1) { rng.between(2, 150) } else { 1 })
   }
 }

@@ -84,6 +84,39 @@ test "a request waits for an item at its gap, and for a first early visit" {
   expect play(edit planner) == [("c", :requested)]
 }
 
+// With these visits missed, a is overdue in the next round.
+fn with_a_overdue(limit: Int) -> Planner {
+  var planner = with_gaps([2, none, none, none], limit)
+  for _ in 1..=2 { _ = planner.next_round() }
+  planner
+}
+
+test "a request takes an overdue item's visit, if there's no priced one to take" {
+  var planner = with_a_overdue(limit: 2)
+  planner.request("d")
+  var with_one = copy planner
+  expect play(edit with_one) == [("a", :overdue), ("d", :requested)]
+  planner.request("c")
+  expect play(edit planner) == [("d", :requested), ("c", :requested)]
+  expect play(edit planner) == [("a", :overdue), ("b", :high_price)]
+}
+
+test "a requested item that would be listed as overdue keeps that visit from an older request" {
+  var planner = with_a_overdue(limit: 1)
+  for name in ["d", "a"] { planner.request(name) }
+  expect play(edit planner) == [("a", :overdue)]
+  expect play(edit planner) == [("d", :requested)]
+}
+
+test "an overdue item that wouldn't have been listed is listed as requested" {
+  var planner = with_gaps([2, 3])
+  for _ in 1..=3 { _ = planner.next_round() }
+  var unasked = copy planner
+  expect play(edit unasked) == [("a", :overdue)]
+  planner.request("b")
+  expect play(edit planner) == [("b", :requested)]
+}
+
 test "a request stands for as long as the gaps need every visit" {
   var planner = with_gaps([1, none])
   planner.request("b")
