@@ -131,6 +131,8 @@ pub type Planner {
   items: List<ItemState>,
   positions: Map<Text, Int>,
   diary: Diary,
+  // For each item whose request stands, how many requests were made before that one.
+  requests: Map<Text, Int> = Map(),
   requests_made: Int = 0,
 }
   claim @classes.all_distinct(class => class.name)
@@ -181,8 +183,6 @@ type ItemState {
   last_visit: LastVisit? = none,
   standing: Standing = :on_schedule,
   service: Service = :in_service,
-  // If a request for it stands, how many were made before that one.
-  request: Int? = none,
 }
 
 // How an item stands with its gap, during this wait.
@@ -291,7 +291,6 @@ spec fn is_new_item(state: ItemState, given: Item, round: Int) -> Bool {
     and state.last_visit is none
     and state.standing is :on_schedule
     and state.service is :in_service
-    and state.request is none
     and if given.max_gap is some(asked) {
       state.gap is some(gap) and gap == min(asked, 1 << 60)
     } else {
@@ -482,14 +481,16 @@ fn Planner.list(self, serving: [Int], is_booked: [Bool]) -> List<Visit> {
       reason: item.reason(round),
       is_booked: is_booked[position],
       was_missed: item.standing is :offered,
-      deadline: item.deadline() else Int.max_value(),
+      queue_order: item.deadline() else Int.max_value(),
       price: @classes[item.class].price(item.sighting(round)),
       waited: item.waited(round),
-      request: item.request,
     }
   })
 
-  ranking.apply_requests(edit candidates, @visit_limit)
+  if not @requests.is_empty() {
+    requests = serving.map(position => @requests.get(@items[position].name))
+    ranking.apply_requests(edit candidates, requests, @visit_limit)
+  }
 
   prove every at, candidate in candidates { stands_for(candidate, @items[serving[at]], round) }
   prove every at, position in serving {
@@ -506,7 +507,7 @@ fn Planner.list(self, serving: [Int], is_booked: [Bool]) -> List<Visit> {
     item = @items[serving[at]]
     class = @classes[item.class]
     Visit {
-      item: item.status(class.name, class.status().rates, round),
+      item: item.status(class.name, class.status().rates, round, @requests.has(item.name)),
       reason: candidates[at].reason,
       price: candidates[at].price,
     }
@@ -747,7 +748,6 @@ pub fn Planner.report(edit self, name: Str, finding: Finding) fails ReportError 
           left: if finding is :left_bad { :bad } else { :good },
         },
         standing: :on_schedule,
-        request: none,
       }
     } else {
       @items[position] == item
@@ -799,15 +799,15 @@ pub fn Planner.report(edit self, name: Str, finding: Finding) fails ReportError 
   class.reports += 1
   item.last_visit = LastVisit { round, left: condition_left(finding) }
   item.standing = :on_schedule
-  item.request = none
+  @requests.swap_remove(name)
 }
 
 // Asks for a visit to an item, whatever its price. The request stands until the item is reported or
 // retired, and asking again meanwhile changes nothing.
 pub fn Planner.request(edit self, name: Str) fails ChangeError {
-  position = @positions.get(name) else fail :unknown_item(name)
-  if @items[position].request is not none { return }
-  @items[position].request = @requests_made
+  if not @positions.has(name) { fail :unknown_item(name) }
+  if @requests.has(name) { return }
+  @requests[name] = @requests_made
   @requests_made += 1
 }
 
@@ -865,6 +865,7 @@ pub fn Planner.retire(edit self, name: Str) fails ChangeError {
   @tidy()
   @diary.remove(position)
   @items.remove(position)
+  @requests.swap_remove(name)
   @positions.swap_remove(name)
   for _, edit other in @positions {
     if other > position { other -= 1 }
@@ -1001,7 +1002,8 @@ pub fn Planner.item_statuses(self) -> Map<Text, ItemStatus> {
 
   rates = @classes.map(class => class.status().rates)
   Map.of(@items, item => {
-    (item.name, item.status(@classes[item.class].name, rates[item.class], @round()))
+    is_requested = @requests.has(item.name)
+    (item.name, item.status(@classes[item.class].name, rates[item.class], @round(), is_requested))
   })
 }
 
@@ -1011,7 +1013,6 @@ spec fn describes(status: ItemStatus, item: ItemState, class: ClassState, round:
   status.name == item.name
     and status.class == class.name
     and status.service == item.service
-    and status.is_requested == (item.request is not none)
     and status.waited == round - (item.last_visit?.round else item.added_in)
     and identical(status.chance_good, drift.chance_good(rates, item.sighting(round)))
 }
@@ -1087,7 +1088,7 @@ fn ItemState.sighting(self, round: Int) -> Sighting? {
   Sighting { left: visit.left, age: round - visit.round }
 }
 
-fn ItemState.status(self, class: Str, rates: Rates, round: Int) -> ItemStatus {
+fn ItemState.status(self, class: Str, rates: Rates, round: Int, is_requested: Bool) -> ItemStatus {
   chance_good = drift.chance_good(rates, @sighting(round))
   ItemStatus {
     name: @name,
@@ -1095,6 +1096,6 @@ fn ItemState.status(self, class: Str, rates: Rates, round: Int) -> ItemStatus {
     chance_good,
     waited: @waited(round),
     service: @service,
-    is_requested: @request is not none,
+    is_requested,
   }
 }

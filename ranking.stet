@@ -23,25 +23,23 @@ pub data Candidate {
   is_booked: Bool,
   // It has been listed for its gap during this wait, and that visit wasn't reported.
   was_missed: Bool,
-  // The last round in which a visit keeps its gap.
-  deadline: Int,
-  price: Price,
-  waited: Int,
-  // If a request for it stands, how many were made before that one.
-  request: Int? = none,
   // It's requested, and would be listed for its gap anyway, so no other request takes its place.
   keeps_place: Bool = false,
+  // Early visits and requests are each served lowest first. This is the last round in which a visit
+  // keeps its gap, or if its reason is a request, how many were made before that one. They share a
+  // field because one more makes a large fleet's rounds about a quarter slower.
+  queue_order: Int,
+  price: Price,
+  waited: Int,
 }
 
 // Items at their gap come first, then those that are early for one, then the requests, and then the
 // rest. An older request comes first. Otherwise a higher price does, and then a longer wait.
 fn comes_before(a: Candidate, b: Candidate) -> Bool {
   if tier(a) != tier(b) { return tier(a) < tier(b) }
-  if a.reason is :requested { return is_older_request(a, b) }
+  if a.reason is :requested { return a.queue_order < b.queue_order }
   has_better_case(a, b)
 }
-
-fn is_older_request(a: Candidate, b: Candidate) -> Bool { (a.request else 0) < (b.request else 0) }
 
 fn has_better_case(a: Candidate, b: Candidate) -> Bool {
   if a.price != b.price { return a.price > b.price }
@@ -98,13 +96,13 @@ fn need(candidate: Candidate) -> Need {
   }
 }
 
-fn is_chosen_before(a: Candidate, b: Candidate) -> Bool {
-  // This only saves time, since most of a large fleet is priced.
+inline fn is_chosen_before(a: Candidate, b: Candidate) -> Bool {
+  // This and `inline` only save time, since most of a large fleet is priced.
   if a.reason is :high_price and b.reason is :high_price { return has_better_case(a, b) }
 
   if need(a) != need(b) { return Int(need(a)) < Int(need(b)) }
-  if need(a) is :early and a.deadline != b.deadline { return a.deadline < b.deadline }
-  if need(a) is :requested { return is_older_request(a, b) }
+  if need(a) is :requested { return a.queue_order < b.queue_order }
+  if need(a) is :early and a.queue_order != b.queue_order { return a.queue_order < b.queue_order }
   has_better_case(a, b)
 }
 
@@ -122,17 +120,19 @@ pub spec fn is_behind(candidate: Candidate) -> Bool {
 
 // Has the requests count in the next choice. A requested candidate that would be listed for its gap
 // anyway keeps that reason and that place, and any other now has its request as its reason.
-pub fn apply_requests(edit candidates: [Candidate], limit: Int) {
+pub fn apply_requests(edit candidates: [Candidate], requests: [Int?], limit: Int) {
+  proved require requests.size == candidates.size
   proved require candidates.count(candidate => candidate.is_booked) <= limit
 
-  if candidates.all(candidate => candidate.request is none) { return }
   listed_anyway = Set.of(choose(candidates, limit))
   for position, edit candidate in candidates {
-    if candidate.request is none or need(candidate) is :at_gap | :at_gap_again | :early { continue }
+    earlier_requests = requests[position] else continue
+    if need(candidate) is :at_gap | :at_gap_again | :early { continue }
     if candidate.reason is not :high_price and listed_anyway.has(position) {
       candidate.keeps_place = true
     } else {
       candidate.reason = :requested
+      candidate.queue_order = earlier_requests
     }
   }
 }
@@ -190,8 +190,8 @@ pub spec fn may_displace(candidates: [Candidate], chosen: Int, left_out: Int) ->
   }
 
   if is_due_early(winner) != is_due_early(loser) { return is_due_early(winner) }
-  if is_due_early(winner) and winner.deadline != loser.deadline {
-    return winner.deadline < loser.deadline
+  if is_due_early(winner) and winner.queue_order != loser.queue_order {
+    return winner.queue_order < loser.queue_order
   }
 
   if has_overdue_turn(winner) != has_overdue_turn(loser) { return has_overdue_turn(winner) }

@@ -3,7 +3,7 @@ fn priced(price: Price, waited: Int = 1) -> Candidate {
     reason: :high_price,
     is_booked: false,
     was_missed: false,
-    deadline: 100,
+    queue_order: 100,
     price,
     waited,
   }
@@ -44,25 +44,25 @@ test "an overdue item's turn gives way to an item at its gap, but not to another
 }
 
 test "as the limit rises, the visits go to each need in turn, whatever the prices" {
-  at_gap = Candidate { ..priced(0.0), reason: :at_max_gap, deadline: 10 }
-  early = Candidate { ..priced(0.0), reason: :ahead_of_gap, deadline: 12 }
-  overdue = Candidate { ..priced(0.0), reason: :overdue, deadline: 9 }
+  at_gap = Candidate { ..priced(0.0), reason: :at_max_gap, queue_order: 10 }
+  early = Candidate { ..priced(0.0), reason: :ahead_of_gap, queue_order: 12 }
+  overdue = Candidate { ..priced(0.0), reason: :overdue, queue_order: 9 }
   by_need = [
     at_gap,
     Candidate { ..at_gap, price: 1.0, was_missed: true },
-    Candidate { ..early, price: 2.0, deadline: 11 },
+    Candidate { ..early, price: 2.0, queue_order: 11 },
     Candidate { ..early, price: 4.0 },
     Candidate { ..early, price: 3.0, waited: 2 },
     Candidate { ..early, price: 3.0 },
-    Candidate { ..overdue, request: 2, keeps_place: true },
-    Candidate { ..priced(0.0), reason: :requested, request: 0 },
-    Candidate { ..priced(11.0), reason: :requested, request: 1 },
+    Candidate { ..overdue, keeps_place: true },
+    Candidate { ..priced(0.0), reason: :requested, queue_order: 0 },
+    Candidate { ..priced(11.0), reason: :requested, queue_order: 1 },
     Candidate { ..overdue, price: 5.0, is_booked: true },
     Candidate { ..overdue, price: 7.0, was_missed: true },
-    Candidate { ..overdue, price: 6.0, deadline: 8 },
+    Candidate { ..overdue, price: 6.0, queue_order: 8 },
     // Once an early visit has been missed, the rounds that are left don't count.
     Candidate { ..early, price: 9.0, was_missed: true },
-    Candidate { ..early, price: 8.0, was_missed: true, deadline: 11 },
+    Candidate { ..early, price: 8.0, was_missed: true, queue_order: 11 },
     priced(10.0),
   ]
 

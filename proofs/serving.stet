@@ -83,7 +83,7 @@ spec fn stands_for(candidate: Candidate, item: ItemState, round: Int) -> Bool {
     and candidate.waited == round - (item.last_visit?.round else item.added_in)
     and candidate.was_missed == (item.standing is :offered)
     and if item.gap is some(gap) {
-      candidate.deadline == (item.last_visit?.round else item.added_in) + gap
+      candidate.queue_order == (item.last_visit?.round else item.added_in) + gap
     } else {
       item.standing is :on_schedule
     }
