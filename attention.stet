@@ -153,6 +153,9 @@ pub type Planner {
       item.gap is not none and (item.last_visit?.round else item.added_in) < @diary.today
     }
   }
+  claim every name, earlier in @requests { @positions.has(name) and earlier < @requests_made }
+  // A request is never forgotten, and never loses its place in the order.
+  claim every method except [request, report, retire] { identical(@requests, old @requests) }
   // Nothing changes what the user said about a class.
   claim every method { have_same_settings(@classes, old @classes) }
 
@@ -202,6 +205,7 @@ pub fn Planner.new(classes: [Class], visit_limit: Int) -> Planner fails SetupErr
   claim if setup.is_well_formed(classes, visit_limit) and not setup.has_gaps(classes) { succeeds }
 
   claim if succeeds { result.visit_limit == visit_limit and result.round() == 0 }
+  claim if succeeds { result.requests.is_empty() }
   claim if succeeds {
     every position in 0..result.items.size { result.is_on_schedule(position) }
   }
@@ -328,7 +332,9 @@ pub fn Planner.next_round(edit self) -> List<Visit> {
   claim @round() == (old self).round() + 1 and @visit_limit == old @visit_limit
   claim result.all_distinct(visit => visit.item.name)
   claim every later in 0..result.size {
-    every earlier in 0..later { is_in_order(result[earlier], result[later], @positions) }
+    every earlier in 0..later {
+      is_in_order(result[earlier], result[later], @positions, @requests)
+    }
   }
 
   // Each visit is to an item in service, and all that it says is that item's own.
@@ -337,7 +343,7 @@ pub fn Planner.next_round(edit self) -> List<Visit> {
     every visit in result {
       if visit.item.name == item.name {
         item.service is :in_service
-          and describes(visit.item, item, @classes[item.class], @round())
+          and describes(visit.item, item, @classes[item.class], @round(), @requests)
           and visit.price == @classes[item.class].price(item.sighting(@round()))
           and is_true_reason(visit, item.gap, @is_on_schedule(position))
       }
@@ -352,6 +358,17 @@ pub fn Planner.next_round(edit self) -> List<Visit> {
         waited = @round() - (item.last_visit?.round else item.added_in)
         @is_on_schedule(position)
           and is_better_case(case_for(visit, @positions), Case { price, waited, position })
+      }
+    }
+  }
+
+  // A requested item is left out only for gaps, and for older requests.
+  claim every item in @items {
+    if @requests.get(item.name) is some(earlier) and is_left_out(item, result) {
+      every other in old @items {
+        every visit in result {
+          if visit.item.name == other.name { may_delay_request(visit, other, earlier, @requests) }
+        }
       }
     }
   }
@@ -386,6 +403,16 @@ pub fn Planner.next_round(edit self) -> List<Visit> {
       every other in @items {
         if is_listed(other, result) { other.is_within_gap(@round()) and other.runs_out_by(item) }
       }
+    }
+  }
+
+  // A request doesn't change the reason for that first visit.
+  claim every position, item in old @items {
+    if not @is_on_schedule(position)
+        and item.is_within_gap(@round())
+        and item.standing is not :offered
+        and is_listed(item, result) {
+      is_listed_for_gap(item, result)
     }
   }
 
@@ -436,7 +463,9 @@ fn Planner.list(self, serving: [Int], is_booked: [Bool]) -> List<Visit> {
   claim result.size == min(@visit_limit, serving.size)
   claim result.all_distinct(visit => visit.item.name)
   claim every later in 0..result.size {
-    every earlier in 0..later { is_in_order(result[earlier], result[later], @positions) }
+    every earlier in 0..later {
+      is_in_order(result[earlier], result[later], @positions, @requests)
+    }
   }
 
   claim every visit in result { @positions.has(visit.item.name) }
@@ -444,7 +473,7 @@ fn Planner.list(self, serving: [Int], is_booked: [Bool]) -> List<Visit> {
     every visit in result {
       if visit.item.name == item.name {
         item.service is :in_service
-          and describes(visit.item, item, @classes[item.class], @round())
+          and describes(visit.item, item, @classes[item.class], @round(), @requests)
           and visit.price == @classes[item.class].price(item.sighting(@round()))
           and is_true_reason(visit, item.gap, @is_on_schedule(position))
       }
@@ -470,38 +499,28 @@ fn Planner.list(self, serving: [Int], is_booked: [Bool]) -> List<Visit> {
     }
   }
 
+  claim every item in @items {
+    if @requests.get(item.name) is some(earlier) and is_left_out(item, result) {
+      every other in @items {
+        every visit in result {
+          if visit.item.name == other.name { may_delay_request(visit, other, earlier, @requests) }
+        }
+      }
+    }
+  }
+
+  claim every item in @items {
+    if item.standing is :due and item.is_within_gap(@round()) and is_listed(item, result) {
+      is_listed_for_gap(item, result)
+    }
+  }
+
   spec all = range_list(0, @items.size)
   claim all.count(position => loses_its_visit(@items, is_booked, position, result, @round()))
     <= all.count(position => takes_a_visit(@items, is_booked, position, result, @round()))
 
   round = @round()
-  var candidates = serving.map(position => {
-    item = @items[position]
-    Candidate {
-      reason: item.reason(round),
-      is_booked: is_booked[position],
-      was_missed: item.standing is :offered,
-      queue_order: item.deadline() else Int.max_value(),
-      price: @classes[item.class].price(item.sighting(round)),
-      waited: item.waited(round),
-    }
-  })
-
-  if not @requests.is_empty() {
-    requests = serving.map(position => @requests.get(@items[position].name))
-    ranking.apply_requests(edit candidates, requests, @visit_limit)
-  }
-
-  prove every at, candidate in candidates { stands_for(candidate, @items[serving[at]], round) }
-  prove every at, position in serving {
-    item = @items[position]
-    candidates[at].price == @classes[item.class].price(item.sighting(round))
-  }
-
-  prove candidates.count(candidate => candidate.is_booked) <= @visit_limit by {
-    count_bookings(@items, is_booked, candidates)
-  }
-
+  candidates = @candidates(serving, is_booked)
   chosen = ranking.choose(candidates, @visit_limit)
   visits = chosen.map(at => {
     item = @items[serving[at]]
@@ -545,10 +564,49 @@ fn Planner.list(self, serving: [Int], is_booked: [Bool]) -> List<Visit> {
     }
   }
 
-  proof listed_just_if_chosen(@items, chosen, visits)
+  proof listed_just_if_chosen(@items, candidates, chosen, visits)
+  proof serves_requests(@items, @requests, candidates, chosen, visits, round)
   proof keeps_gaps_first(@items, candidates, chosen, visits, round)
   proof count_taken_visits(@items, is_booked, candidates, chosen, visits, round)
   visits
+}
+
+// What the ranking needs to know of each item in service.
+fn Planner.candidates(self, serving: [Int], is_booked: [Bool]) -> List<Candidate> {
+  proved require serving == in_service(@items) and is_booked.size == @items.size
+  proved require is_booked.count(has_booking => has_booking) <= @visit_limit
+
+  claim result.size == serving.size
+  claim result.count(candidate => candidate.is_booked) <= @visit_limit
+  claim every at, position in serving {
+    item = @items[position]
+    stands_for(result[at], item, @round())
+      and shows_request(result[at], @requests.get(item.name))
+      and result[at].is_booked == is_booked[position]
+      and result[at].price == @classes[item.class].price(item.sighting(@round()))
+  }
+
+  round = @round()
+  var candidates = serving.map(position => {
+    item = @items[position]
+    Candidate {
+      reason: item.reason(round),
+      is_booked: is_booked[position],
+      was_missed: item.standing is :offered,
+      queue_order: item.deadline() else Int.max_value(),
+      price: @classes[item.class].price(item.sighting(round)),
+      waited: item.waited(round),
+    }
+  })
+
+  if not @requests.is_empty() {
+    proof count_bookings(@items, is_booked, candidates)
+    requests = serving.map(position => @requests.get(@items[position].name))
+    ranking.apply_requests(edit candidates, requests, @visit_limit)
+  }
+
+  proof count_bookings(@items, is_booked, candidates)
+  candidates
 }
 
 fn Planner.note_offers(edit self, visits: [Visit]) {
@@ -664,11 +722,17 @@ spec fn is_crowded_out(before: Planner, after: Planner, position: Int, visits: [
 
 spec fn is_rescued(before: Planner, position: Int, visits: [Visit]) -> Bool {
   item = before.items.get(position) else return false
-  before.is_at_risk(position) and is_listed(item, visits)
+  before.is_at_risk(position) and is_listed_for_gap(item, visits)
 }
 
 spec fn is_listed(item: ItemState, visits: [Visit]) -> Bool {
   any visit in visits { visit.item.name == item.name }
+}
+
+spec fn is_listed_for_gap(item: ItemState, visits: [Visit]) -> Bool {
+  any visit in visits {
+    visit.item.name == item.name and visit.reason is :at_max_gap | :ahead_of_gap
+  }
 }
 
 spec fn is_left_out(item: ItemState, visits: [Visit]) -> Bool {
@@ -697,19 +761,48 @@ spec fn is_true_reason(visit: Visit, gap: Gap?, is_on_schedule: Bool) -> Bool {
     :overdue => gap is some(rounds) and visit.item.waited > rounds
     :at_max_gap => gap is some(rounds) and visit.item.waited == rounds
     :ahead_of_gap => gap is some(rounds) and visit.item.waited < rounds and not is_on_schedule
-    :requested => visit.item.is_requested
+    :requested => visit.item.is_requested and visit.item.waited != gap
     :high_price => is_on_schedule and not visit.item.is_requested
   }
 }
 
-spec fn is_in_order(earlier: Visit, later: Visit, positions: Map<Text, Int>) -> Bool {
+spec fn is_in_order(
+  earlier: Visit,
+  later: Visit,
+  positions: Map<Text, Int>,
+  requests: Map<Text, Int>,
+) -> Bool {
   is_ahead = is_better_case(case_for(earlier, positions), case_for(later, positions))
   match earlier.reason {
     :overdue | :at_max_gap => later.reason is :ahead_of_gap | :requested | :high_price or is_ahead
     :ahead_of_gap =>
       later.reason is :requested | :high_price or (later.reason is :ahead_of_gap and is_ahead)
-    :requested => later.reason is :requested | :high_price
+    :requested => later.reason is :high_price
+      or (later.reason is :requested
+        and requests.get(later.item.name) is some(number)
+        and is_asked_by(earlier, number, requests))
     :high_price => later.reason is :high_price and is_ahead
+  }
+}
+
+// Whether a visit's item was requested no later than the request that has this many before it.
+spec fn is_asked_by(visit: Visit, earlier: Int, requests: Map<Text, Int>) -> Bool {
+  requests.get(visit.item.name) is some(own) and own <= earlier
+}
+
+// Whether a visit to this item may be listed while a request waits that has this many before it.
+spec fn may_delay_request(
+  visit: Visit,
+  item: ItemState,
+  earlier: Int,
+  requests: Map<Text, Int>,
+) -> Bool {
+  match visit.reason {
+    :at_max_gap => true
+    :ahead_of_gap => item.standing is not :offered or requests.has(item.name)
+    :overdue => requests.has(item.name)
+    :requested => is_asked_by(visit, earlier, requests)
+    :high_price => false
   }
 }
 
@@ -752,6 +845,10 @@ pub fn Planner.report(edit self, name: Str, finding: Finding) fails ReportError 
     } else {
       @items[position] == item
     }
+  }
+
+  claim if succeeds {
+    @has_requests_of(old self, but: name) and not @requests.has(name)
   }
 
   // It puts its item back on schedule, and takes no other item off.
@@ -805,10 +902,27 @@ pub fn Planner.report(edit self, name: Str, finding: Finding) fails ReportError 
 // Asks for a visit to an item, whatever its price. The request stands until the item is reported or
 // retired, and asking again meanwhile changes nothing.
 pub fn Planner.request(edit self, name: Str) fails ChangeError {
+  claim succeeds == (old @items).any(item => item.name == name)
+  claim if fails { fails :unknown_item(_) }
+  claim if fails or (old @requests).has(name) { identical(self, old self) }
+
+  // It's no observation, and a new request goes behind all that stand.
+  claim identical(self, Planner { ..old self, requests: @requests, requests_made: @requests_made })
+  claim @has_requests_of(old self, but: name)
+  claim if succeeds and not (old @requests).has(name) {
+    @requests.get(name) is some(own) and every _, other in old @requests { other < own }
+  }
+
   if not @positions.has(name) { fail :unknown_item(name) }
   if @requests.has(name) { return }
   @requests[name] = @requests_made
   @requests_made += 1
+}
+
+spec fn Planner.has_requests_of(self, earlier: Planner, but: Str) -> Bool {
+  every name: Text {
+    name == but or @requests.get(name) == earlier.requests.get(name)
+  }
 }
 
 // Leaves an item off the next so many lists, or with no number, until it's brought back. This
@@ -854,6 +968,7 @@ pub fn Planner.retire(edit self, name: Str) fails ChangeError {
   claim if fails { fails :unknown_item(_) and identical(self, old self) }
   claim @has_same_classes_and_round(old self)
   claim every item in @items { item.name != name }
+  claim @has_requests_of(old self, but: name) and not @requests.has(name)
   claim if (old @positions).get(name) is some(at) {
     @items == (old @items)[..at] + (old @items)[at + 1..]
       and if (old @items)[at].gap is some(gap) { @diary.holds_seat_for(gap) }
@@ -997,7 +1112,7 @@ pub fn Planner.item_statuses(self) -> Map<Text, ItemStatus> {
   claim result.size == @items.size
   claim every item in @items {
     result.get(item.name) is some(status)
-      and describes(status, item, @classes[item.class], @round())
+      and describes(status, item, @classes[item.class], @round(), @requests)
   }
 
   rates = @classes.map(class => class.status().rates)
@@ -1008,11 +1123,18 @@ pub fn Planner.item_statuses(self) -> Map<Text, ItemStatus> {
 }
 
 // Whether a status is this item's own, at the rates that have been learned for this class.
-spec fn describes(status: ItemStatus, item: ItemState, class: ClassState, round: Int) -> Bool {
+spec fn describes(
+  status: ItemStatus,
+  item: ItemState,
+  class: ClassState,
+  round: Int,
+  requests: Map<Text, Int>,
+) -> Bool {
   rates = fit(class.evidence, class.purpose, class.reports).rates
   status.name == item.name
     and status.class == class.name
     and status.service == item.service
+    and status.is_requested == requests.has(item.name)
     and status.waited == round - (item.last_visit?.round else item.added_in)
     and identical(status.chance_good, drift.chance_good(rates, item.sighting(round)))
 }

@@ -60,7 +60,11 @@ pub spec fn outranks(candidates: [Candidate], first: Int, second: Int) -> Bool {
   a = candidates.get(first) else return false
   b = candidates.get(second) else return false
   if is_at_gap(a.reason) != is_at_gap(b.reason) { return is_at_gap(a.reason) }
-  if not is_at_gap(a.reason) and a.reason != b.reason { return a.reason is :ahead_of_gap }
+  if not is_at_gap(a.reason) and a.reason != b.reason {
+    return a.reason is :ahead_of_gap or b.reason is :high_price
+  }
+
+  if a.reason is :requested { return a.queue_order < b.queue_order }
   if a.price != b.price { return a.price > b.price }
   if a.waited != b.waited { return a.waited > b.waited }
   first < second
@@ -72,7 +76,8 @@ spec fn is_at_gap(reason: Reason) -> Bool { reason is :overdue | :at_max_gap }
 // before one that's broken, unless it has time left and has had its chance. Overdue items keep
 // their turns among themselves, or one that can't be reached could shut the others out for ever.
 //
-// A request can't have a visit that a gap is owed, but it goes before the rest.
+// A request never takes the visit of an item at its gap, or a first early one, since that could
+// break a gap with no visit missed.
 type Need =
   | at_gap
   | at_gap_again
@@ -124,15 +129,27 @@ pub fn apply_requests(edit candidates: [Candidate], requests: [Int?], limit: Int
   proved require requests.size == candidates.size
   proved require candidates.count(candidate => candidate.is_booked) <= limit
 
+  claim candidates.size == (old candidates).size
+  claim every position, was in old candidates {
+    now = candidates[position]
+    if requests[position] is some(queue_order) and not is_owed(was) {
+      identical(now, Candidate { ..was, reason: :requested, queue_order })
+        or (identical(now, Candidate { ..was, keeps_place: true })
+          and was.reason is not :high_price)
+    } else {
+      identical(now, was)
+    }
+  }
+
   listed_anyway = Set.of(choose(candidates, limit))
   for position, edit candidate in candidates {
-    earlier_requests = requests[position] else continue
+    queue_order = requests[position] else continue
     if need(candidate) is :at_gap | :at_gap_again | :early { continue }
     if candidate.reason is not :high_price and listed_anyway.has(position) {
       candidate.keeps_place = true
     } else {
       candidate.reason = :requested
-      candidate.queue_order = earlier_requests
+      candidate.queue_order = queue_order
     }
   }
 }
@@ -194,8 +211,22 @@ pub spec fn may_displace(candidates: [Candidate], chosen: Int, left_out: Int) ->
     return winner.queue_order < loser.queue_order
   }
 
+  if is_kept(winner) or is_kept(loser) { return is_kept(winner) }
+  if (winner.reason is :requested) != (loser.reason is :requested) {
+    return winner.reason is :requested
+  }
+
   if has_overdue_turn(winner) != has_overdue_turn(loser) { return has_overdue_turn(winner) }
   not outranks(candidates, left_out, chosen)
+}
+
+// Whether a candidate is at its gap, or is due its first early visit.
+pub spec fn is_owed(candidate: Candidate) -> Bool {
+  candidate.reason is :at_max_gap or is_due_early(candidate)
+}
+
+spec fn is_kept(candidate: Candidate) -> Bool {
+  candidate.keeps_place and candidate.reason is :overdue | :ahead_of_gap and not is_owed(candidate)
 }
 
 spec fn is_due_early(candidate: Candidate) -> Bool {

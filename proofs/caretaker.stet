@@ -114,7 +114,8 @@ fn make_any_visits(edit planner: Planner, findings: Map<Text, Finding>) -> Tally
     spec crowded_out = all.count(position => is_crowded_out(before, planned, position, visits))
     spec served = all.count(position => is_rescued(before, position, visits))
     spec unserved = all.count(
-      position => before.is_at_risk(position) and not is_listed(planned.items[position], visits)
+      position => before.is_at_risk(position)
+        and not is_listed_for_gap(planned.items[position], visits)
     )
 
     // This is what `next_round` claims.
@@ -150,7 +151,7 @@ spec fn is_left_waiting(planner: Planner, position: Int, visits: [Visit]) -> Boo
   item = planner.items.get(position) else return false
   not planner.is_on_schedule(position)
     and item.is_within_gap(planner.round())
-    and not is_listed(item, visits)
+    and not is_listed_for_gap(item, visits)
 }
 
 proof fn count_listed(items: [ItemState], visits: [Visit]) {

@@ -1,9 +1,11 @@
-// Proves the rules on gaps of a caretaker who also changes the fleet. Nothing runs this code.
+// Proves the rules on gaps of a caretaker who also changes the fleet and makes requests. Nothing
+// runs this code.
 part of attention
 
 type Call =
   | next_round
   | report(Text, Finding)
+  | request(Text)
   | set_aside(Text, Int?)
   | bring_back(Text)
   | retire(Text)
@@ -65,6 +67,7 @@ fn make_call(edit planner: Planner, call: Call, notes: Map<Text, Note>) {
   match call {
     :next_round => {}
     :report(name, finding) => planner.report(name, finding) catch _ {}
+    :request(name) => planner.request(name) catch _ {}
     :set_aside(name, rounds) => planner.set_aside(name, rounds) catch _ {}
     :bring_back(name) => planner.bring_back(name) catch _ {}
     :retire(name) => planner.retire(name) catch _ {}

@@ -62,31 +62,58 @@ proof fn count_bookings(items: [ItemState], is_booked: [Bool], candidates: [Cand
     <= is_booked.count(has_booking => has_booking)
 }
 
-proof fn listed_just_if_chosen(items: [ItemState], chosen: [Int], visits: [Visit]) {
+proof fn listed_just_if_chosen(
+  items: [ItemState],
+  candidates: [Candidate],
+  chosen: [Int],
+  visits: [Visit],
+) {
   spec serving = in_service(items)
 
   require items.all_distinct(item => item.name) and chosen.size == visits.size
+  require candidates.size == serving.size
   require every line, at in chosen {
-    0 <= at < serving.size and visits[line].item.name == items[serving[at]].name
+    0 <= at < serving.size
+      and visits[line].item.name == items[serving[at]].name
+      and visits[line].reason == candidates[at].reason
   }
 
   claim every at, position in serving { is_listed(items[position], visits) == chosen.has(at) }
+  claim every at, position in serving {
+    if chosen.has(at) and candidates[at].reason is :at_max_gap | :ahead_of_gap {
+      is_listed_for_gap(items[position], visits)
+    }
+  }
+
   claim every item in items {
     if is_listed(item, visits) { item.service is :in_service }
   }
 }
 
 spec fn stands_for(candidate: Candidate, item: ItemState, round: Int) -> Bool {
-  (candidate.reason is :high_price) == (item.standing is :on_schedule)
-    and (candidate.reason is :at_max_gap) == item.is_at_gap(round)
-    and (candidate.reason is :overdue) == (not item.is_within_gap(round))
+  (candidate.reason is :at_max_gap) == item.is_at_gap(round)
     and candidate.waited == round - (item.last_visit?.round else item.added_in)
     and candidate.was_missed == (item.standing is :offered)
-    and if item.gap is some(gap) {
-      candidate.queue_order == (item.last_visit?.round else item.added_in) + gap
+    and if candidate.reason is :requested {
+      item.standing is not :due or not item.is_within_gap(round)
     } else {
-      item.standing is :on_schedule
+      (candidate.reason is :high_price) == (item.standing is :on_schedule)
+        and (candidate.reason is :overdue) == (not item.is_within_gap(round))
+        and if item.gap is some(gap) {
+          candidate.queue_order == (item.last_visit?.round else item.added_in) + gap
+        } else {
+          item.standing is :on_schedule
+        }
     }
+}
+
+spec fn shows_request(candidate: Candidate, request: Int?) -> Bool {
+  earlier = request else return candidate.reason is not :requested and not candidate.keeps_place
+  match candidate.reason {
+    :overdue | :at_max_gap | :ahead_of_gap => candidate.keeps_place or ranking.is_owed(candidate)
+    :requested => candidate.queue_order == earlier
+    :high_price => false
+  }
 }
 
 // Whether the candidates are the items in service, and the list is of those that were chosen.
@@ -104,6 +131,53 @@ spec fn are_lined_up(
       stands_for(candidates[at], items[position], round)
         and is_listed(items[position], visits) == chosen.has(at)
     }
+}
+
+proof fn serves_requests(
+  items: [ItemState],
+  requests: Map<Text, Int>,
+  candidates: [Candidate],
+  chosen: [Int],
+  visits: [Visit],
+  round: Int,
+) {
+  spec serving = in_service(items)
+
+  require are_lined_up(items, candidates, chosen, visits, round)
+  require items.all_distinct(item => item.name) and chosen.size == visits.size
+  require every at, position in serving {
+    shows_request(candidates[at], requests.get(items[position].name))
+  }
+
+  require every line, at in chosen {
+    0 <= at < serving.size
+      and visits[line].item.name == items[serving[at]].name
+      and visits[line].reason == candidates[at].reason
+  }
+
+  require every at in 0..candidates.size {
+    every other in chosen {
+      chosen.has(at) or ranking.may_displace(candidates, other, at)
+    }
+  }
+
+  claim every item in items {
+    if requests.get(item.name) is some(earlier) and is_left_out(item, visits) {
+      every other in items {
+        every visit in visits {
+          if visit.item.name == other.name { may_delay_request(visit, other, earlier, requests) }
+        }
+      }
+    }
+  }
+
+  prove every at, position in serving {
+    every line, winner in chosen {
+      if requests.get(items[position].name) is some(earlier) and not chosen.has(at) {
+        may_delay_request(visits[line], items[serving[winner]], earlier, requests)
+      }
+    }
+  }
 }
 
 proof fn keeps_gaps_first(
@@ -170,7 +244,7 @@ spec fn takes_a_visit(
   item.standing is not :on_schedule
     and item.is_within_gap(round)
     and not is_owed_a_visit(item, is_booked.get(position), round)
-    and is_listed(item, visits)
+    and is_listed_for_gap(item, visits)
 }
 
 proof fn count_taken_visits(
@@ -187,6 +261,11 @@ proof fn count_taken_visits(
 
   require are_lined_up(items, candidates, chosen, visits, round)
   require every at, position in serving { is_booked.get(position) == candidates[at].is_booked }
+  require every at, position in serving {
+    if chosen.has(at) and candidates[at].reason is :at_max_gap | :ahead_of_gap {
+      is_listed_for_gap(items[position], visits)
+    }
+  }
 
   claim all.count(position => loses_its_visit(items, is_booked, position, visits, round))
       <= ranked.count(at => ranking.is_promised(candidates[at]) and not chosen.has(at)) by {
