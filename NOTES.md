@@ -17,7 +17,7 @@
 10. No change to the fleet is an observation. None alters a class's rates, or another item's wait or chance. A refused change changes nothing.
 11. A request is never forgotten. Only a report of its item, or retiring that item, ends it.
 12. A request is no observation. It alters no rate, wait, chance or price.
-13. Requests make no difference to a planner that's given none.
+13. A planner that's given no requests answers just as it would if they didn't exist.
 
 ## Other rules
 - Each class says whether a visit repairs its items or only uses them.

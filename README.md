@@ -44,12 +44,13 @@ demo/main.stet looks after 24 simulated machines, and compares the result with t
 | `Planner(classes, visit_limit)` | Sets up, or fails with a `SetupError`. |
 | `next_round()` | Moves on one round, and returns its visits, most urgent first. Call it once in every round. |
 | `report(name, finding)` | Records a visit in this round, listed or not, as `:good`, `:repaired` or `:left_bad`. If you couldn't make a visit, report nothing. |
+| `request(name)` | Asks for a visit to an item, whatever its price. |
 | `set_aside(name, rounds)` | Leaves an item off the next so many lists, or with no number, until you bring it back. This replaces any earlier term. |
 | `bring_back(name)` | Puts an item back in service, if it was aside. |
 | `retire(name)` | Drops an item for good. Its name and its room among the gaps can be used again. |
 | `add(item, class)` | Adds an item to the class of that name. |
 | `class_statuses()` | Returns each class's learned rates, and those that it's priced at. |
-| `item_statuses()` | Returns each item's chance of being good, how long it has waited, and its `service`, which is `:in_service`, `:aside_until(round)` if it's back in that round, or `:aside`. |
+| `item_statuses()` | Returns each item's chance of being good, how long it has waited, whether it `is_requested`, and its `service`, which is `:in_service`, `:aside_until(round)` if it's back in that round, or `:aside`. |
 | `round()` | Returns the current round's number. |
 
 | Setting | What it means |
@@ -64,10 +65,31 @@ demo/main.stet looks after 24 simulated machines, and compares the result with t
 | `:overdue` | It's past its gap, because a listed visit, to it or to another item, wasn't reported, or because one of them came due while aside. |
 | `:at_max_gap` | It has waited for exactly its gap. |
 | `:ahead_of_gap` | No later round is sure to have room for it in time. |
-| `:high_price` | No gap needs this visit, and the item has one of the highest prices. |
+| `:requested` | You asked for it, and it wouldn't have been listed for its gap. |
+| `:high_price` | No gap needs this visit, no request takes it, and the item has one of the highest prices. |
+
+## Asking for a visit
+You can request an item in any round, or before the first. Say that south sounds wrong, and then north does. Put this before the loop above:
+
+```stet
+planner.request("south")
+planner.request("north")
+```
+```text
+south: requested (price 3.79, 50% likely good, waited 1 round)
+well: at its maximum gap (price 3.79, 50% likely good, waited 2 rounds)
+north: requested (price 3.79, 50% likely good, waited 3 rounds)
+well: at its maximum gap (price 0.38, 82% likely good, waited 2 rounds)
+```
+
+The list doesn't grow, so a request takes the place of the last priced visit. If there's none, it takes that of an item whose early visit was missed, or else an overdue one's. Requests are served in the order that you made them, and are listed after the visits for gaps and before those for prices. An item that would have been listed for its gap anyway keeps that reason and that place.
+
+**A request waits rather than break a gap,** as north's does above. It never takes the visit of an item at its gap, or an item's first early visit, so gaps that need every visit can keep it waiting for ever. It also waits while its item is aside.
+
+A request stands until its item's next report, or until you retire the item. So if you miss the visit, it's listed again. Asking again meanwhile changes nothing, and an unknown name fails with the `ChangeError` `:unknown_item`.
 
 ## Changing the fleet
-You can change it in any round, or before the first, and each change applies from the next list. Say that north is waiting for parts, and the well's pump is replaced. Put this before the loop above:
+You can change it in any round, or before the first, and each change applies from the next list. Say that north is waiting for parts, and the well's pump is replaced. Put this before the first example's loop:
 
 ```stet
 planner.report("north", :left_bad)
@@ -113,9 +135,9 @@ A later round may then have too few visits. They go to the items in service, in 
 4. Items that are short of their gap, and whose early visit was listed but not reported.
 5. The rest, by price.
 
-Any other tie goes to the higher price, then the longer wait, and then the item that was given first. This settles who is on the list, and not the order within it.
+Requests take visits from 5, then 4 and then 3, but never from 1 or 2. Any other tie goes to the higher price, then the longer wait, and then the item that was given first. This settles who is on the list, and not the order within it.
 
-**Each missed visit can cost one gap, and no more.** It may be another item's gap, and some rounds later. Say that a, b and c have gaps of 3, 4 and 4, with one visit a round, and you miss an early visit to b. It's listed again at its gap, which can leave a and c at their gaps in the same round, so that one of them is broken. Missing a `:high_price` or an `:overdue` visit adds nothing to that count.
+**Each missed visit can cost one gap, and no more.** It may be another item's gap, and some rounds later. Say that a, b and c have gaps of 3, 4 and 4, with one visit a round, and you miss an early visit to b. It's listed again at its gap, which can leave a and c at their gaps in the same round, so that one of them is broken. Missing a `:high_price`, a `:requested` or an `:overdue` visit adds nothing to that count.
 
 ## What to expect
 - **Tight gaps may be refused though they could be met.** `:gaps_exceed_limit` and `:gaps_collide` mean that they're impossible, and `:gaps_too_tight` that no timetable was found. In trials, every random set that needed up to 80% of the visits was accepted. At 85%, the hardest kind was a few short gaps among long ones, with one visit a round, and 7% of those were refused. Some of them are impossible.
@@ -124,7 +146,7 @@ Any other tie goes to the higher price, then the longer wait, and then the item 
 - **An item that can't be reached or mended may take a visit in every round.** The planner expects the next visit to work. Set the item aside, or retire it.
 - **If you're unsure of a guess, leave it out.** One that's far too fast says that repairs don't last, so the class may get no visits to correct it, unless its items have gaps.
 - **Learning has a cost.** In simulated fleets with no guesses, uptime ran from 1.5 points below that of taking the machines in turn to 6 points above. It was usually within 4 points of a planner that knew the rates. The worst was 11 points, for two machines that flip in most rounds, since visits in every second round don't show that.
-- **A round** takes about 10 ms for 100,000 items at first, and 60 ms for a million. It slows as the waits get more varied, since a class with a new report is fitted again to every different wait that it has seen. With ten classes and gaps of up to 400, those reach about 50 ms and 500 ms. Setting up a million gaps takes about a second, or ten if they need nearly all the visits.
+- **A round** takes about 10 ms for 100,000 items at first, and 60 ms for a million. It slows as the waits get more varied, since a class with a new report is fitted again to every different wait that it has seen. With ten classes and gaps of up to 400, those reach about 50 ms and 500 ms. While a request stands, a round takes about twice as long, and with a million standing, about 15 times. Setting up a million gaps takes about a second, or ten if they need nearly all the visits.
 - **Retiring an item, or adding one with a gap,** takes 1 or 2 ms on average among 100,000 items, and about 20 ms among a million. Now and then it needs a new timetable, which takes about as long as setup. So give a large fleet at setup, and not one item at a time. Retired items don't slow the rounds down.
 - **A planner lives in memory, and its classes and its visit limit are fixed.** To carry what it learned into a new one, give its `pricing_rates` as the guesses.
 
@@ -140,12 +162,19 @@ These hold for every call that returns, and they assume that the formulas for ra
 - It lists exactly as many items as the visit limit, or all those in service if there are fewer, and none twice. It never lists one that's aside or retired.
 - If you change nothing and make the listed visits, no gap is broken, however long the run. A gap counts from setup, or from its item's last reported visit.
 - If you change nothing, then whichever visits you make, no more gaps are ever broken than the `:at_max_gap` and `:ahead_of_gap` visits that you've missed. A gap counts as broken once, when its last round passes with no report.
-- Items at or past their gaps come first, then those that are early for a gap, and then the rest. Within each of those, a higher price comes first, then a longer wait, and then the item that was given first.
+- Items at or past their gaps come first, then those that are early for a gap, then the `:requested` visits, oldest request first, and then the rest. Within each of the other groups, a higher price comes first, then a longer wait, and then the item that was given first.
 - Whatever was missed, an item that has waited for exactly its gap is left out only if the whole list is of such items.
 - An item that has come due for an early visit, and hasn't yet been listed for it, is never left out for an overdue item, or for one with more rounds left.
 - No item is listed for its price while one that would come before it is left out.
 - A visit's class, wait, chance and price are its own item's. The chance is worked out at the class's learned rates, and the price at its pricing rates and its worth.
-- A visit is `:overdue` just when its item is past its gap, and `:at_max_gap` just when it's at it. It's `:ahead_of_gap` just when the item is short of its gap, and has come due since its last report. An item comes due when it has no later visit booked in time.
+- A visit is `:at_max_gap` just when its item is at its gap. Unless it's `:requested`, it's `:overdue` just when the item is past its gap, and `:ahead_of_gap` just when the item is short of its gap, and has come due since its last report. An item comes due when it has no later visit booked in time.
+
+**Requests**
+- A request stands, and keeps its place in the order, until its item is reported or retired. Either of those ends it, and nothing else does. An item's status says whether one stands.
+- A request is refused just for an unknown name. It changes nothing but the requests, and nothing at all if it's refused or one already stands.
+- A requested item in service is left out only if the whole list is of items at their gaps, first early visits, older requests, and requested items that are listed for their gaps.
+- A visit is `:requested` only if a request for its item stands, and a requested item is never listed for its price. One that's at its gap, or due its first early visit, keeps that reason.
+- The limit on broken gaps, under Changes, holds whatever you request, and missing a `:requested` visit adds nothing to it.
 
 **Changes**
 - Whatever calls you make, in any order, no more gaps are broken than the `:at_max_gap` and `:ahead_of_gap` visits that you've missed, plus one for each time that an item came due while aside and was back before it was overdue. So with neither, none is. A gap counts here if its item is in service for its last round.
@@ -170,6 +199,7 @@ These hold for every call that returns, and they assume that the formulas for ra
 - How often an added gap is accepted, which error a refused addition gives, and that it leaves room for an item whose early visit was missed.
 - That retired items leave little behind.
 - Which items are visited ahead of their gaps, and how far ahead.
-- The rest of the order in which too few visits are given out. The ranking is proved to follow it, but not that the planner tells it rightly who was missed and whose turn it is. Whole lists are compared with a plain model, with and without changes.
+- The rest of the order in which too few visits are given out. The ranking is proved to follow it, but not that the planner tells it rightly who was missed and whose turn it is. Whole lists are compared with a plain model, with and without changes and requests.
+- Which overdue or missed early visit a request takes, and that a requested item keeps such a visit just when it would have had it anyway.
 - That the formula for the price gives the Whittle index. It's compared with value iteration at short waits, and with the earnings of fixed plans at long ones.
 - The formulas for the default guess, the learned and pricing rates, and the chance of being good. The last three are tried on simulated items. The fit climbs from three starts, and now and then misses rates that are slightly likelier.
