@@ -84,7 +84,7 @@ well: at its maximum gap (price 0.38, 82% likely good, waited 2 rounds)
 
 The list doesn't grow, so a request takes the place of the last priced visit. If there's none, it takes that of an item whose early visit was missed, or else an overdue one's. Requests are served in the order that you made them, and are listed after the visits for gaps and before those for prices. An item that would have been listed for its gap anyway keeps that reason and that place.
 
-**A request waits rather than break a gap,** as north's does above. It never takes the visit of an item at its gap, or an item's first early visit, so gaps that need every visit can keep it waiting for ever. It also waits while its item is aside.
+**A request never takes the visit of an item at its gap, or an item's first early visit.** It waits instead, as north's does above, so gaps that need every visit can keep it waiting for ever. It also waits while its item is aside. But it can take the second chance of an item whose early visit was missed, or that came due while aside, and that can break a gap that would have been kept.
 
 A request stands until its item's next report, or until you retire the item. So if you miss the visit, it's listed again. Asking again meanwhile changes nothing, and an unknown name fails with the `ChangeError` `:unknown_item`.
 
@@ -156,23 +156,23 @@ These hold for every call that returns, and they assume that the formulas for ra
 **Setup**
 - It refuses every repeated name, and every number that's out of range. It refuses nothing else except for its gaps, so a valid setup with no gaps is always accepted.
 - It keeps each class as you gave it, and each item under its own class with the gap that you asked for. A gap above 2^60 rounds counts as 2^60.
-- The gaps that it accepts never need more visits than the limit, in any round, whatever you report or leave out.
+- It accepts gaps only with a timetable that's within the visit limit in every round. After a missed visit, more items can still be at their gaps than a list holds.
 
-**A round,** where the rules on who is left out speak of the items in service
+**A round.** Here and below, "left out" is said only of items in service. An item "comes due" when the planner has no later visit booked for it within its gap. One that comes due while aside counts as having been listed for its gap.
 - It lists exactly as many items as the visit limit, or all those in service if there are fewer, and none twice. It never lists one that's aside or retired.
 - If you change nothing and make the listed visits, no gap is broken, however long the run. A gap counts from setup, or from its item's last reported visit.
 - If you change nothing, then whichever visits you make, no more gaps are ever broken than the `:at_max_gap` and `:ahead_of_gap` visits that you've missed. A gap counts as broken once, when its last round passes with no report.
-- Items at or past their gaps come first, then those that are early for a gap, then the `:requested` visits, oldest request first, and then the rest. Within each of the other groups, a higher price comes first, then a longer wait, and then the item that was given first.
+- A list is in order of its reasons: `:at_max_gap` and `:overdue` together, then `:ahead_of_gap`, `:requested` and `:high_price`. Among the `:requested` visits, the oldest request comes first. In each other group, a higher price does, then a longer wait, and then the item that was given first.
 - Whatever was missed, an item that has waited for exactly its gap is left out only if the whole list is of such items.
 - An item that has come due for an early visit, and hasn't yet been listed for it, is never left out for an overdue item, or for one with more rounds left.
-- No item is listed for its price while one that would come before it is left out.
+- No item is listed for its price while one that has come due, or that would come before it in that order, is left out.
 - A visit's class, wait, chance and price are its own item's. The chance is worked out at the class's learned rates, and the price at its pricing rates and its worth.
-- A visit is `:at_max_gap` just when its item is at its gap. Unless it's `:requested`, it's `:overdue` just when the item is past its gap, and `:ahead_of_gap` just when the item is short of its gap, and has come due since its last report. An item comes due when it has no later visit booked in time.
+- A visit is `:at_max_gap` just when its item is at its gap. Unless it's `:requested`, it's `:overdue` just when the item is past its gap, and `:ahead_of_gap` just when the item is short of its gap, and has come due since its last report.
 
 **Requests**
 - A request stands, and keeps its place in the order, until its item is reported or retired. Either of those ends it, and nothing else does. An item's status says whether one stands.
 - A request is refused just for an unknown name. It changes nothing but the requests, and nothing at all if it's refused or one already stands.
-- A requested item in service is left out only if the whole list is of items at their gaps, first early visits, older requests, and requested items that are listed for their gaps.
+- A requested item in service is left out only if the whole list is of items at their gaps, first early visits, older requests, and requested items that are listed for their gaps. Nothing proves that its turn ever comes, even where the gaps leave room.
 - A visit is `:requested` only if a request for its item stands, and a requested item is never listed for its price. One that's at its gap, or due its first early visit, keeps that reason.
 - The limit on broken gaps, under Changes, holds whatever you request, and missing a `:requested` visit adds nothing to it.
 
@@ -181,7 +181,7 @@ These hold for every call that returns, and they assume that the formulas for ra
 - No change alters a class, the round, the visit limit or another item's wait, last visit or service. A refused change changes nothing.
 - An item that's set aside comes back by itself just when its term ends, and a report doesn't bring it back.
 - Setting aside, bringing back and retiring are refused just for an unknown item, or a term below 1.
-- Adding refuses every unknown class, name in use and gap below 1. It refuses nothing else except for its gap, and never straight after retiring an item whose gap was no longer.
+- Adding refuses every unknown class, name in use and gap below 1. It refuses nothing else except for its gap. Straight after you retire an item with a gap, it accepts any gap that's at least as long.
 - An added item comes last, in the class that you named and with the gap that you asked for, as never visited, and with its wait counted from that round.
 
 **Reports and statuses**
@@ -198,7 +198,7 @@ These hold for every call that returns, and they assume that the formulas for ra
 - That setup accepts gaps that can be met, and which error a refusal gives. Its search is compared with an exhaustive one on small sets.
 - How often an added gap is accepted, which error a refused addition gives, and that it leaves room for an item whose early visit was missed.
 - That retired items leave little behind.
-- Which items are visited ahead of their gaps, and how far ahead.
+- Which items are visited ahead of their gaps, and how far ahead. Some early visits aren't needed to keep any gap.
 - The rest of the order in which too few visits are given out. The ranking is proved to follow it, but not that the planner tells it rightly who was missed and whose turn it is. Whole lists are compared with a plain model, with and without changes and requests.
 - Which overdue or missed early visit a request takes, and that a requested item keeps such a visit just when it would have had it anyway.
 - That the formula for the price gives the Whittle index. It's compared with value iteration at short waits, and with the earnings of fixed plans at long ones.
