@@ -159,3 +159,21 @@ test "retiring an item ends its request, and an unknown name is refused" {
   expect requested(planner).is_empty()
   expect play(edit planner) == [("a", :high_price)]
 }
+
+test "a report that ends a request teaches nothing, but otherwise counts as usual" {
+  items = [Item { name: "a" }, Item { name: "b" }]
+  var planner = Planner([Class { name: "pumps", purpose: :repair, items }], 1)
+  for item in items { planner.report(item.name, :good) }
+  before = planner.class_statuses()["pumps"].rates
+  planner.request("a")
+  expect play(edit planner, missed: ["a"]) == [("a", :requested)]
+  planner.report("a", :repaired)
+  after = planner.class_statuses()["pumps"]
+  expect after.rates == before and after.reports == 3 and requested(planner).is_empty()
+  status = planner.item_statuses()["a"]
+  expect status.waited == 0 and status.chance_good == 1.0
+
+  expect play(edit planner, missed: ["b"]) == [("b", :high_price)]
+  planner.report("b", :repaired)
+  expect planner.class_statuses()["pumps"].rates.decay > before.decay
+}
