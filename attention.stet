@@ -858,8 +858,8 @@ pub fn Planner.report(edit self, name: Str, finding: Finding) fails ReportError 
     }
   }
 
-  // It's one finding about the item's own class, unless it's the item's first visit. That records
-  // how the item was left, how long ago that was, and how it was found.
+  // It's one finding about the item's own class, unless it's the item's first visit or ends a
+  // request. That records how the item was left, how long ago that was, and how it was found.
   spec found = if finding is :good { Condition.good } else { :bad }
   claim @classes.size == old @classes.size
   claim every item in old @items {
@@ -867,7 +867,7 @@ pub fn Planner.report(edit self, name: Str, finding: Finding) fails ReportError 
       if succeeds and item.name == name {
         now = @classes[index]
         now.reports == was.reports + Int(index == item.class)
-          and if index == item.class and item.last_visit is some(last) {
+          and if index == item.class and not (old @requests).has(name) and item.last_visit is some(last) {
             now.evidence.has_one_more(
               was.evidence,
               Sighting { left: last.left, age: @round() - last.round },

@@ -15,7 +15,7 @@ import /model/drift { Sighting }
 import /model/learning { Evidence }
 import /model/whittle
 
-data Report { round: Int, name: Text, class: Text, finding: Finding }
+data Report { round: Int, name: Text, class: Text, finding: Finding, ends_request: Bool }
 data Member { name: Text, max_gap: Int?, class: Int, added_in: Int = 0, term: Term? = none }
 
 // An item's latest setting aside, and the number of lists that it was to be left off.
@@ -80,6 +80,7 @@ fn Logbook.class_status(self, class: Class) -> ClassStatus {
   own = @reports.filter(report => report.class == class.name)
   var evidence = Evidence(guess.rates, guess.weight)
   for at, report in own {
+    if report.ends_request { continue }
     previous = sighting_in(own[..at], report.name, report.round) else continue
     evidence.add(previous, if report.finding is :good { :good } else { :bad })
   }
@@ -354,13 +355,15 @@ fn expect_agreement(classes: [Class], limit: Int, edit rng: random.Rng) {
       planner.report(item.name, finding)
       logbook.due.swap_remove(item.name)
       logbook.missed.swap_remove(item.name)
-      logbook.requests.retain(name => name != item.name)
       logbook.reports.push(Report {
         round: logbook.round,
         name: item.name,
         class: classes[item.class].name,
         finding,
+        ends_request: logbook.requests.has(item.name),
       })
+
+      logbook.requests.retain(name => name != item.name)
     }
 
     while rng.chance(chance_of_change) { logbook.change(edit planner, edit rng) }
