@@ -9,7 +9,7 @@
 2. A round never lists an item twice.
 3. Whatever I change, if I make the visits that are listed, no item in service loses its gap, except as rule 8 allows. An item at its gap comes first in the list.
 4. Gaps that my limit can't meet are refused at setup or when their item is added, and not discovered later.
-5. Only a visit that I report counts as an observation. Listing an item, or passing it over, teaches nothing.
+5. Only a visit that I report counts as an observation. Only a report teaches a class's learned rates, and one that ends a request doesn't.
 6. The visits that no gap needs and no request takes go to the items in service with the highest break-even price, and that price is the Whittle index.
 7. Whatever was missed, an item in service that has waited for exactly its gap is left out only if the whole list is of such items.
 8. No more gaps are ever broken than the number of listed visits that I've missed. A gap counts as broken once, when its last round passes with its item in service and no report. An item that came due while aside, and comes back before it's overdue, counts as one missed visit.

@@ -88,6 +88,8 @@ The list doesn't grow, so a request takes the place of the last priced visit. If
 
 A request stands until its item's next report, or until you retire the item. So if you miss the visit, it's listed again. Asking again meanwhile changes nothing, and an unknown name fails with the `ChangeError` `:unknown_item`.
 
+**A report that ends a request teaches nothing about its class's rates,** whatever it finds, and whether or why the item was listed. You may have asked because the item had just failed, so it's no fair sample. Otherwise it counts as usual. A class that's visited only by request is never learned.
+
 ## Changing the fleet
 You can change it in any round, or before the first, and each change applies from the next list. Say that north is waiting for parts, and the well's pump is replaced. Put this before the first example's loop:
 
@@ -186,7 +188,7 @@ These hold for every call that returns, and they assume that the formulas for ra
 
 **Reports and statuses**
 - Planning a round changes no class's observations and no item's last visit.
-- A report adds one observation, to its item's own class, or none if it's the item's first. That records how the item was left, its whole wait and how it was found.
+- A report adds one observation, to its item's own class, or none if it's the item's first or ends a request. That records how the item was left, its whole wait and how it was found.
 - A report is refused only for an unknown item or for a second visit in one round, and then changes nothing.
 - The statuses cover every class and every item. A class's rates are fitted to all of its observations so far, and an item's chance is worked out at its own class's learned rates.
 

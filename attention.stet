@@ -867,15 +867,17 @@ pub fn Planner.report(edit self, name: Str, finding: Finding) fails ReportError 
       if succeeds and item.name == name {
         now = @classes[index]
         now.reports == was.reports + Int(index == item.class)
-          and if index == item.class and not (old @requests).has(name) and item.last_visit is some(last) {
-            now.evidence.has_one_more(
-              was.evidence,
-              Sighting { left: last.left, age: @round() - last.round },
-              found,
-            )
-          } else {
-            identical(now.evidence, was.evidence)
-          }
+          and if index == item.class
+              and not (old @requests).has(name)
+              and item.last_visit is some(last) {
+                now.evidence.has_one_more(
+                  was.evidence,
+                  Sighting { left: last.left, age: @round() - last.round },
+                  found,
+                )
+              } else {
+                identical(now.evidence, was.evidence)
+              }
       }
     }
   }
@@ -888,8 +890,9 @@ pub fn Planner.report(edit self, name: Str, finding: Finding) fails ReportError 
   edit class = @classes[item.class]
   class.fitted = none
 
-  // An item's first visit says nothing about how it changes.
-  if item.sighting(round) is some(previous) {
+  // An item's first visit says nothing about how it changes. A requested one is no fair sample,
+  // since the item may have been picked for its condition.
+  if not @requests.has(name) and item.sighting(round) is some(previous) {
     class.evidence.add(previous, condition_found(finding))
   }
 
