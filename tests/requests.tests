@@ -117,6 +117,37 @@ test "an overdue item that wouldn't have been listed is listed as requested" {
   expect play(edit planner) == [("b", :requested)]
 }
 
+test "a request waits for an item whose early visit was missed, or that came due while aside" {
+  var planner = with_gaps([2, 4, 8, none])
+  if each(false, true) {
+    planner.set_aside("b", 1)
+    _ = planner.next_round()
+  } else {
+    expect play(edit planner, missed: ["b"]) == [("b", :ahead_of_gap)]
+  }
+
+  planner.request("d")
+  expect play(edit planner) == [("a", :at_max_gap)]
+  expect play(edit planner) == [("b", :ahead_of_gap)]
+  later = List.filled_by(57, _ => play(edit planner)[0])
+  expect later.has(("d", :requested)) and later.all(((_, reason)) => reason != :overdue)
+}
+
+test "a request for an unreachable item holds up newer ones, but not an overdue item" {
+  var planner = with_gaps([5, none, none])
+  planner.request("b")
+  for _ in 1..=4 {
+    expect play(edit planner, missed: ["b"]) == [("b", :requested)]
+  }
+
+  expect play(edit planner, missed: ["a"]) == [("a", :at_max_gap)]
+  planner.request("c")
+  expect play(edit planner) == [("a", :overdue)]
+  expect play(edit planner, missed: ["b"]) == [("b", :requested)]
+  planner.set_aside("b")
+  expect play(edit planner) == [("c", :requested)]
+}
+
 test "a request stands for as long as the gaps need every visit" {
   var planner = with_gaps([1, none])
   planner.request("b")
