@@ -362,6 +362,15 @@ pub fn Planner.next_round(edit self) -> List<Visit> {
     }
   }
 
+  // No request is served while an item that's overdue, at its gap or due an early visit is left out.
+  claim every position, item in @items {
+    every visit in result {
+      if visit.reason is :requested and is_left_out(item, result) {
+        @is_on_schedule(position) and item.is_within_gap(@round() + 1)
+      }
+    }
+  }
+
   // A requested item is left out only for gaps, and for older requests.
   claim every item in @items {
     if @requests.get(item.name) is some(earlier) and is_left_out(item, result) {
@@ -487,6 +496,14 @@ fn Planner.list(self, serving: [Int], is_booked: [Bool]) -> List<Visit> {
         waited = @round() - (item.last_visit?.round else item.added_in)
         @is_on_schedule(position)
           and is_better_case(case_for(visit, @positions), Case { price, waited, position })
+      }
+    }
+  }
+
+  claim every position, item in @items {
+    every visit in result {
+      if visit.reason is :requested and is_left_out(item, result) {
+        @is_on_schedule(position) and item.is_within_gap(@round() + 1)
       }
     }
   }
@@ -761,7 +778,7 @@ spec fn is_true_reason(visit: Visit, gap: Gap?, is_on_schedule: Bool) -> Bool {
     :overdue => gap is some(rounds) and visit.item.waited > rounds
     :at_max_gap => gap is some(rounds) and visit.item.waited == rounds
     :ahead_of_gap => gap is some(rounds) and visit.item.waited < rounds and not is_on_schedule
-    :requested => visit.item.is_requested and visit.item.waited != gap
+    :requested => is_on_schedule and visit.item.is_requested
     :high_price => is_on_schedule and not visit.item.is_requested
   }
 }

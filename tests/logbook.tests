@@ -277,9 +277,9 @@ fn Logbook.best_of(self, lines: [Visit], has_turn: [Bool]) -> List<Visit> {
   var chosen = copy by_need.first_items(@limit), granted = List<Visit>()
   for name in @requests {
     at = serving.first_where(at => lines[at].item.name == name) else continue
-    if chosen.has(at) and is_for_gap(lines[at]) { continue }
+    if is_for_gap(lines[at]) { continue }
     place =
-      chosen.find(at) else chosen.find_last_where(other => @gives_way(lines[other])) else break
+      chosen.find(at) else chosen.find_last_where(other => not is_for_gap(lines[other])) else break
     chosen.remove(place)
     granted.push(Visit { ..lines[at], reason: :requested })
   }
@@ -288,16 +288,6 @@ fn Logbook.best_of(self, lines: [Visit], has_turn: [Bool]) -> List<Visit> {
     .map(at => lines[at])
     .sorted_by(line => (max(Int(line.reason), 1), -line.price, -line.item.waited))
   others.filter(is_for_gap) + granted + others.filter(line => not is_for_gap(line))
-}
-
-// Whether a request may take this line's place.
-fn Logbook.gives_way(self, line: Visit) -> Bool {
-  match line.reason {
-    :at_max_gap | :requested => false
-    :ahead_of_gap => @missed.has(line.item.name) and not line.item.is_requested
-    :overdue => not line.item.is_requested
-    :high_price => true
-  }
 }
 
 fn random_class(edit rng: random.Rng, name: Str) -> Class {
