@@ -1,8 +1,7 @@
 # Notes
 
 ## Open questions
-- Should a request wait for a gap? I asked for a requested item to be on the next list, but rules 3, 7 and 9 forbid that when the item is aside, or the list is full of items at their gaps or due their first early visit. The rules win, so the request stands and waits. Gaps that need every visit keep it waiting until its own item's turn, or for ever if that has no gap.
-- Should an overdue item give way to a request? No rule below protects it, so it does, as does an item whose early visit was missed. Enough requests in every round would keep an overdue item off the list for as long as they lasted.
+None.
 
 ## Rules that must always hold
 1. A round never lists more items than my visit limit.
@@ -18,6 +17,7 @@
 11. A request is never forgotten. Only a report of its item, or retiring that item, ends it.
 12. A request is no observation. It alters no rate, wait, chance or price.
 13. A planner that's given no requests answers just as it would if they didn't exist.
+14. A request takes only a visit that would have gone by price. No item is listed as requested while an item in service that's overdue, at its gap or due an early visit is left out.
 
 ## Other rules
 - Each class says whether a visit repairs its items or only uses them.
@@ -41,6 +41,4 @@
 - A term so long that its last round has no number is the same as giving none.
 - A request that's made after its item's report, in the same round, stands until the next one. A refused report doesn't end a request.
 - A request for an item that's aside keeps its place in the order, and doesn't hold up newer ones.
-- A requested item that's listed for its gap keeps that visit, even if an older request has to wait.
-- Where a request has to displace one of several overdue items, one whose turn it is in the timetable is the last to go, wherever it would have come in the list.
 - After many changes the timetable is made afresh. If the waits don't allow that, its rarest spare turns are given up until it next is, so an item may go early, or a gap be refused, for want of them.

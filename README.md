@@ -65,7 +65,7 @@ demo/main.stet looks after 24 simulated machines, and compares the result with t
 | `:overdue` | It's past its gap, because a listed visit, to it or to another item, wasn't reported, or because one of them came due while aside. |
 | `:at_max_gap` | It has waited for exactly its gap. |
 | `:ahead_of_gap` | No later round is sure to have room for it in time. |
-| `:requested` | You asked for it, and it wouldn't have been listed for its gap. |
+| `:requested` | You asked for it, and no gap needs this visit. |
 | `:high_price` | No gap needs this visit, no request takes it, and the item has one of the highest prices. |
 
 ## Asking for a visit
@@ -82,9 +82,11 @@ north: requested (price 3.79, 50% likely good, waited 3 rounds)
 well: at its maximum gap (price 0.38, 82% likely good, waited 2 rounds)
 ```
 
-The list doesn't grow, so a request takes the place of the last priced visit. If there's none, it takes that of an item whose early visit was missed, or else an overdue one's. Requests are served in the order that you made them, and are listed after the visits for gaps and before those for prices. An item that would have been listed for its gap anyway keeps that reason and that place.
+The list doesn't grow, so a request takes the place of the last priced visit. Requests are served in the order that you made them, and are listed after the visits for gaps and before those for prices. A requested item that has come due for its gap ranks just as it would with no request, and keeps that reason.
 
-**A request never takes the visit of an item at its gap, or an item's first early visit.** It waits instead, as north's does above, so gaps that need every visit can keep it waiting for ever. It also waits while its item is aside. But it can take the second chance of an item whose early visit was missed, or that came due while aside, and that can break a gap that would have been kept.
+**Gaps come first, so a request takes only a visit that would have gone by price.** It waits, as north's does above, for items that are overdue, at their gaps or due an early visit. That includes those whose early visit was missed, or that came due while aside. It also waits while its item is aside.
+
+**A request for an item that you can't reach can hold up newer ones,** since it keeps its place in the order. Set the item aside to let them through.
 
 A request stands until its item's next report, or until you retire the item. So if you miss the visit, it's listed again. Asking again meanwhile changes nothing, and an unknown name fails with the `ChangeError` `:unknown_item`.
 
@@ -135,9 +137,10 @@ A later round may then have too few visits. They go to the items in service, in 
 2. Items that have come due for an early visit and haven't yet been listed for it, with the fewest rounds left first. One that's crowded out stays here until it's listed, is reported or reaches its gap.
 3. Overdue items. One whose turn it is in the timetable goes first.
 4. Items that are short of their gap, and whose early visit was listed but not reported.
-5. The rest, by price.
+5. Requests, oldest first.
+6. The rest, by price.
 
-Requests take visits from 5, then 4 and then 3, but never from 1 or 2. Any other tie goes to the higher price, then the longer wait, and then the item that was given first. This settles who is on the list, and not the order within it.
+Any other tie goes to the higher price, then the longer wait, and then the item that was given first. This settles who is on the list, and not the order within it.
 
 **Each missed visit can cost one gap, and no more.** It may be another item's gap, and some rounds later. Say that a, b and c have gaps of 3, 4 and 4, with one visit a round, and you miss an early visit to b. It's listed again at its gap, which can leave a and c at their gaps in the same round, so that one of them is broken. Missing a `:high_price`, a `:requested` or an `:overdue` visit adds nothing to that count.
 
@@ -169,13 +172,14 @@ These hold for every call that returns, and they assume that the formulas for ra
 - An item that has come due for an early visit, and hasn't yet been listed for it, is never left out for an overdue item, or for one with more rounds left.
 - No item is listed for its price while one that has come due, or that would come before it in that order, is left out.
 - A visit's class, wait, chance and price are its own item's. The chance is worked out at the class's learned rates, and the price at its pricing rates and its worth.
-- A visit is `:at_max_gap` just when its item is at its gap. Unless it's `:requested`, it's `:overdue` just when the item is past its gap, and `:ahead_of_gap` just when the item is short of its gap, and has come due since its last report.
+- A visit is `:at_max_gap` just when its item is at its gap. It's `:overdue` just when the item is past its gap, and `:ahead_of_gap` just when the item is short of its gap, and has come due since its last report.
 
 **Requests**
 - A request stands, and keeps its place in the order, until its item is reported or retired. Either of those ends it, and nothing else does. An item's status says whether one stands.
 - A request is refused just for an unknown name. It changes nothing but the requests, and nothing at all if it's refused or one already stands.
-- A requested item in service is left out only if the whole list is of items at their gaps, first early visits, older requests, and requested items that are listed for their gaps. Nothing proves that its turn ever comes, even where the gaps leave room.
-- A visit is `:requested` only if a request for its item stands, and a requested item is never listed for its price. One that's at its gap, or due its first early visit, keeps that reason.
+- A requested item in service is left out only if the whole list is of visits for gaps and older requests. Nothing proves that its turn ever comes, even where the gaps leave room.
+- A visit is `:requested` only if a request for its item stands, and a requested item is never listed for its price.
+- No item is listed as `:requested` while one that's overdue, at its gap or due an early visit is left out.
 - The limit on broken gaps, under Changes, holds whatever you request, and missing a `:requested` visit adds nothing to it.
 
 **Changes**
@@ -202,6 +206,5 @@ These hold for every call that returns, and they assume that the formulas for ra
 - That retired items leave little behind.
 - Which items are visited ahead of their gaps, and how far ahead. Some early visits aren't needed to keep any gap.
 - The rest of the order in which too few visits are given out. The ranking is proved to follow it, but not that the planner tells it rightly who was missed and whose turn it is. Whole lists are compared with a plain model, with and without changes and requests.
-- Which overdue or missed early visit a request takes, and that a requested item keeps such a visit just when it would have had it anyway.
 - That the formula for the price gives the Whittle index. It's compared with value iteration at short waits, and with the earnings of fixed plans at long ones.
 - The formulas for the default guess, the learned and pricing rates, and the chance of being good. The last three are tried on simulated items. The fit climbs from three starts, and now and then misses rates that are slightly likelier.

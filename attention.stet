@@ -362,7 +362,8 @@ pub fn Planner.next_round(edit self) -> List<Visit> {
     }
   }
 
-  // No request is served while an item that's overdue, at its gap or due an early visit is left out.
+  // No request is served while an item that's overdue, at its gap or due an early visit is left
+  // out.
   claim every position, item in @items {
     every visit in result {
       if visit.reason is :requested and is_left_out(item, result) {
@@ -374,11 +375,7 @@ pub fn Planner.next_round(edit self) -> List<Visit> {
   // A requested item is left out only for gaps, and for older requests.
   claim every item in @items {
     if @requests.get(item.name) is some(earlier) and is_left_out(item, result) {
-      every other in old @items {
-        every visit in result {
-          if visit.item.name == other.name { may_delay_request(visit, other, earlier, @requests) }
-        }
-      }
+      every visit in result { may_delay_request(visit, earlier, @requests) }
     }
   }
 
@@ -518,11 +515,7 @@ fn Planner.list(self, serving: [Int], is_booked: [Bool]) -> List<Visit> {
 
   claim every item in @items {
     if @requests.get(item.name) is some(earlier) and is_left_out(item, result) {
-      every other in @items {
-        every visit in result {
-          if visit.item.name == other.name { may_delay_request(visit, other, earlier, @requests) }
-        }
-      }
+      every visit in result { may_delay_request(visit, earlier, @requests) }
     }
   }
 
@@ -617,9 +610,8 @@ fn Planner.candidates(self, serving: [Int], is_booked: [Bool]) -> List<Candidate
   })
 
   if not @requests.is_empty() {
-    proof count_bookings(@items, is_booked, candidates)
     requests = serving.map(position => @requests.get(@items[position].name))
-    ranking.apply_requests(edit candidates, requests, @visit_limit)
+    ranking.apply_requests(edit candidates, requests)
   }
 
   proof count_bookings(@items, is_booked, candidates)
@@ -807,17 +799,10 @@ spec fn is_asked_by(visit: Visit, earlier: Int, requests: Map<Text, Int>) -> Boo
   requests.get(visit.item.name) is some(own) and own <= earlier
 }
 
-// Whether a visit to this item may be listed while a request waits that has this many before it.
-spec fn may_delay_request(
-  visit: Visit,
-  item: ItemState,
-  earlier: Int,
-  requests: Map<Text, Int>,
-) -> Bool {
+// Whether a visit may be listed while a request waits that has this many before it.
+spec fn may_delay_request(visit: Visit, earlier: Int, requests: Map<Text, Int>) -> Bool {
   match visit.reason {
-    :at_max_gap => true
-    :ahead_of_gap => item.standing is not :offered or requests.has(item.name)
-    :overdue => requests.has(item.name)
+    :overdue | :at_max_gap | :ahead_of_gap => true
     :requested => is_asked_by(visit, earlier, requests)
     :high_price => false
   }

@@ -11,7 +11,7 @@ pub type Reason =
   | at_max_gap
   // It's short of its gap, but no later round is sure to have room for it in time.
   | ahead_of_gap
-  // A request for it stands, and it wouldn't have been listed for its gap.
+  // No gap needs this visit, and a request for it stands.
   | requested
   // No gap needs this visit, and it has one of the highest prices.
   | high_price
@@ -23,8 +23,6 @@ pub data Candidate {
   is_booked: Bool,
   // It has been listed for its gap during this wait, and that visit wasn't reported.
   was_missed: Bool,
-  // It's requested, and would be listed for its gap anyway, so no other request takes its place.
-  keeps_place: Bool = false,
   // Early visits and requests are each served lowest first. This is the last round in which a visit
   // keeps its gap, or if its reason is a request, how many were made before that one. They share a
   // field because one more makes a large fleet's rounds about a quarter slower.
@@ -75,28 +73,22 @@ spec fn is_at_gap(reason: Reason) -> Bool { reason is :overdue | :at_max_gap }
 // Who gets a visit when there are too few, from first to last. A gap that can still be kept comes
 // before one that's broken, unless it has time left and has had its chance. Overdue items keep
 // their turns among themselves, or one that can't be reached could shut the others out for ever.
-//
-// A request never takes the visit of an item at its gap, or a first early one, since that could
-// break a gap with no visit missed.
 type Need =
   | at_gap
   | at_gap_again
   | early
-  | kept
-  | requested
   | overdue_turn
   | overdue
   | early_again
+  | requested
   | priced
 
 fn need(candidate: Candidate) -> Need {
   match candidate.reason {
     :at_max_gap => if candidate.was_missed { :at_gap_again } else { :at_gap }
-    :ahead_of_gap if not candidate.was_missed => :early
-    :ahead_of_gap | :overdue if candidate.keeps_place => :kept
-    :requested => :requested
+    :ahead_of_gap => if candidate.was_missed { :early_again } else { :early }
     :overdue => if candidate.is_booked { :overdue_turn } else { :overdue }
-    :ahead_of_gap => :early_again
+    :requested => :requested
     :high_price => :priced
   }
 }
@@ -123,31 +115,24 @@ pub spec fn is_behind(candidate: Candidate) -> Bool {
   not is_promised(candidate) and candidate.reason is :at_max_gap | :ahead_of_gap
 }
 
-// Has the requests count in the next choice. A requested candidate that would be listed for its gap
-// anyway keeps that reason and that place, and any other now has its request as its reason.
-pub fn apply_requests(edit candidates: [Candidate], requests: [Int?], limit: Int) {
+// Has the requests count in the next choice. A candidate that has come due for its gap ranks as it
+// would with no request.
+pub fn apply_requests(edit candidates: [Candidate], requests: [Int?]) {
   proved require requests.size == candidates.size
-  proved require candidates.count(candidate => candidate.is_booked) <= limit
 
   claim candidates.size == (old candidates).size
   claim every position, was in old candidates {
     now = candidates[position]
-    if requests[position] is some(queue_order) and not is_owed(was) {
+    if requests[position] is some(queue_order) and was.reason is :high_price {
       identical(now, Candidate { ..was, reason: :requested, queue_order })
-        or (identical(now, Candidate { ..was, keeps_place: true })
-          and was.reason is not :high_price)
     } else {
       identical(now, was)
     }
   }
 
-  listed_anyway = Set.of(choose(candidates, limit))
   for position, edit candidate in candidates {
     queue_order = requests[position] else continue
-    if need(candidate) is :at_gap | :at_gap_again | :early { continue }
-    if candidate.reason is not :high_price and listed_anyway.has(position) {
-      candidate.keeps_place = true
-    } else {
+    if candidate.reason is :high_price {
       candidate.reason = :requested
       candidate.queue_order = queue_order
     }
@@ -211,22 +196,8 @@ pub spec fn may_displace(candidates: [Candidate], chosen: Int, left_out: Int) ->
     return winner.queue_order < loser.queue_order
   }
 
-  if is_kept(winner) or is_kept(loser) { return is_kept(winner) }
-  if (winner.reason is :requested) != (loser.reason is :requested) {
-    return winner.reason is :requested
-  }
-
   if has_overdue_turn(winner) != has_overdue_turn(loser) { return has_overdue_turn(winner) }
   not outranks(candidates, left_out, chosen)
-}
-
-// Whether a candidate is at its gap, or is due its first early visit.
-pub spec fn is_owed(candidate: Candidate) -> Bool {
-  candidate.reason is :at_max_gap or is_due_early(candidate)
-}
-
-spec fn is_kept(candidate: Candidate) -> Bool {
-  candidate.keeps_place and candidate.reason is :overdue | :ahead_of_gap and not is_owed(candidate)
 }
 
 spec fn is_due_early(candidate: Candidate) -> Bool {

@@ -95,7 +95,7 @@ spec fn stands_for(candidate: Candidate, item: ItemState, round: Int) -> Bool {
     and candidate.waited == round - (item.last_visit?.round else item.added_in)
     and candidate.was_missed == (item.standing is :offered)
     and if candidate.reason is :requested {
-      item.standing is not :due or not item.is_within_gap(round)
+      item.standing is :on_schedule
     } else {
       (candidate.reason is :high_price) == (item.standing is :on_schedule)
         and (candidate.reason is :overdue) == (not item.is_within_gap(round))
@@ -108,9 +108,9 @@ spec fn stands_for(candidate: Candidate, item: ItemState, round: Int) -> Bool {
 }
 
 spec fn shows_request(candidate: Candidate, request: Int?) -> Bool {
-  earlier = request else return candidate.reason is not :requested and not candidate.keeps_place
+  earlier = request else return candidate.reason is not :requested
   match candidate.reason {
-    :overdue | :at_max_gap | :ahead_of_gap => candidate.keeps_place or ranking.is_owed(candidate)
+    :overdue | :at_max_gap | :ahead_of_gap => true
     :requested => candidate.queue_order == earlier
     :high_price => false
   }
@@ -163,18 +163,20 @@ proof fn serves_requests(
 
   claim every item in items {
     if requests.get(item.name) is some(earlier) and is_left_out(item, visits) {
-      every other in items {
-        every visit in visits {
-          if visit.item.name == other.name { may_delay_request(visit, other, earlier, requests) }
-        }
-      }
+      every visit in visits { may_delay_request(visit, earlier, requests) }
+    }
+  }
+
+  claim every item in items {
+    every visit in visits {
+      if visit.reason is :requested and is_left_out(item, visits) { item.standing is :on_schedule }
     }
   }
 
   prove every at, position in serving {
-    every line, winner in chosen {
+    every line, _ in chosen {
       if requests.get(items[position].name) is some(earlier) and not chosen.has(at) {
-        may_delay_request(visits[line], items[serving[winner]], earlier, requests)
+        may_delay_request(visits[line], earlier, requests)
       }
     }
   }

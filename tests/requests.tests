@@ -91,14 +91,14 @@ fn with_a_overdue(limit: Int) -> Planner {
   planner
 }
 
-test "a request takes an overdue item's visit, if there's no priced one to take" {
+test "a request waits for an overdue item, if there's no priced visit to take" {
   var planner = with_a_overdue(limit: 2)
   planner.request("d")
   var with_one = copy planner
   expect play(edit with_one) == [("a", :overdue), ("d", :requested)]
   planner.request("c")
-  expect play(edit planner) == [("d", :requested), ("c", :requested)]
-  expect play(edit planner) == [("a", :overdue), ("b", :high_price)]
+  expect play(edit planner) == [("a", :overdue), ("d", :requested)]
+  expect play(edit planner) == [("c", :requested), ("b", :high_price)]
 }
 
 test "a requested item that would be listed as overdue keeps that visit from an older request" {
@@ -108,13 +108,13 @@ test "a requested item that would be listed as overdue keeps that visit from an 
   expect play(edit planner) == [("d", :requested)]
 }
 
-test "an overdue item that wouldn't have been listed is listed as requested" {
+test "a request doesn't put one overdue item ahead of another" {
   var planner = with_gaps([2, 3])
   for _ in 1..=3 { _ = planner.next_round() }
   var unasked = copy planner
   expect play(edit unasked) == [("a", :overdue)]
   planner.request("b")
-  expect play(edit planner) == [("b", :requested)]
+  expect play(edit planner) == [("a", :overdue)]
 }
 
 test "a request waits for an item whose early visit was missed, or that came due while aside" {
