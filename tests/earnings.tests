@@ -91,3 +91,39 @@ test "the best channels are found, though they're listed last" {
   world = World(:use, [(0.4, 0.6), (0.5, 0.5), (0.2, 0.8)], each(1..=3))
   expect_learning_pays(world, each(1, 3))
 }
+
+test "a class with no guess is tried again, whatever its few reports have found" (seed: Int) {
+  set_time_limit(120s)
+  var rng = random.new(seed)
+  purpose = Purpose.all[rng.below(2)]
+
+  // The rival's price is always half of its worth. No use is priced above its class's worth.
+  rival = Class {
+    name: "rival",
+    purpose,
+    items: [Item { name: "rival" }],
+    worth: rng.float() * if purpose is :repair { 40.0 } else { 1.6 },
+    guess: Guess { rates: Rates { decay: 0.5, recovery: 0.5 }, weight: 1e12 },
+  }
+
+  items = List.filled_by(rng.between(1, 5), i => Item { name: "{i}" })
+  var planner = Planner([rival, Class { name: "unknown", purpose, items }], 1)
+  chance_good = rng.float()
+  loop {
+    expect planner.round() < 10_000
+    listed = planner.next_round()[0].item.name
+    name = if planner.round() <= 3 { "0" } else { listed }
+    if name == "rival" { continue }
+    if planner.round() > 300 { break }
+    planner.report(
+      name,
+      if rng.chance(chance_good) {
+        :good
+      } else if purpose is :repair {
+        :repaired
+      } else {
+        :left_bad
+      },
+    )
+  }
+}
