@@ -34,6 +34,7 @@ None.
 - An item that can't be reached keeps its price, so it may be listed in every round until it's reported.
 - Prices are for the average earnings of a round in the long run, with no discount for later rounds.
 - A class with no guess starts at one change in the time that it takes to visit every item that was given at setup, or in 10 rounds if that's longer.
+- The slowing of that guess counts only rounds that begin with one of the class's items in service. The count takes effect when it reaches twice the guess's length, and each time that it doubles again. It never makes the guess faster.
 - No rate is ever exactly 0 or 1, so a report can overturn any guess.
 - Class names are unique, and item names are unique across all classes. The visit limit, each gap and each term aside are at least 1, a worth is from 0 to 1e299, guessed rates are from 0 to 1, and a guess's weight is finite and above 0.
 - A change may come between a round's list and its reports. A listed item that's then set aside can still be reported, and one that's retired can't.

@@ -147,7 +147,9 @@ Any other tie goes to the higher price, then the longer wait, and then the item 
 ## What to expect
 - **Tight gaps may be refused though they could be met.** `:gaps_exceed_limit` and `:gaps_collide` mean that they're impossible, and `:gaps_too_tight` that no timetable was found. In trials, every random set that needed up to 80% of the visits was accepted. At 85%, the hardest kind was a few short gaps among long ones, with one visit a round, and 7% of those were refused. Some of them are impossible.
 - **A repaired class's rates can be rough.** Repairs at a steady pace hardly tell a rare fault from one that soon clears, so the chance of being good is reliable only at about the waits that were seen. If your machines never mend themselves, say so in the guess.
-- **A class is learned only from items that are visited twice.** A large class of dead channels is tried to its last item before the planner gives up on it, unless you give it a guess.
+- **A class is learned only from items that are visited twice.** A large class of dead channels is tried to its last item, and again now and then, unless you give it a guess.
+- **A class with no guess isn't given up for good.** For pricing, its default guess slows as rounds pass, which makes a visit worth more. After R rounds and n observations, it's one change in R / (n + 1) rounds, or in √R if that's longer. The learned rates don't use this, so they move only with reports.
+- **That can take long.** With no observations, a repair class waits for up to five times as many rounds as the price to beat is times its worth. After discouraging ones, the wait grows with about the square of their number. A use is never priced above its worth, so a class can still lose to higher prices for ever, as can one of worth 0. Your own guess is never slowed.
 - **An item that can't be reached or mended may take a visit in every round.** The planner expects the next visit to work. Set the item aside, or retire it.
 - **If you're unsure of a guess, leave it out.** One that's far too fast says that repairs don't last, so the class may get no visits to correct it, unless its items have gaps.
 - **Learning has a cost.** In simulated fleets with no guesses, uptime ran from 1.5 points below that of taking the machines in turn to 6 points above. It was usually within 4 points of a planner that knew the rates. The worst was 11 points, for two machines that flip in most rounds, since visits in every second round don't show that.
@@ -207,4 +209,4 @@ These hold for every call that returns, and they assume that the formulas for ra
 - Which items are visited ahead of their gaps, and how far ahead. Some early visits aren't needed to keep any gap.
 - The rest of the order in which too few visits are given out. The ranking is proved to follow it, but not that the planner tells it rightly who was missed and whose turn it is. Whole lists are compared with a plain model, with and without changes and requests.
 - That the formula for the price gives the Whittle index. It's compared with value iteration at short waits, and with the earnings of fixed plans at long ones.
-- The formulas for the default guess, the learned and pricing rates, and the chance of being good. The last three are tried on simulated items. The fit climbs from three starts, and now and then misses rates that are slightly likelier.
+- The formulas for the default guess and its slowing, the learned and pricing rates, and the chance of being good. The last three are tried on simulated items. The fit climbs from three starts, and now and then misses rates that are slightly likelier.

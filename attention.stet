@@ -9,7 +9,7 @@ import ./gaps/diary { Diary }
 import ./gaps/reseating
 import ./gaps/timetable { Gap, RoundNumber }
 import ./model/drift { Condition, Sighting }
-import ./model/learning { Evidence }
+import ./model/learning { Evidence, Slowing }
 import ./model/whittle
 import ./ranking { Candidate }
 import ./setup
@@ -77,7 +77,7 @@ pub data ClassStatus {
   rates: Rates,
   // The rates that its visits are priced at. Where the reports leave doubt, these lean toward the
   // class being worth a visit. Otherwise a class that was underrated would get no more visits, and
-  // so would stay underrated for ever.
+  // so would stay underrated for ever. With no guess, they can also move as rounds pass.
   pricing_rates: Rates,
   reports: Int,
 }
@@ -162,7 +162,10 @@ pub type Planner {
 spec fn have_same_settings(classes: [ClassState], earlier: [ClassState]) -> Bool {
   classes.size == earlier.size and every index, class in classes {
     was = earlier[index]
-    class.name == was.name and class.purpose == was.purpose and identical(class.worth, was.worth)
+    class.name == was.name
+      and class.purpose == was.purpose
+      and identical(class.worth, was.worth)
+      and (class.slowing is none) == (was.slowing is none)
   }
 }
 
@@ -172,11 +175,17 @@ type ClassState {
   worth: F64,
   evidence: Evidence,
   reports: Int = 0,
-  // Fitting the rates is slow, so the result is kept until the next report.
+  // How many rounds have begun with one of its items in service.
+  rounds_served: Int = 0,
+  // It's none if the guess is the user's own.
+  slowing: Slowing?,
+  // Fitting the rates is slow, so the result is kept for as long as it holds.
   fitted: ClassStatus? = none,
 }
   // What's kept is never out of date.
-  claim if @fitted is some(status) { identical(status, fit(@evidence, @purpose, @reports)) }
+  claim if @fitted is some(status) {
+    identical(status, fit(@evidence, @purpose, @reports, @slowing))
+  }
 
 type ItemState {
   name: Text,
@@ -227,6 +236,7 @@ pub fn Planner.new(classes: [Class], visit_limit: Int) -> Planner fails SetupErr
       purpose: class.purpose,
       worth: class.worth,
       evidence: Evidence(guess.rates, guess.weight),
+      slowing: if class.guess is none { Slowing(guess.weight) } else { none },
     }
   })
 
@@ -311,6 +321,7 @@ spec fn start_as_given(states: [ClassState], classes: [Class], default_guess: Gu
       and identical(state.worth, given.worth)
       and identical(state.evidence, Evidence(guess.rates, guess.weight))
       and state.reports == 0
+      and (state.slowing is none) == (given.guess is not none)
   }
 }
 
@@ -444,7 +455,8 @@ pub fn Planner.next_round(edit self) -> List<Visit> {
   }
 
   (serving, is_booked) = @start_round()
-  for edit class in @classes { class.fitted = class.status() }
+  is_served = served_classes(@items, serving, @classes.size)
+  for index, edit class in @classes { class.start_round(is_served[index]) }
 
   spec started = @items
   visits = @list(serving, is_booked)
@@ -459,6 +471,13 @@ pub fn Planner.next_round(edit self) -> List<Visit> {
   }
 
   visits
+}
+
+// Says of each class whether it has an item in service.
+fn served_classes(items: [ItemState], serving: [Int], class_count: Size) -> List<Bool> {
+  var is_served = List.filled(class_count, false)
+  for position in serving { is_served[items[position].class] = true }
+  is_served
 }
 
 // Ranks the items in service. `next_round` says what these claims are for.
@@ -1106,7 +1125,7 @@ pub fn Planner.class_statuses(self) -> Map<Text, ClassStatus> {
   claim result.size == @classes.size
   claim every class in @classes {
     result.get(class.name) is some(status)
-      and identical(status, fit(class.evidence, class.purpose, class.reports))
+      and identical(status, fit(class.evidence, class.purpose, class.reports, class.slowing))
   }
 
   Map.of(@classes, class => (class.name, class.status()))
@@ -1135,7 +1154,7 @@ spec fn describes(
   round: Int,
   requests: Map<Text, Int>,
 ) -> Bool {
-  rates = fit(class.evidence, class.purpose, class.reports).rates
+  rates = fit(class.evidence, class.purpose, class.reports, class.slowing).rates
   status.name == item.name
     and status.class == class.name
     and status.service == item.service
@@ -1154,28 +1173,39 @@ table condition_left(finding: Finding) -> Condition {
   :left_bad          => :bad
 }
 
-fn ClassState.status(self) -> ClassStatus {
-  claim identical(result, fit(@evidence, @purpose, @reports))
+// A round in which a class can't be visited is no reason to doubt its guess.
+fn ClassState.start_round(edit self, is_served: Bool) {
+  @rounds_served += Int(is_served)
+  if edit @slowing is some(slowing) and F64(@rounds_served) >= 2.0 * slowing.rounds_run {
+    slowing.rounds_run *= 2.0
+    @fitted = none
+  }
 
-  @fitted else fit(@evidence, @purpose, @reports)
+  @fitted = @status()
 }
 
-fn fit(evidence: Evidence, purpose: Purpose, reports: Int) -> ClassStatus {
+fn ClassState.status(self) -> ClassStatus {
+  claim identical(result, fit(@evidence, @purpose, @reports, @slowing))
+
+  @fitted else fit(@evidence, @purpose, @reports, @slowing)
+}
+
+fn fit(evidence: Evidence, purpose: Purpose, reports: Int, slowing: Slowing?) -> ClassStatus {
   claim result.reports == reports and identical(result.rates, evidence.likeliest_rates())
   claim identical(
     result.pricing_rates,
-    evidence.rates_leaning(if purpose is :repair { :bad } else { :good }),
+    evidence.rates_leaning(if purpose is :repair { :bad } else { :good }, slowing),
   )
 
   ClassStatus {
     rates: evidence.likeliest_rates(),
-    pricing_rates: evidence.rates_leaning(whittle.worth_visiting(purpose)),
+    pricing_rates: evidence.rates_leaning(whittle.worth_visiting(purpose), slowing),
     reports,
   }
 }
 
 fn ClassState.price(self, sighting: Sighting?) -> F64 {
-  spec rates = fit(@evidence, @purpose, @reports).pricing_rates
+  spec rates = fit(@evidence, @purpose, @reports, @slowing).pricing_rates
   claim identical(result, @worth * whittle.index(@purpose, rates, sighting))
 
   @worth * whittle.index(@purpose, @status().pricing_rates, sighting)

@@ -41,10 +41,28 @@ test "a repair that lasts outranks one of an item that's likelier to be bad" {
 test "listing an item teaches nothing" {
   var planner = Planner([pumps(["a", "b"])], 1)
   planner.report("a", :left_bad)
-  before = planner.class_statuses()
+  before = planner.class_statuses()["pumps"]
   for _ in 0..50 { expect names_in(planner.next_round()).size == 1 }
-  expect planner.class_statuses() == before
+  after = planner.class_statuses()["pumps"]
+  expect after == ClassStatus { ..before, pricing_rates: after.pricing_rates }
   expect planner.item_statuses()["a"].waited == 50
+}
+
+test "time moves pricing rates only for a class that has no guess, and an item in service" {
+  classes = [
+    guessed(0.1, 0.1, 10.0),
+    Class { ..pumps([]), name: "empty" },
+    Class { ..pumps(["b"]), name: "aside" },
+    Class { ..pumps(["c"]), name: "unknown" },
+  ]
+
+  var planner = Planner(classes, 1)
+  planner.set_aside("b")
+  before = planner.class_statuses()
+  for _ in 0..50 { _ = planner.next_round() }
+  for name, after in planner.class_statuses() {
+    expect (after != before[name]) == (name == "unknown")
+  }
 }
 
 test "a report teaches about its own class, from an item's second visit on" {

@@ -74,6 +74,23 @@ pub fn Evidence.likeliest_rates(self) -> Rates {
   best.rates
 }
 
+// A class that's guessed to change too fast is priced too low, and may get no visit to correct
+// that. So for pricing, a guess of one change in `guessed_rounds` is slowed as the run goes on. The
+// rounds that have been run are counted only as they double, since each count takes a new fit.
+pub data Slowing { guessed_rounds: F64, rounds_run: F64 }
+
+pub fn Slowing.new(guessed_rounds: F64) -> Slowing {
+  Slowing { guessed_rounds, rounds_run: guessed_rounds }
+}
+
+// How many more rounds the guess's one change is spread over. The time between findings soon brings
+// back a class that's passed over. The square root reaches one that's visited, but at waits too
+// long to show that a repair lasts.
+fn Slowing.added_rounds(self, findings: Int) -> F64 {
+  slowed = max(@rounds_run / F64(findings + 1), @rounds_run.sqrt())
+  max(slowed, @guessed_rounds) - @guessed_rounds
+}
+
 // Even the slowest class has forgotten a sighting that's this old.
 const forgotten_age = 1 << 40
 
@@ -81,8 +98,14 @@ const forgotten_age = 1 << 40
 // condition. That settles what the findings leave open, and hardly moves what they don't. "A few"
 // grows with the logarithm of the findings, which is enough to outweigh their runs of luck. See
 // Kumar and Becker, "A New Family of Optimal Adaptive Controllers for Markov Chains" (1982).
-pub fn Evidence.rates_leaning(self, toward: Condition) -> Rates {
+pub fn Evidence.rates_leaning(self, toward: Condition, slowing: Slowing? = none) -> Rates {
   var leaning = copy self
+  if slowing?.added_rounds(@findings) is some(rounds) {
+    for left in Condition.all {
+      leaning.tallies[Sighting { left, age: 1 }].unchanged += rounds
+    }
+  }
+
   edit tally =
     leaning.tallies.get_or_insert(Sighting { left: toward, age: forgotten_age }, Tally {})
   tally.unchanged += F64(@findings + 4).log2()

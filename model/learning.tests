@@ -155,6 +155,26 @@ test "leaning hardly moves rates that the findings have settled" {
   expect is_within(0.01, evidence.rates_leaning(each(Condition.all)), evidence.likeliest_rates())
 }
 
+test "a guess slows to the time between findings, or to the square root of the rounds" {
+  (rounds_run, findings, slowed) = each(
+    (10.0, 0, 10.0),
+    (80.0, 50, 10.0),
+    (640.0, 0, 640.0),
+    (640.0, 3, 160.0),
+    (1600.0, 99, 40.0),
+  )
+  var evidence = Evidence(vague_guess, 10.0)
+  var slow = Evidence(Rates { decay: 1.0 / slowed, recovery: 1.0 / slowed }, slowed)
+  for i in 0..findings {
+    evidence.add(Sighting { left: :good, age: 5 }, Condition.all[i % 2])
+    slow.add(Sighting { left: :good, age: 5 }, Condition.all[i % 2])
+  }
+
+  toward = each(Condition.all)
+  found = evidence.rates_leaning(toward, Slowing { guessed_rounds: 10.0, rounds_run })
+  expect is_within(1e-4, found, slow.rates_leaning(toward))
+}
+
 test "the rates are usable whatever was found" (visits: [(Condition, Size, Condition)]) {
   guess = Rates { decay: each(0.0, 0.1, 1.0), recovery: each(0.0, 1.0) }
   var evidence = Evidence(guess, each(1e-300, 10.0, 1e300))

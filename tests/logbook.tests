@@ -12,7 +12,7 @@ import /gaps/reseating
 import /gaps/search
 import /gaps/timetable { Gap, Timetable }
 import /model/drift { Sighting }
-import /model/learning { Evidence }
+import /model/learning { Evidence, Slowing }
 import /model/whittle
 
 data Report { round: Int, name: Text, class: Text, finding: Finding, ends_request: Bool }
@@ -41,6 +41,8 @@ data Logbook {
   missed: Set<Text> = Set(),
   // The items whose requests stand, oldest first.
   requests: List<Text> = [],
+  // For each round, the classes that had an item in service.
+  served: List<Set<Text>> = [],
 }
 
 // The timetable that setup would find.
@@ -72,8 +74,18 @@ fn sighting_in(reports: [Report], name: Str, round: Int) -> Sighting? {
   Sighting { left: if last.finding is :left_bad { :bad } else { :good }, age: round - last.round }
 }
 
+fn Logbook.tour(self) -> F64 {
+  max((F64(@classes.sum(given => given.items.size)) / F64(@limit)).ceil(), 10.0)
+}
+
+fn Logbook.slowing(self, class: Class) -> Slowing? {
+  if class.guess is not none { return none }
+  tours = F64(@served.count(names => names.has(class.name))) / @tour()
+  Slowing { guessed_rounds: @tour(), rounds_run: @tour() * 2.0.pow(max(tours, 1.0).log2().floor()) }
+}
+
 fn Logbook.class_status(self, class: Class) -> ClassStatus {
-  tour = max((F64(@classes.sum(given => given.items.size)) / F64(@limit)).ceil(), 10.0)
+  tour = @tour()
   guess = class.guess
     else Guess { rates: Rates { decay: 1.0 / tour, recovery: 1.0 / tour }, weight: tour }
 
@@ -87,7 +99,10 @@ fn Logbook.class_status(self, class: Class) -> ClassStatus {
 
   ClassStatus {
     rates: evidence.likeliest_rates(),
-    pricing_rates: evidence.rates_leaning(if class.purpose is :repair { :bad } else { :good }),
+    pricing_rates: evidence.rates_leaning(
+      if class.purpose is :repair { :bad } else { :good },
+      @slowing(class),
+    ),
     reports: own.size,
   }
 }
@@ -134,6 +149,8 @@ fn Logbook.deadlines(self, members: [Member]) -> List<Int?> {
 // Moves on one round, and says of each item whether it has just come due.
 fn Logbook.advance(edit self) -> List<Bool> {
   @round += 1
+  serving = @members.filter(member => member.service(@round) == :in_service)
+  @served.push(Set.of(serving.map(member => @classes[member.class].name)))
   has_turn = @diary.advance(@deadlines(@members))
   for at, member in @members {
     if has_turn[at] and not @due.has(member.name) {
@@ -230,13 +247,19 @@ fn Logbook.request(edit self, edit planner: Planner, edit rng: random.Rng) {
 
 // Plans some rounds with no reports between them, and returns the last one's list.
 fn Logbook.follow(edit self, edit planner: Planner, rounds: Int) -> List<Visit> {
-  learned = Map.of(@classes, class => (class.name, @class_status(class)))
+  var learned = Map.of(@classes, class => (class.name, @class_status(class)))
   expect planner.class_statuses() == learned
 
   var visits = List<Visit>()
   for _ in 0..rounds {
     visits = planner.next_round()
+    slowings = @classes.map(class => @slowing(class))
     has_turn = @advance()
+    for at, class in @classes {
+      if @slowing(class) == slowings[at] { continue }
+      learned[class.name].pricing_rates = @class_status(class).pricing_rates
+    }
+
     lines = @lines(learned)
     expect planner.round() == @round and planner.class_statuses() == learned
     expect planner.item_statuses() == Map.of(lines, line => (line.item.name, line.item))
