@@ -23,7 +23,7 @@ None.
 - Each class says whether a visit repairs its items or only uses them.
 - Gaps that are too tight to decide are refused, even if they could be met. The error says whether they're impossible or undecided.
 - An item's first visit teaches nothing about its class.
-- A machine that's left bad is expected to be mended at its next visit, so it gets its class's highest price.
+- A machine that's left bad is expected to be mended at its next visit. It's priced no lower than one of its class that was left good, unless the pricing rates add up to more than 1, when it's likely to come good by itself.
 - Prices give each class the benefit of the doubt. The learned rates, and each item's chance of being good, don't.
 - An item's first gap is counted from setup, or from the round in which it's added. A report before the first round says how an item starts.
 - An item that has never been visited is taken to be good as often as its class is in the long run.
