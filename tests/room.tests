@@ -1,0 +1,52 @@
+// Gaps that could leave a visit for a request mustn't take them all.
+import attention { Class, Item, Planner }
+import ./fleets { play }
+
+fn numbered(gaps: [Int]) -> List<Item> {
+  List.filled_by(gaps.size, i => Item { name: "{i}", max_gap: gaps[i] })
+}
+
+fn pumps(items: [Item]) -> Class {
+  Class { name: "pumps", purpose: :repair, items: items + [Item { name: "x" }] }
+}
+
+// Sets up with the first few of these gaps, and adds the rest before round 1.
+fn planner_for(gaps: [Int], limit: Int, given: Int) -> Planner {
+  items = numbered(gaps)
+  var planner = Planner([pumps(items[..given])], limit)
+  for item in items[given..] { planner.add(item, "pumps") }
+  planner
+}
+
+fn play_without_breaks(edit planner: Planner, rounds: Int) {
+  for _ in 0..rounds {
+    expect play(edit planner).all(((_, reason)) => reason != :overdue)
+  }
+}
+
+fn is_served_within(edit planner: Planner, rounds: Int) -> Bool {
+  planner.request("x")
+  play_without_breaks(edit planner, rounds)
+  not planner.item_statuses()["x"].is_requested
+}
+
+test "a request is served beside gaps that a simple timetable would fill" {
+  set_time_limit(120s)
+  (gaps, limit) = each(
+    (List.filled(1, 7) + List.filled(6, 13), 1),
+    (List.filled(1, 3) + List.filled(2, 5), 1),
+    (List.filled(1, 7) + List.filled(6, 10), 1),
+    (List.filled(22, 7) + List.filled(6, 13), 4),
+  )
+
+  var planner = planner_for(gaps, limit, given: each(gaps.size, 1))
+  play_without_breaks(edit planner, 100)
+  expect is_served_within(edit planner, 60)
+  play_without_breaks(edit planner, 840)
+}
+
+test "gaps that leave no room are still accepted and kept" {
+  var planner = planner_for([2, 3], 1, given: each(2, 1))
+  play_without_breaks(edit planner, 100)
+  expect not is_served_within(edit planner, 900)
+}
