@@ -1,5 +1,6 @@
 // Gaps that could leave a visit for a request mustn't take them all.
 import attention { Class, Item, Planner }
+import random
 import ./fleets { play }
 
 fn numbered(gaps: [Int]) -> List<Item> {
@@ -49,4 +50,41 @@ test "gaps that leave no room are still accepted and kept" {
   var planner = planner_for([2, 3], 1, given: each(2, 1))
   play_without_breaks(edit planner, 100)
   expect not is_served_within(edit planner, 900)
+}
+
+// Gaps that would fill every round if they were all as short as the first. There's none unless
+// setup accepts them beside a gap of 30.
+fn gaps_with_room(edit rng: random.Rng, limit: Int) -> List<Int>? {
+  shortest = rng.between(3, 7)
+  gaps =
+    List.filled_by(shortest * limit, i => shortest + if i == 0 { 0 } else { rng.below(shortest) })
+  _ = Planner([pumps(numbered(gaps + [30]))], limit) catch _ { return none }
+  gaps
+}
+
+test "a request is served wherever setup would accept one more gap of 30" (seed: Int) {
+  set_time_limit(120s)
+  var rng = random.new(seed)
+  limit = rng.between(1, 2)
+  gaps = gaps_with_room(edit rng, limit) else return
+  var planner = planner_for(gaps, limit, given: rng.between(0, gaps.size))
+  play_without_breaks(edit planner, rng.below(50))
+  expect is_served_within(edit planner, 60)
+}
+
+// The waits might never allow another timetable, so these are fixed samples.
+test "a request is served after changes in the middle of a run leave such gaps" {
+  set_time_limit(120s)
+  var rng = random.new(each(0..60))
+  limit = rng.between(1, 2)
+  gaps = gaps_with_room(edit rng, limit) else return
+  var planner = planner_for(gaps.map(_ => gaps[0]), limit, given: gaps.size)
+  expect not is_served_within(edit planner, rng.between(1, 50))
+  for item in numbered(gaps) {
+    planner.retire(item.name)
+    planner.add(item, "pumps")
+    play_without_breaks(edit planner, rng.below(2))
+  }
+
+  expect is_served_within(edit planner, 200)
 }
