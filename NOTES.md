@@ -16,7 +16,7 @@ None.
 10. No change to the fleet is an observation. None alters a class's rates, or another item's wait or chance. A refused change changes nothing.
 11. A request is never forgotten. Only a report of its item, or retiring that item, ends it.
 12. A request is no observation. It alters no rate, wait, chance or price.
-13. A planner that's given no requests answers just as it would if they didn't exist.
+13. A planner that's given no requests answers just as it would if they didn't exist, except that the room that's left for them may change which items go early.
 14. A request takes only a visit that would have gone by price. No item is listed as requested while an item in service that's overdue, at its gap or due an early visit is left out.
 
 ## Other rules
@@ -42,4 +42,6 @@ None.
 - A term so long that its last round has no number is the same as giving none.
 - A request that's made after its item's report, in the same round, stands until the next one. A refused report doesn't end a request.
 - A request for an item that's aside keeps its place in the order, and doesn't hold up newer ones.
+- The room that's left for requests never causes a gap to be refused.
+- If the gaps leave no room for requests, it's next looked for once the fleet has changed, and 30 rounds have passed.
 - After many changes the timetable is made afresh. If the waits don't allow that, its rarest spare turns are given up until it next is, so an item may go early, or a gap be refused, for want of them.

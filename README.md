@@ -86,6 +86,11 @@ The list doesn't grow, so a request takes the place of the last priced visit. Re
 
 **Gaps come first, so a request takes only a visit that would have gone by price.** It waits, as north's does above, for items that are overdue, at their gaps or due an early visit. That includes those whose early visit was missed, or that came due while aside. It also waits while its item is aside.
 
+**Wherever setup would accept your gaps beside one more of 30, a request gets its turn** if no visit is missed. The planner leaves that room whether or not you make requests. A request can still wait for ever in these cases:
+- Setup would refuse that extra gap, as it does beside gaps of 2 and 3 with one visit a round.
+- Visits keep being missed, as when an overdue item can't be reached, or the requested item stays aside.
+- The fleet changed after round 1 began, and the waits never allow a timetable with room to be taken up. The planner tries in every round, but won't break a gap for it.
+
 **A request for an item that you can't reach can hold up newer ones,** since it keeps its place in the order. Set the item aside to let them through.
 
 A request stands until its item's next report, or until you retire the item. So if you miss the visit, it's listed again. Asking again meanwhile changes nothing, and an unknown name fails with the `ChangeError` `:unknown_item`.
@@ -206,6 +211,7 @@ These hold for every call that returns, and they assume that the formulas for ra
 - That setup accepts gaps that can be met, and which error a refusal gives. Its search is compared with an exhaustive one on small sets.
 - How often an added gap is accepted, which error a refused addition gives, and that it leaves room for an item whose early visit was missed.
 - That retired items leave little behind.
+- That a request gets its turn where the gaps leave room, and that a class with no guess is tried again.
 - Which items are visited ahead of their gaps, and how far ahead. Some early visits aren't needed to keep any gap.
 - The rest of the order in which too few visits are given out. The ranking is proved to follow it, but not that the planner tells it rightly who was missed and whose turn it is. Whole lists are compared with a plain model, with and without changes and requests.
 - That the formula for the price gives the Whittle index. It's compared with value iteration at short waits, and with the earnings of fixed plans at long ones.

@@ -7,6 +7,7 @@ pub module
 
 import ./gaps/diary { Diary }
 import ./gaps/reseating
+import ./gaps/room
 import ./gaps/timetable { Gap, RoundNumber }
 import ./model/drift { Condition, Sighting }
 import ./model/learning { Evidence, Slowing }
@@ -134,6 +135,10 @@ pub type Planner {
   // For each item whose request stands, how many requests were made before that one.
   requests: Map<Text, Int> = Map(),
   requests_made: Int = 0,
+  // Whether the timetable is known to leave room for requests, or no timetable that does was found.
+  is_room_settled: Bool = false,
+  // A search that finds none is slow, so however the fleet changes, the next waits for this round.
+  next_room_search: Int = 0,
 }
   claim @classes.all_distinct(class => class.name)
   claim is_index_of(@positions, @items)
@@ -454,6 +459,7 @@ pub fn Planner.next_round(edit self) -> List<Visit> {
       and class.reports == (old @classes)[index].reports
   }
 
+  @make_room()
   (serving, is_booked) = @start_round()
   is_served = served_classes(@items, serving, @classes.size)
   for index, edit class in @classes { class.start_round(is_served[index]) }
@@ -1002,6 +1008,7 @@ pub fn Planner.retire(edit self, name: Str) fails ChangeError {
 
   // Tidying comes first, so that this item's seat is still there for a replacement.
   @tidy()
+  @is_room_settled = false
   @diary.remove(position)
   @items.remove(position)
   @requests.swap_remove(name)
@@ -1053,6 +1060,7 @@ pub fn Planner.add(edit self, item: Item, class: Str) fails ChangeError {
 
   @positions[item.name] = @items.size
   @items.push(ItemState { name: item.name, class: index, gap, added_in: @diary.today })
+  @is_room_settled = false
   @tidy()
 }
 
@@ -1068,6 +1076,32 @@ fn Planner.tidy(edit self) {
     @diary.forget_rarest_vacancies()
     return
   }
+}
+
+// Takes up a timetable that leaves room for requests, if this one doesn't and the waits allow it.
+// They always do before the first round. It doesn't look at the requests, so that they have no say
+// in who is listed for a gap.
+fn Planner.make_room(edit self) {
+  claim @has_same_classes_and_round(old self)
+    and @items == old @items
+    and identical(@positions, old @positions)
+
+  if @is_room_settled or @round() < @next_room_search { return }
+  @diary.release_held_seats()
+  if not room.is_left_by(@diary.timetable) {
+    gaps = @items.map(item => item.gap) + [some(room.stand_in_gap)]
+    fresh = setup.timetable_for(gaps, @visit_limit) catch _ {
+      @is_room_settled = true
+      @next_room_search = @round() + room.stand_in_gap
+      return
+    }
+
+    deadlines = @items.map(item => item.deadline())
+    roomy = reseating.reseated(room.without_stand_in(fresh), @round(), deadlines)
+    @diary = Diary.resume(roomy, @round(), deadlines) else return
+  }
+
+  @is_room_settled = true
 }
 
 // A diary with a new timetable, which keeps every gap that can still be kept.

@@ -497,7 +497,7 @@ pub fn Diary.forget_rarest_vacancies(edit self) {
   }
 }
 
-fn Diary.release_held_seats(edit self) {
+pub fn Diary.release_held_seats(edit self) {
   claim @has_items_of(old self) and @item_count == old @item_count and @bookings.size == @item_count
 
   while @bookings.size > @item_count { @release_held_seat() }

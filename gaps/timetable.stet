@@ -109,6 +109,11 @@ pub fn Timetable.spare_visits(self, round: RoundNumber) -> Int {
   @idle_lanes + @vacancies.count(vacancy => vacancy.has_turn(round))
 }
 
+// The same, in an average round.
+pub fn Timetable.spare_per_round(self) -> F64 {
+  F64(@idle_lanes) + @vacancies.sum(vacancy => vacancy.turns_per_round())
+}
+
 pub spec fn is_turn_of(seat: Seat?, round: RoundNumber) -> Bool {
   seat is some(own) and own.has_turn(round)
 }

@@ -9,6 +9,7 @@ import /gaps/diary { Diary }
 import /gaps/packing
 import /gaps/pooling
 import /gaps/reseating
+import /gaps/room
 import /gaps/search
 import /gaps/timetable { Gap, Timetable }
 import /model/drift { Sighting }
@@ -43,6 +44,9 @@ data Logbook {
   requests: List<Text> = [],
   // For each round, the classes that had an item in service.
   served: List<Set<Text>> = [],
+  // Whether room for requests has yet to be found, or given up on, since the fleet last changed.
+  seeks_room: Bool = true,
+  gave_up_in: Int? = none,
 }
 
 // The timetable that setup would find.
@@ -148,6 +152,7 @@ fn Logbook.deadlines(self, members: [Member]) -> List<Int?> {
 
 // Moves on one round, and says of each item whether it has just come due.
 fn Logbook.advance(edit self) -> List<Bool> {
+  if @seeks_room and @round >= (@gave_up_in else -30) + 30 { @seek_room() }
   @round += 1
   serving = @members.filter(member => member.service(@round) == :in_service)
   @served.push(Set.of(serving.map(member => @classes[member.class].name)))
@@ -160,6 +165,25 @@ fn Logbook.advance(edit self) -> List<Bool> {
   }
 
   has_turn
+}
+
+fn Logbook.seek_room(edit self) {
+  @seeks_room = false
+  @diary.release_held_seats()
+  if @diary.timetable.spare_per_round() >= 1.0 / 30.0 { return }
+  stand_in = Member { name: "stand-in", max_gap: 30, class: 0 }
+  fresh = timetable_for(@members + [stand_in], @limit) else {
+    @gave_up_in = @round
+    return
+  }
+
+  deadlines = @deadlines(@members)
+  roomy = reseating.reseated(room.without_stand_in(fresh), @round, deadlines)
+  if Diary.resume(roomy, @round, deadlines) is some(diary) {
+    @diary = diary
+  } else {
+    @seeks_room = true
+  }
 }
 
 fn Logbook.replanned(self, members: [Member]) -> Diary? {
@@ -188,12 +212,14 @@ fn Logbook.add(edit self, member: Member) -> Bool {
   }
 
   @members.push(member)
+  @seeks_room = true
   @tidy()
   true
 }
 
 fn Logbook.retire(edit self, at: Int) {
   @tidy()
+  @seeks_room = true
   @diary.remove(at)
   name = @members.remove(at).name
   @due.swap_remove(name)
