@@ -1,7 +1,7 @@
 # Notes
 
 ## Open questions
-None.
+- Should an added gap be refused if it leaves requests no room just now? I asked that a request get its turn wherever setup would accept one more gap of 30. After a change in the middle of a run, the planner may find no way to a timetable with that room that's sure to keep every gap. Rule 3 wins, so the change stands and the request waits, in rare cases for ever.
 
 ## Rules that must always hold
 1. A round never lists more items than my visit limit.

@@ -1097,7 +1097,8 @@ fn Planner.make_room(edit self) {
     }
 
     deadlines = @items.map(item => item.deadline())
-    roomy = reseating.reseated(room.without_stand_in(fresh), @round(), deadlines)
+    aligned = reseating.aligned(fresh, @round(), deadlines, @visit_limit)
+    roomy = reseating.reseated(room.without_stand_in(aligned), @round(), deadlines)
     @diary = Diary.resume(roomy, @round(), deadlines) else return
   }
 

@@ -178,7 +178,8 @@ fn Logbook.seek_room(edit self) {
   }
 
   deadlines = @deadlines(@members)
-  roomy = reseating.reseated(room.without_stand_in(fresh), @round, deadlines)
+  aligned = reseating.aligned(fresh, @round, deadlines, @limit)
+  roomy = reseating.reseated(room.without_stand_in(aligned), @round, deadlines)
   if Diary.resume(roomy, @round, deadlines) is some(diary) {
     @diary = diary
   } else {

@@ -88,3 +88,16 @@ test "a request is served after changes in the middle of a run leave such gaps" 
 
   expect is_served_within(edit planner, 200)
 }
+
+test "a request is served though the timetable with room has to be joined at the right point" {
+  set_time_limit(120s)
+  (gaps, added_in) = each(
+    ([12, 9, 7, 8, 11, 5, 15, 14].list(), 2),
+    ([27, 12, 13, 16, 10, 11, 20, 7, 7, 18].list(), 95),
+  )
+
+  var planner = planner_for(gaps[..gaps.size - 1], 1, given: gaps.size - 1)
+  play_without_breaks(edit planner, added_in)
+  planner.add(Item { name: "new", max_gap: gaps.last() }, "pumps")
+  expect is_served_within(edit planner, 200)
+}
