@@ -409,3 +409,27 @@ test "retired items leave little behind even when no new timetable is found" {
 
   expect planner.diary.timetable.vacancies.size < 200
 }
+
+// A new timetable takes as long as setup, so this counts the additions that need one. Once no lane
+// is idle, the spare turns may all be too far apart for a gap, so README.md gives that its own
+// cost.
+test "few additions to a busy fleet need a new timetable while a lane is idle" {
+  set_time_limit(120s)
+  percent_needed = each(75.0, 85.0, 90.0)
+  (shortest, longest) = each((5, 60), (10, 100), (30, 60))
+  var rng = random.new(each(1, 2))
+  gaps = List.filled_by(3000, _ => rng.between(shortest, longest))
+  limit = (gaps.sum(gap => 100.0 / F64(gap)) / percent_needed).to_int() else panic("it's small")
+  var planner = Planner([gapped(gaps)], limit), replanned = 0
+  for oldest in 0..300 {
+    if oldest % 5 == 0 { _ = visit_all(edit planner) }
+    gap = rng.between(shortest, longest)
+    var diary = copy planner.diary
+    deadlines = planner.items.map(item => item.deadline())
+    if diary.timetable.idle_lanes > 0 and not diary.add(gap, deadlines) { replanned += 1 }
+    planner.add(Item { name: "new {oldest}", max_gap: gap }, "gapped")
+    planner.retire("{oldest}")
+  }
+
+  expect replanned <= 15
+}
