@@ -138,14 +138,42 @@ pub fn Diary.resume(take timetable: Timetable, today: RoundNumber, deadlines: [I
 
   by_deadline = deadlines.sorted_indexes((a, b) => (a else 0) > (b else 0))
 
-  // Lending comes second, since it's slow and leaves more rounds with nothing to spare.
-  diary.with_late_items_booked(deadlines, by_deadline)
-    else diary.with_turns_lent(deadlines, by_deadline)
-      .with_late_items_booked(deadlines, by_deadline)
+  // A new seat needs a spare visit at each of its turns. If borrowing left many rounds with none,
+  // nearly every addition would need yet another timetable. So half of an average round's are kept
+  // back, or fewer if the deadlines need them.
+  half = diary.timetable.spare_per_round() / 2.0
+  var reserve = half.round().to_int(0, Int.max_value()) else panic("half of a limit is an Int")
+  loop {
+    booked = diary.with_all_booked(deadlines, by_deadline, reserve)
+    if booked is not none or reserve == 0 { return booked }
+    reserve /= 2
+  }
+}
+
+fn Diary.with_all_booked(self, deadlines: [Int?], by_deadline: [Int], reserve: Int) -> Diary? {
+  proved require deadlines.size == @bookings.size and reserve >= 0
+  proved require by_deadline.all_distinct(item => item)
+  proved require every item in 0..deadlines.size { by_deadline.has(item) }
+  proved require every booking in @bookings { is_plain(booking) }
+
+  claim if result is some(diary) {
+    diary.has_timetable_of(self) and diary.has_room_for(deadlines)
+  }
+
+  // Lending comes second, since it's slow and leaves more rounds with little to spare.
+  @with_late_items_booked(deadlines, by_deadline, reserve)
+    else @with_turns_lent(deadlines, by_deadline, reserve)
+      .with_late_items_booked(deadlines, by_deadline, reserve)
 }
 
 // The latest deadlines go first, so each search can start where the last one ended.
-fn Diary.with_late_items_booked(take self, deadlines: [Int?], by_deadline: [Int]) -> Diary? {
+fn Diary.with_late_items_booked(
+  take self,
+  deadlines: [Int?],
+  by_deadline: [Int],
+  reserve: Int,
+) -> Diary? {
+  proved require reserve >= 0
   proved require deadlines.size == @bookings.size and @has_no_late_loans(deadlines)
   proved require every item in 0..deadlines.size { by_deadline.has(item) }
 
@@ -170,7 +198,7 @@ fn Diary.with_late_items_booked(take self, deadlines: [Int?], by_deadline: [Int]
 
     // Each of the other items may have filled one more round.
     after = max(@today, latest - rounds_searched - @item_count)
-    latest = try borrow(edit @spare_left, @timetable, after, latest)
+    latest = try borrow(edit @spare_left, @timetable, after, latest, reserve)
     @bookings[item] = Booking { round: latest, is_borrowed: true }
   }
 
@@ -178,7 +206,8 @@ fn Diary.with_late_items_booked(take self, deadlines: [Int?], by_deadline: [Int]
 }
 
 // Has each item that can wait borrow a later visit, and give up its first turn in return.
-fn Diary.with_turns_lent(take self, deadlines: [Int?], by_deadline: [Int]) -> Diary {
+fn Diary.with_turns_lent(take self, deadlines: [Int?], by_deadline: [Int], reserve: Int) -> Diary {
+  proved require reserve >= 0
   proved require deadlines.size == @bookings.size and by_deadline.all_distinct(item => item)
   proved require every booking in @bookings { is_plain(booking) }
 
@@ -196,7 +225,7 @@ fn Diary.with_turns_lent(take self, deadlines: [Int?], by_deadline: [Int]) -> Di
     turn = seat.next_turn(@today)
     latest = min(deadline, @today + seat.longest_wait())
     after = max(turn, latest - rounds_searched)
-    round = borrow(edit @spare_left, @timetable, after, latest) else continue
+    round = borrow(edit @spare_left, @timetable, after, latest, reserve) else continue
     @bookings[item] = Booking { round, is_borrowed: true, lent_turn: turn }
     change_spare(edit @spare_left, @timetable, turn, 1)
   }
@@ -577,12 +606,16 @@ spec fn is_changed_by(left: Int?, earlier: Int?, change: Int) -> Bool {
 }
 
 // Takes a spare visit, as late as possible, from a round after `after` and up to the deadline.
+// It leaves each round its reserve.
 fn borrow(
   edit spare_left: Map<RoundNumber, Int>,
   timetable: Timetable,
   after: RoundNumber,
   deadline: RoundNumber,
+  reserve: Int = 0,
 ) -> RoundNumber? {
+  proved require reserve >= 0
+
   claim if result is some(round) {
     after < round <= deadline and spare_left_in(round, spare_left, timetable) >= 0
   }
@@ -594,7 +627,7 @@ fn borrow(
 
   for round in reverse after + 1..deadline + 1 {
     edit left = spare_left.get_or_insert_by(round, () => timetable.spare_visits(round))
-    if left > 0 {
+    if left > reserve {
       left -= 1
       return round
     }
