@@ -158,7 +158,8 @@ Any other tie goes to the higher price, then the longer wait, and then the item 
 - **An item that can't be reached or mended may take a visit in every round.** The planner expects the next visit to work. Set the item aside, or retire it.
 - **If you're unsure of a guess, leave it out.** One that's far too fast says that repairs don't last, so the class may get no visits to correct it, unless its items have gaps.
 - **Learning has a cost.** In simulated fleets with no guesses, uptime ran from 1.5 points below that of taking the machines in turn to 6 points above. It was usually within 4 points of a planner that knew the rates. The worst was 11 points, for two machines that flip in most rounds, since visits in every second round don't show that.
-- **A round** takes about 10 ms for 100,000 items at first, and 60 ms for a million. It slows as the waits get more varied, since a class with a new report is fitted again to every different wait that it has seen. With ten classes and gaps of up to 400, those reach about 50 ms and 500 ms. While a request stands, a round takes about twice as long, and with a million standing, about 15 times. Setting up a million gaps takes about a second, or ten if they need nearly all the visits.
+- **A round** takes about 10 ms for 100,000 items at first, and 60 ms for a million. It slows as the waits get more varied, since a class with a new report is fitted again to every different wait that it has seen. With ten classes and gaps of up to 400, those reach about 50 ms and 500 ms. Each class with no guess is also fitted again whenever its rounds double. While a request stands, a round takes about a third longer, and with a million standing, about three times as long. Setting up a million gaps takes about a second, or ten if they need nearly all the visits.
+- **A round that looks for room for requests** takes about as long as setup. That happens only if the timetable has under one spare visit in 30 rounds: in round 1, after a change, and then in each round until the waits allow the room that was found.
 - **Retiring an item, or adding one with a gap,** takes 1 or 2 ms on average among 100,000 items, and about 20 ms among a million. Now and then it needs a new timetable, which takes about as long as setup. So give a large fleet at setup, and not one item at a time. Retired items don't slow the rounds down.
 - **Additions slow down when the gaps need nearly all the visits,** since a short gap then often needs a new timetable. Among 100,000 items with gaps of 20 to 400, that begins at about 95% of the visits, where they average 3 ms. At 97% they take 30 to 40 ms. It begins sooner in a smaller fleet, but costs less: 6 ms among 30,000 items at 90%.
 - **A planner lives in memory, and its classes and its visit limit are fixed.** To carry what it learned into a new one, give its `pricing_rates` as the guesses.

@@ -460,8 +460,7 @@ pub fn Planner.next_round(edit self) -> List<Visit> {
   }
 
   @make_room()
-  (serving, is_booked) = @start_round()
-  is_served = served_classes(@items, serving, @classes.size)
+  (serving, is_booked, is_served) = @start_round()
   for index, edit class in @classes { class.start_round(is_served[index]) }
 
   spec started = @items
@@ -477,13 +476,6 @@ pub fn Planner.next_round(edit self) -> List<Visit> {
   }
 
   visits
-}
-
-// Says of each class whether it has an item in service.
-fn served_classes(items: [ItemState], serving: [Int], class_count: Size) -> List<Bool> {
-  var is_served = List.filled(class_count, false)
-  for position in serving { is_served[items[position].class] = true }
-  is_served
 }
 
 // Ranks the items in service. `next_round` says what these claims are for.
@@ -664,9 +656,9 @@ fn Planner.note_offers(edit self, visits: [Visit]) {
   }
 }
 
-// Moves on one round. Returns the positions of the items in service, and whether the diary has kept
-// one of this round's visits for each item.
-fn Planner.start_round(edit self) -> (List<Int>, List<Bool>) {
+// Moves on one round. Returns the positions of the items in service, whether the diary has kept one
+// of this round's visits for each item, and whether each class has an item in service.
+fn Planner.start_round(edit self) -> (List<Int>, List<Bool>, List<Bool>) {
   claim @round() == (old self).round() + 1 and @items.size == old @items.size
   claim result.0 == in_service(@items)
   claim result.1.size == @items.size and result.1.count(is_booked => is_booked) <= @visit_limit
@@ -695,6 +687,7 @@ fn Planner.start_round(edit self) -> (List<Int>, List<Bool>) {
 
   round = @round() + 1
   var serving = List<Int>(), deadlines = List<Int?>()
+  var is_served = List.filled(@classes.size, false)
   serving.reserve(@items.size)
   deadlines.reserve(@items.size)
   for position, edit item in @items {
@@ -709,7 +702,11 @@ fn Planner.start_round(edit self) -> (List<Int>, List<Bool>) {
     }
 
     if item.service == :aside_until(round) { item.service = :in_service }
-    if item.service is :in_service { serving.push(position) }
+    if item.service is :in_service {
+      serving.push(position)
+      is_served[item.class] = true
+    }
+
     deadlines.push(item.deadline())
   }
 
@@ -720,7 +717,7 @@ fn Planner.start_round(edit self) -> (List<Int>, List<Bool>) {
   }
 
   proof same_in_service(back, @items)
-  (serving, is_booked)
+  (serving, is_booked, is_served)
 }
 
 // How an item stands once this round has begun.
@@ -1210,6 +1207,15 @@ table condition_left(finding: Finding) -> Condition {
 
 // A round in which a class can't be visited is no reason to doubt its guess.
 fn ClassState.start_round(edit self, is_served: Bool) {
+  claim identical(self, ClassState {
+    ..old self,
+    rounds_served: @rounds_served,
+    slowing: @slowing,
+    fitted: @fitted,
+  })
+
+  claim (@slowing is none) == (old @slowing is none)
+
   @rounds_served += Int(is_served)
   if edit @slowing is some(slowing) and F64(@rounds_served) >= 2.0 * slowing.rounds_run {
     slowing.rounds_run *= 2.0
