@@ -183,6 +183,7 @@ fn Diary.with_late_items_booked(
 
   var latest = Int.max_value()
   for at, item in by_deadline {
+    // Each borrowed visit is accounted for. Without this step, the proof takes a long search.
     invariant are_in_order(@bookings, @spare_left, @timetable, @today)
     invariant every other, deadline in deadlines {
       if deadline is some(last)
