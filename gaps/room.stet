@@ -7,7 +7,10 @@ import ./timetable { Gap, RoundNumber, Timetable }
 
 pub const stand_in_gap: Gap = 30
 
-pub fn is_left_by(found: Timetable) -> Bool { found.spare_per_round() >= 1.0 / F64(stand_in_gap) }
+// The margin keeps rounding from overlooking turns that come to exactly the stand-in's.
+pub fn is_left_by(found: Timetable) -> Bool {
+  found.spare_per_round() >= 1.0 / F64(stand_in_gap) - 1e-9
+}
 
 // The stand-in has the last seat.
 pub fn without_stand_in(take found: Timetable) -> Timetable {

@@ -170,7 +170,7 @@ fn Logbook.advance(edit self) -> List<Bool> {
 fn Logbook.seek_room(edit self) {
   @seeks_room = false
   @diary.release_held_seats()
-  if @diary.timetable.spare_per_round() >= 1.0 / 30.0 { return }
+  if @diary.timetable.spare_per_round() >= 1.0 / 30.0 - 1e-9 { return }
   stand_in = Member { name: "stand-in", max_gap: 30, class: 0 }
   fresh = timetable_for(@members + [stand_in], @limit) else {
     @gave_up_in = @round

@@ -101,3 +101,19 @@ test "a request is served though the timetable with room has to be joined at the
   planner.add(Item { name: "new", max_gap: gaps.last() }, "pumps")
   expect is_served_within(edit planner, 200)
 }
+
+test "a request is served though the fleet changes in every round" (seed: Int) {
+  set_time_limit(120s)
+  var rng = random.new(seed)
+  limit = rng.between(1, 2)
+  gaps = gaps_with_room(edit rng, limit) else return
+  var planner = planner_for(gaps, limit, given: gaps.size)
+  planner.request("x")
+  for round in 1..=60 {
+    planner.add(Item { name: "new {round}" }, "pumps")
+    play_without_breaks(edit planner, 1)
+    planner.retire("new {round}")
+  }
+
+  expect not planner.item_statuses()["x"].is_requested
+}
