@@ -154,7 +154,7 @@ Any other tie goes to the higher price, then the longer wait, and then the item 
 - **A repaired class's rates can be rough.** Repairs at a steady pace hardly tell a rare fault from one that soon clears, so the chance of being good is reliable only at about the waits that were seen. If your machines never mend themselves, say so in the guess.
 - **A class is learned only from items that are visited twice.** A large class of dead channels is tried to its last item, and again now and then, unless you give it a guess.
 - **A class with no guess isn't given up for good.** For pricing, its default guess slows as rounds pass, which makes a visit worth more. After R rounds and n observations, it's one change in R / (n + 1) rounds, or in √R if that's longer. The learned rates don't use this, so they move only with reports.
-- **That can take long.** With no observations, a repair class waits for up to five times as many rounds as the price to beat is times its worth. After discouraging ones, the wait grows with about the square of their number. A use is never priced above its worth, so a class can still lose to higher prices for ever, as can one of worth 0. Your own guess is never slowed.
+- **That can take long.** If the price to beat is 100 times its worth, a repair class with no observations may wait about 500 rounds. After discouraging ones, the wait grows with about the square of their number. A use is never priced above its worth, so a class can still lose to higher prices for ever, as can one of worth 0. Your own guess is never slowed.
 - **An item that can't be reached or mended may take a visit in every round.** The planner expects the next visit to work. Set the item aside, or retire it.
 - **If you're unsure of a guess, leave it out.** One that's far too fast says that repairs don't last, so the class may get no visits to correct it, unless its items have gaps.
 - **Learning has a cost.** In simulated fleets with no guesses, uptime ran from 1.5 points below that of taking the machines in turn to 6 points above. It was usually within 4 points of a planner that knew the rates. The worst was 11 points, for two machines that flip in most rounds, since visits in every second round don't show that.
