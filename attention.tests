@@ -1,16 +1,13 @@
 import random
+import ./tests/fleets {
+  fans, group_in_list, named, names_in, numbered, play, play_without_breaks, pumps, reasons_in,
+}
 
 // A class whose rates are known, so that reports don't move them.
 fn known(name: Str, purpose: Purpose, decay: F64, recovery: F64, names: [Str]) -> Class {
-  items = names.map(item => Item { name: item })
+  items = named(names)
   Class { name, purpose, items, guess: Guess { rates: Rates { decay, recovery }, weight: 1e15 } }
 }
-
-fn pumps(names: [Str]) -> Class {
-  Class { name: "pumps", purpose: :repair, items: names.map(name => Item { name }) }
-}
-
-fn names_in(visits: [Visit]) -> List<Text> { visits.map(visit => visit.item.name) }
 
 test "a repair goes to the item that's likeliest to be bad, and a use to the likeliest good" {
   (purpose, first) = each((Purpose.repair, "bad"), (Purpose.use, "good"))
@@ -39,7 +36,7 @@ test "a repair that lasts outranks one of an item that's likelier to be bad" {
 }
 
 test "listing an item teaches nothing" {
-  var planner = Planner([pumps(["a", "b"])], 1)
+  var planner = Planner([pumps(named(["a", "b"]))], 1)
   planner.report("a", :left_bad)
   before = planner.class_statuses()["pumps"]
   for _ in 0..50 { expect names_in(planner.next_round()).size == 1 }
@@ -52,8 +49,8 @@ test "time moves pricing rates only for a class that has no guess, and an item i
   classes = [
     guessed(0.1, 0.1, 10.0),
     Class { ..pumps([]), name: "empty" },
-    Class { ..pumps(["b"]), name: "aside" },
-    Class { ..pumps(["c"]), name: "unknown" },
+    Class { ..pumps(named(["b"])), name: "aside" },
+    Class { ..pumps(named(["c"])), name: "unknown" },
   ]
 
   var planner = Planner(classes, 1)
@@ -66,7 +63,7 @@ test "time moves pricing rates only for a class that has no guess, and an item i
 }
 
 test "a report teaches about its own class, from an item's second visit on" {
-  var planner = Planner([pumps(["a", "b"]), Class { ..pumps(["c"]), name: "fans" }], 3)
+  var planner = Planner([pumps(named(["a", "b"])), fans(named(["c"]))], 3)
   before = planner.class_statuses()
   planner.report("a", :good)
   expect planner.class_statuses()["pumps"] == ClassStatus { ..before["pumps"], reports: 1 }
@@ -87,7 +84,7 @@ test "a report after a long wait is weighed by the whole of that wait" {
   wait = each(31, 100, 5000)
   names = List.filled_by(10, i => "{i}")
   guess = Guess { rates: Rates { decay: 1e-4, recovery: 0.0 }, weight: 1e-3 }
-  var planner = Planner([Class { ..pumps([]), items: names.map(name => Item { name }), guess }], 1)
+  var planner = Planner([Class { ..pumps(names.map(name => Item { name })), guess }], 1)
   for name in names { planner.report(name, :good) }
   for _ in 0..wait { _ = planner.next_round() }
   for i, name in names {
@@ -103,8 +100,12 @@ test "an item's chance comes from the learned rates of its own class" {
   // These guesses leave doubt, so the pricing rates are far from them.
   slow = Guess { rates: Rates { decay: 0.1, recovery: 0.3 }, weight: 5.0 }
   fast = Guess { rates: Rates { decay: 0.4, recovery: 0.1 }, weight: 5.0 }
-  fans = Class { ..pumps(["c", "d"]), name: "fans", guess: fast }
-  var planner = Planner([Class { ..pumps(["a", "b"]), guess: slow }, fans], 4)
+  classes = [
+    Class { ..pumps(named(["a", "b"])), guess: slow },
+    Class { ..fans(named(["c", "d"])), guess: fast },
+  ]
+
+  var planner = Planner(classes, 4)
   planner.report("a", :left_bad)
   planner.report("c", :repaired)
   visits = planner.next_round()
@@ -117,14 +118,14 @@ test "an item's chance comes from the learned rates of its own class" {
 }
 
 test "a tie in price goes to the longer wait, and then to the item that was given first" {
-  var planner = Planner([Class { ..pumps(["a", "b", "c"]), worth: 0.0 }], 2)
+  var planner = Planner([Class { ..pumps(named(["a", "b", "c"])), worth: 0.0 }], 2)
   for names in ["a b", "c a", "b a", "c a"] {
-    expect visit_all(edit planner).map(((name, _)) => name).join(" ") == names
+    expect play(edit planner).map(((name, _)) => name).join(" ") == names
   }
 }
 
 test "a report that's refused changes nothing" {
-  var planner = Planner([pumps(["a"])], 1)
+  var planner = Planner([pumps(named(["a"]))], 1)
   _ = planner.next_round()
   planner.report("a", :good)
   before = (planner.class_statuses(), planner.item_statuses())
@@ -139,18 +140,17 @@ test "a planner with no items lists nothing" {
 }
 
 test "setup refuses a repeated name" {
-  expect Planner([pumps(["a"]), pumps(["b"])], 1) fails :repeated_class("pumps")
-  expect Planner([pumps(["a"]), Class { ..pumps(["a"]), name: "fans" }], 1) fails :repeated_item(
-    "a"
-  )
+  first = pumps(named(["a"]))
+  expect Planner([first, pumps(named(["b"]))], 1) fails :repeated_class("pumps")
+  expect Planner([first, fans(named(["a"]))], 1) fails :repeated_item("a")
 }
 
 fn guessed(decay: F64, recovery: F64, weight: F64) -> Class {
-  Class { ..pumps(["a"]), guess: Guess { rates: Rates { decay, recovery }, weight } }
+  Class { ..pumps(named(["a"])), guess: Guess { rates: Rates { decay, recovery }, weight } }
 }
 
 test "setup refuses a number that's out of range" {
-  class = pumps(["a"])
+  class = pumps(named(["a"]))
   expect Planner([class], each(0, -1)) fails :limit_below_one
   for bad in [-0.5, F64.nan(), F64.infinity()] {
     expect Planner([Class { ..class, worth: bad }], 1) fails :bad_worth("pumps")
@@ -165,77 +165,60 @@ test "setup refuses a number that's out of range" {
 
 test "setup accepts the numbers at each end of their ranges" {
   class = guessed(each(0.0, 1.0), each(0.0, 1.0), each(5e-324, F64.max_value()))
-  fans = Class { ..pumps(["b"]), name: "fans", worth: each(0.0, 1e299) }
+  other = Class { ..fans(named(["b"])), worth: each(0.0, 1e299) }
   limit = each(1, Int.max_value())
-  var planner = Planner([class, fans], limit)
+  var planner = Planner([class, other], limit)
   expect planner.next_round().size == min(limit, 2)
 }
 
-// Items named by their positions, whose prices are always 0.
-fn gapped(gaps: [Int]) -> Class {
-  items = List.filled_by(gaps.size, i => Item { name: "{i}", max_gap: gaps[i] })
-  Class { name: "gapped", purpose: :repair, items, worth: 0.0 }
-}
-
-fn reasons_in(visits: [Visit]) -> List<(Text, Reason)> {
-  visits.map(visit => (visit.item.name, visit.reason))
-}
-
-// Plans a round and makes all of its visits.
-fn visit_all(edit planner: Planner) -> List<(Text, Reason)> {
-  visits = planner.next_round()
-  for visit in visits { planner.report(visit.item.name, :good) }
-  reasons_in(visits)
-}
-
 test "an item at its maximum gap goes first, however low its price" {
-  var planner = Planner([pumps(["a", "b"]), gapped([3])], 2)
+  var planner = Planner([fans(named(["a", "b"])), pumps(numbered([3]), worth: 0.0)], 2)
   for round in 1..=9 {
-    [first, second] = visit_all(edit planner) else panic("two visits")
+    [first, second] = play(edit planner) else panic("two visits")
     expect (first == ("0", :at_max_gap)) == (round % 3 == 0)
     expect second.0 != "0" and second.1 == :high_price
   }
 }
 
 test "of two items that would reach their gaps together, one goes early" {
-  var planner = Planner([pumps(["a"]), gapped([4, 4])], 1)
-  expect visit_all(edit planner) == [("a", :high_price)]
-  expect visit_all(edit planner) == [("a", :high_price)]
-  expect visit_all(edit planner) == [("1", :ahead_of_gap)]
-  expect visit_all(edit planner) == [("0", :at_max_gap)]
+  var planner = Planner([fans(named(["a"])), pumps(numbered([4, 4]), worth: 0.0)], 1)
+  expect play(edit planner) == [("a", :high_price)]
+  expect play(edit planner) == [("a", :high_price)]
+  expect play(edit planner) == [("1", :ahead_of_gap)]
+  expect play(edit planner) == [("0", :at_max_gap)]
 }
 
 test "an item whose visit wasn't made stays first until it's reported" {
-  var planner = Planner([pumps(["a"]), gapped([2])], 1)
-  _ = visit_all(edit planner)
+  var planner = Planner([fans(named(["a"])), pumps(numbered([2]), worth: 0.0)], 1)
+  _ = play(edit planner)
   expect reasons_in(planner.next_round()) == [("0", :at_max_gap)]
   expect reasons_in(planner.next_round()) == [("0", :overdue)]
-  expect visit_all(edit planner) == [("0", :overdue)]
-  expect visit_all(edit planner) == [("a", :high_price)]
+  expect play(edit planner) == [("0", :overdue)]
+  expect play(edit planner) == [("a", :high_price)]
 }
 
 test "an early visit that wasn't made still goes ahead of the priced ones" {
-  var planner = Planner([pumps(["a"]), gapped([3, 3, 5])], 1)
+  var planner = Planner([fans(named(["a"])), pumps(numbered([3, 3, 5]), worth: 0.0)], 1)
   expect reasons_in(planner.next_round()) == [("1", :ahead_of_gap)]
 
   // This is its last chance, since item 0 needs the round after.
-  expect visit_all(edit planner) == [("1", :ahead_of_gap)]
-  expect visit_all(edit planner) == [("0", :at_max_gap)]
+  expect play(edit planner) == [("1", :ahead_of_gap)]
+  expect play(edit planner) == [("0", :at_max_gap)]
 }
 
 test "an item that can't be reached doesn't take the last visit that would keep another's gap" {
-  var planner = Planner([gapped([2, 3])], 1)
+  var planner = Planner([pumps(numbered([2, 3]), worth: 0.0)], 1)
   for _ in 1..=2 { expect names_in(planner.next_round()) == ["0"] }
-  expect visit_all(edit planner) == [("1", :at_max_gap)]
+  expect play(edit planner) == [("1", :at_max_gap)]
   expect reasons_in(planner.next_round()) == [("0", :overdue)]
   expect reasons_in(planner.next_round()) == [("1", :ahead_of_gap)]
 
   // It's item 0's turn, but its gap is already broken.
-  expect visit_all(edit planner) == [("1", :at_max_gap)]
+  expect play(edit planner) == [("1", :at_max_gap)]
 }
 
 test "a visit reads as a line with its reason" {
-  var planner = Planner([gapped([1])], 1)
+  var planner = Planner([pumps(numbered([1]), worth: 0.0)], 1)
   expect "{planner.next_round()[0]}"
     == "0: at its maximum gap (price 0.00, 50% likely good, waited 1 round)"
 }
@@ -254,29 +237,30 @@ test "each reason has its own words" {
 }
 
 test "setup refuses gaps that the limit can't meet" {
-  expect Planner([gapped([5, each(0, -1)])], 1) fails :gap_below_one("1")
-  expect Planner([gapped([1, 2, 2, 4])], 2) fails :gaps_exceed_limit(needed) and needed == 2.25
-  expect Planner([gapped([2, 3, 12])], 1) fails :gaps_collide
-  expect Planner([gapped([2, 3, 1000])], 1) fails :gaps_too_tight
+  expect Planner([pumps(numbered([5, each(0, -1)]), worth: 0.0)], 1) fails :gap_below_one("1")
+  expect Planner([pumps(numbered([1, 2, 2, 4]), worth: 0.0)], 2) fails :gaps_exceed_limit(needed)
+    and needed == 2.25
+  expect Planner([pumps(numbered([2, 3, 12]), worth: 0.0)], 1) fails :gaps_collide
+  expect Planner([pumps(numbered([2, 3, 1000]), worth: 0.0)], 1) fails :gaps_too_tight
 }
 
 test "setup accepts gaps that fill the limit exactly, and the longest gap" {
-  expect Planner([gapped(List.filled(30, 10))], 3) succeeds
-  var planner = Planner([gapped([Int.max_value(), 2])], 1)
-  for _ in 0..5 { expect visit_all(edit planner).size == 1 }
+  expect Planner([pumps(numbered(List.filled(30, 10)), worth: 0.0)], 3) succeeds
+  var planner = Planner([pumps(numbered([Int.max_value(), 2]), worth: 0.0)], 1)
+  for _ in 0..5 { expect play(edit planner).size == 1 }
 }
 
 test "gaps that only an irregular order can meet are kept" {
-  var planner = Planner([pumps(["a"]), gapped([3, 4, 5, 8])], 1)
-  for _ in 0..200 { expect visit_all(edit planner)[0].1 != :overdue }
+  var planner = Planner([fans(named(["a"])), pumps(numbered([3, 4, 5, 8]), worth: 0.0)], 1)
+  play_without_breaks(edit planner, 200)
   expect planner.item_statuses().all((name, item) => name == "a" or item.waited < 8)
 }
 
 test "a few short gaps are accepted beside many long ones, and all are kept" {
   // These need 74% of the visits.
   gaps = [3, 5, 5].list() + List.filled(20, 2000)
-  var planner = Planner([pumps(["a"]), gapped(gaps)], 1)
-  for _ in 0..4500 { expect visit_all(edit planner)[0].1 != :overdue }
+  var planner = Planner([fans(named(["a"])), pumps(numbered(gaps), worth: 0.0)], 1)
+  play_without_breaks(edit planner, 4500)
   statuses = planner.item_statuses()
   for item, gap in gaps { expect statuses["{item}"].waited < gap }
 }
@@ -321,7 +305,7 @@ fn expect_rules_kept(seed: Int, limit: Int) {
     visits = planner.next_round()
     listed = names_in(visits)
     expect listed.size == min(limit, items.size) and Set.of(listed).size == listed.size
-    expect visits.is_sorted_by(visit => (max(Int(visit.reason), 1), -visit.price))
+    expect visits.is_sorted_by(visit => (group_in_list(visit.reason), -visit.price))
     if reasons_in(visits).has(("0.0", :ahead_of_gap)) { was_early_visit_missed = true }
     if reasons_in(visits).has(("0.0", :at_max_gap)) and was_early_visit_missed { turns_to_lose = 1 }
     for item in items {
@@ -376,7 +360,7 @@ fn pick(edit rng: random.Rng, choices: [F64]) -> F64 { choices[rng.below(choices
 // A round reads every vacancy, so these count them.
 test "retired items leave little behind, and their turns can all be used again" {
   set_time_limit(120s)
-  var planner = Planner([gapped(List.filled(1000, 1000))], 1)
+  var planner = Planner([pumps(numbered(List.filled(1000, 1000)), worth: 0.0)], 1)
   for item in 1..1000 { planner.retire("{item}") }
   _ = planner.next_round()
   timetable = planner.diary.timetable
@@ -386,27 +370,24 @@ test "retired items leave little behind, and their turns can all be used again" 
 
 test "endless replacements leave little behind" {
   set_time_limit(120s)
-  var planner = Planner([gapped([4, 4, 4])], 1), rng = random.new(1)
+  var planner = Planner([pumps(numbered([4, 4, 4]), worth: 0.0)], 1), rng = random.new(1)
   for _ in 0..3000 {
-    planner.add(Item { name: "new", max_gap: rng.between(1000, 1_000_000) }, "gapped")
+    planner.add(Item { name: "new", max_gap: rng.between(1000, 1_000_000) }, "pumps")
     planner.retire("new")
     expect planner.diary.timetable.vacancies.size + planner.diary.timetable.seats.size < 200
   }
 }
 
 test "retired items leave little behind even when no new timetable is found" {
-  var planner = Planner([gapped(List.filled(400, 20))], 20)
+  var planner = Planner([pumps(numbered(List.filled(400, 20)), worth: 0.0)], 20)
 
   // Every gap now runs out in the next round, so no timetable can keep them all.
   for _ in 1..=19 { _ = planner.next_round() }
   for item in 50..400 { planner.retire("{item}") }
-  expect planner.add(Item { name: "new", max_gap: 20 }, "gapped") succeeds
+  expect planner.add(Item { name: "new", max_gap: 20 }, "pumps") succeeds
 
   for item in 0..50 { planner.report("{item}", :good) }
-  for _ in 0..60 {
-    expect visit_all(edit planner).all(((_, reason)) => reason != :overdue)
-  }
-
+  play_without_breaks(edit planner, 60)
   expect planner.diary.timetable.vacancies.size < 200
 }
 
@@ -420,14 +401,14 @@ test "few additions to a busy fleet need a new timetable while a lane is idle" {
   var rng = random.new(each(1, 2))
   gaps = List.filled_by(3000, _ => rng.between(shortest, longest))
   limit = (gaps.sum(gap => 100.0 / F64(gap)) / percent_needed).to_int() else panic("it's small")
-  var planner = Planner([gapped(gaps)], limit), replanned = 0
+  var planner = Planner([pumps(numbered(gaps), worth: 0.0)], limit), replanned = 0
   for oldest in 0..300 {
-    if oldest % 5 == 0 { _ = visit_all(edit planner) }
+    if oldest % 5 == 0 { _ = play(edit planner) }
     gap = rng.between(shortest, longest)
     var diary = copy planner.diary
     deadlines = planner.items.map(item => item.deadline())
     if diary.timetable.idle_lanes > 0 and not diary.add(gap, deadlines) { replanned += 1 }
-    planner.add(Item { name: "new {oldest}", max_gap: gap }, "gapped")
+    planner.add(Item { name: "new {oldest}", max_gap: gap }, "pumps")
     planner.retire("{oldest}")
   }
 

@@ -1,7 +1,7 @@
 // Adding an item while the planner runs.
-import attention { Class, Item, Planner }
+import attention { Item, Planner }
 import random
-import ./fleets { play, with_gaps }
+import ./fleets { fans, named, play, pumps, with_gaps }
 
 fn add(edit planner: Planner, name: Str, max_gap: Int? = none) {
   planner.add(Item { name, max_gap }, "pumps")
@@ -35,9 +35,7 @@ test "an added item counts as given last" {
 }
 
 test "an added item joins the class that's named, and its first gap counts from that round" {
-  pumps = Class { name: "pumps", purpose: :repair, items: [], worth: 0.0 }
-  var planner =
-    Planner([Class { name: "fans", purpose: :repair, items: [Item { name: "a" }] }, pumps], 1)
+  var planner = Planner([fans(named(["a"])), pumps([], worth: 0.0)], 1)
   for _ in 1..=10 { _ = play(edit planner) }
   add(edit planner, "b", 3)
   expect planner.item_statuses()["b"].class == "pumps"
@@ -124,7 +122,7 @@ test "the longest gap can be added, under any limit" {
 
 // Replaces an item now and then by one whose gap is no shorter, before or after a round's reports.
 fn expect_replaceable(take items: List<Item>, limit: Int, edit rng: random.Rng) {
-  var planner = Planner([Class { name: "pumps", purpose: :repair, items }], limit)
+  var planner = Planner([pumps(items)], limit)
   chance_of_miss = if rng.chance(0.5) { 0.0 } else { 0.3 }
   for round in 1..=30 {
     visits = planner.next_round()

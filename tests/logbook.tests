@@ -336,7 +336,7 @@ fn Logbook.best_of(self, lines: [Visit], has_turn: [Bool]) -> List<Visit> {
 
   others = chosen.sorted()
     .map(at => lines[at])
-    .sorted_by(line => (max(Int(line.reason), 1), -line.price, -line.item.waited))
+    .sorted_by(line => (fleets.group_in_list(line.reason), -line.price, -line.item.waited))
   others.filter(is_for_gap) + granted + others.filter(line => not is_for_gap(line))
 }
 

@@ -1,7 +1,7 @@
 // Who gets a visit when missed ones leave a round with too few, and what that can cost.
-import attention { Class, Finding, Item, Planner }
+import attention { Finding, Planner }
 import random
-import ./fleets { play, with_gaps }
+import ./fleets { play, pumps, with_gaps }
 
 test "an item at its gap goes before one with time left, which then waits for room" {
   var planner = with_gaps([2, 6, 8])
@@ -76,7 +76,7 @@ test "items at their gaps go first, and no more gaps break than visits are misse
   var rng = random.new(seed)
   limit = rng.between(1, 3)
   items = fleets.crowded(edit rng, limit)
-  class = Class { name: "pumps", purpose: :repair, items, worth: F64(rng.below(2)) }
+  class = pumps(items, worth: F64(rng.below(2)))
   most_missed = [0, 1, 2, Int.max_value()][rng.below(4)]
   var planner = Planner([class], limit), missed = 0, broken = 0
   var visited_at = List.filled(items.size, 0)

@@ -1,6 +1,6 @@
 // Asking for a visit to a named item.
-import attention { Class, Finding, Item, ItemStatus, Planner }
-import ./fleets { play, with_gaps }
+import attention { Finding, Item, ItemStatus, Planner }
+import ./fleets { fans, named, play, pumps, with_gaps }
 
 fn requested(planner: Planner) -> List<Text> {
   planner.item_statuses().values().filter(item => item.is_requested).map(item => item.name)
@@ -58,9 +58,7 @@ test "a requested item that's listed for its gap keeps that reason" {
 }
 
 test "a request is no observation, and is served whatever the prices" {
-  dear = Class { name: "dear", purpose: :repair, items: [Item { name: "a" }] }
-  free = Class { name: "free", purpose: :repair, items: [Item { name: "b" }], worth: 0.0 }
-  var planner = Planner([dear, free], 1)
+  var planner = Planner([fans(named(["a"])), pumps(named(["b"]), worth: 0.0)], 1)
   before = planner
   planner.request("b")
   expect planner.class_statuses() == before.class_statuses()
@@ -192,8 +190,8 @@ test "retiring an item ends its request, and an unknown name is refused" {
 }
 
 test "a report that ends a request teaches nothing, but otherwise counts as usual" {
-  items = [Item { name: "a" }, Item { name: "b" }]
-  var planner = Planner([Class { name: "pumps", purpose: :repair, items }], 1)
+  items = named(["a", "b"])
+  var planner = Planner([pumps(items)], 1)
   for item in items { planner.report(item.name, :good) }
   before = planner.class_statuses()["pumps"].rates
   planner.request("a")

@@ -1,7 +1,7 @@
 // Dropping an item for good.
-import attention { Class, Planner }
+import attention { Planner }
 import random
-import ./fleets { play, with_gaps }
+import ./fleets { play, pumps, with_gaps }
 
 test "a retired item's name is unknown, and its class keeps what it learned" {
   var planner = with_gaps([none, none, none])
@@ -36,7 +36,7 @@ test "no gap is broken as a crowded fleet is retired, down to nothing" (seed: In
   var rng = random.new(seed)
   limit = rng.between(1, 3)
   var items = fleets.crowded(edit rng, limit)
-  var planner = Planner([Class { name: "pumps", purpose: :repair, items }], limit)
+  var planner = Planner([pumps(items)], limit)
   while not items.is_empty() {
     planner.retire(items.remove(rng.below(items.size)).name)
     for _ in 0..rng.below(8) {

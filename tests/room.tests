@@ -1,28 +1,14 @@
 // Gaps that could leave a visit for a request mustn't take them all.
-import attention { Class, Item, Planner }
+import attention { Item, Planner }
 import random
-import ./fleets { play }
+import ./fleets { named, numbered, play_without_breaks, pumps }
 
-fn numbered(gaps: [Int]) -> List<Item> {
-  List.filled_by(gaps.size, i => Item { name: "{i}", max_gap: gaps[i] })
-}
-
-fn pumps(items: [Item]) -> Class {
-  Class { name: "pumps", purpose: :repair, items: items + [Item { name: "x" }] }
-}
-
-// Sets up with the first few of these gaps, and adds the rest before round 1.
+// Sets up with the first few of these gaps and x, which has none, and adds the rest before round 1.
 fn planner_for(gaps: [Int], limit: Int, given: Int) -> Planner {
   items = numbered(gaps)
-  var planner = Planner([pumps(items[..given])], limit)
+  var planner = Planner([pumps(items[..given] + named(["x"]))], limit)
   for item in items[given..] { planner.add(item, "pumps") }
   planner
-}
-
-fn play_without_breaks(edit planner: Planner, rounds: Int) {
-  for _ in 0..rounds {
-    expect play(edit planner).all(((_, reason)) => reason != :overdue)
-  }
 }
 
 fn is_served_within(edit planner: Planner, rounds: Int) -> Bool {

@@ -1,6 +1,6 @@
 // Taking an item out of service, and bringing it back.
-import attention { Class, Item, ItemStatus, Planner }
-import ./fleets { play, with_gaps }
+import attention { ItemStatus, Planner }
+import ./fleets { named, play, pumps, with_gaps }
 
 test "an item is left off the lists of its term, and then comes back by itself" {
   var planner = with_gaps([none, none, none])
@@ -74,7 +74,7 @@ test "an item that's back by the time that it comes due has lost nothing" {
 }
 
 test "an item's wait and its chance of being good run on while it's aside" {
-  var planner = Planner([Class { name: "pumps", purpose: :repair, items: [Item { name: "a" }] }], 1)
+  var planner = Planner([pumps(named(["a"]))], 1)
   planner.report("a", :good)
   var unchanged = copy planner
   planner.set_aside("a")
