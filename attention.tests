@@ -1,12 +1,48 @@
+// Setup, prices and reports. Each of the planner's other jobs has a file in tests/.
 import random
-import ./tests/fleets {
-  fans, group_in_list, named, names_in, numbered, play, play_without_breaks, pumps, reasons_in,
-}
+import ./tests/fleets { fans, named, names_in, numbered, play, play_without_breaks, pumps }
 
 // A class whose rates are known, so that reports don't move them.
 fn known(name: Str, purpose: Purpose, decay: F64, recovery: F64, names: [Str]) -> Class {
   items = named(names)
   Class { name, purpose, items, guess: Guess { rates: Rates { decay, recovery }, weight: 1e15 } }
+}
+
+fn guessed(decay: F64, recovery: F64, weight: F64) -> Class {
+  Class { ..pumps(named(["a"])), guess: Guess { rates: Rates { decay, recovery }, weight } }
+}
+
+test "setup refuses a repeated name" {
+  first = pumps(named(["a"]))
+  expect Planner([first, pumps(named(["b"]))], 1) fails :repeated_class("pumps")
+  expect Planner([first, fans(named(["a"]))], 1) fails :repeated_item("a")
+}
+
+test "setup refuses a number that's out of range" {
+  class = pumps(named(["a"]))
+  expect Planner([class], each(0, -1)) fails :limit_below_one
+  for bad in [-0.5, F64.nan(), F64.infinity()] {
+    expect Planner([Class { ..class, worth: bad }], 1) fails :bad_worth("pumps")
+    expect Planner([guessed(0.1, 0.1, bad)], 1) fails :bad_guess_weight("pumps")
+    expect Planner([guessed(bad, 0.1, 10.0)], 1) fails :bad_guess("pumps")
+    expect Planner([guessed(0.1, bad, 10.0)], 1) fails :bad_guess("pumps")
+  }
+
+  expect Planner([Class { ..class, worth: F64.max_value() }], 1) fails :bad_worth("pumps")
+  expect Planner([guessed(0.1, 0.1, 0.0)], 1) fails :bad_guess_weight("pumps")
+}
+
+test "setup accepts the numbers at each end of their ranges" {
+  class = guessed(each(0.0, 1.0), each(0.0, 1.0), each(5e-324, F64.max_value()))
+  other = Class { ..fans(named(["b"])), worth: each(0.0, 1e299) }
+  limit = each(1, Int.max_value())
+  var planner = Planner([class, other], limit)
+  expect planner.next_round().size == min(limit, 2)
+}
+
+test "a planner with no items lists nothing" {
+  var planner = Planner([pumps([])], 3)
+  expect planner.next_round().is_empty()
 }
 
 test "a repair goes to the item that's likeliest to be bad, and a use to the likeliest good" {
@@ -134,89 +170,6 @@ test "a report that's refused changes nothing" {
   expect (planner.class_statuses(), planner.item_statuses()) == before
 }
 
-test "a planner with no items lists nothing" {
-  var planner = Planner([pumps([])], 3)
-  expect planner.next_round().is_empty()
-}
-
-test "setup refuses a repeated name" {
-  first = pumps(named(["a"]))
-  expect Planner([first, pumps(named(["b"]))], 1) fails :repeated_class("pumps")
-  expect Planner([first, fans(named(["a"]))], 1) fails :repeated_item("a")
-}
-
-fn guessed(decay: F64, recovery: F64, weight: F64) -> Class {
-  Class { ..pumps(named(["a"])), guess: Guess { rates: Rates { decay, recovery }, weight } }
-}
-
-test "setup refuses a number that's out of range" {
-  class = pumps(named(["a"]))
-  expect Planner([class], each(0, -1)) fails :limit_below_one
-  for bad in [-0.5, F64.nan(), F64.infinity()] {
-    expect Planner([Class { ..class, worth: bad }], 1) fails :bad_worth("pumps")
-    expect Planner([guessed(0.1, 0.1, bad)], 1) fails :bad_guess_weight("pumps")
-    expect Planner([guessed(bad, 0.1, 10.0)], 1) fails :bad_guess("pumps")
-    expect Planner([guessed(0.1, bad, 10.0)], 1) fails :bad_guess("pumps")
-  }
-
-  expect Planner([Class { ..class, worth: F64.max_value() }], 1) fails :bad_worth("pumps")
-  expect Planner([guessed(0.1, 0.1, 0.0)], 1) fails :bad_guess_weight("pumps")
-}
-
-test "setup accepts the numbers at each end of their ranges" {
-  class = guessed(each(0.0, 1.0), each(0.0, 1.0), each(5e-324, F64.max_value()))
-  other = Class { ..fans(named(["b"])), worth: each(0.0, 1e299) }
-  limit = each(1, Int.max_value())
-  var planner = Planner([class, other], limit)
-  expect planner.next_round().size == min(limit, 2)
-}
-
-test "an item at its maximum gap goes first, however low its price" {
-  var planner = Planner([fans(named(["a", "b"])), pumps(numbered([3]), worth: 0.0)], 2)
-  for round in 1..=9 {
-    [first, second] = play(edit planner) else panic("two visits")
-    expect (first == ("0", :at_max_gap)) == (round % 3 == 0)
-    expect second.0 != "0" and second.1 == :high_price
-  }
-}
-
-test "of two items that would reach their gaps together, one goes early" {
-  var planner = Planner([fans(named(["a"])), pumps(numbered([4, 4]), worth: 0.0)], 1)
-  expect play(edit planner) == [("a", :high_price)]
-  expect play(edit planner) == [("a", :high_price)]
-  expect play(edit planner) == [("1", :ahead_of_gap)]
-  expect play(edit planner) == [("0", :at_max_gap)]
-}
-
-test "an item whose visit wasn't made stays first until it's reported" {
-  var planner = Planner([fans(named(["a"])), pumps(numbered([2]), worth: 0.0)], 1)
-  _ = play(edit planner)
-  expect reasons_in(planner.next_round()) == [("0", :at_max_gap)]
-  expect reasons_in(planner.next_round()) == [("0", :overdue)]
-  expect play(edit planner) == [("0", :overdue)]
-  expect play(edit planner) == [("a", :high_price)]
-}
-
-test "an early visit that wasn't made still goes ahead of the priced ones" {
-  var planner = Planner([fans(named(["a"])), pumps(numbered([3, 3, 5]), worth: 0.0)], 1)
-  expect reasons_in(planner.next_round()) == [("1", :ahead_of_gap)]
-
-  // This is its last chance, since item 0 needs the round after.
-  expect play(edit planner) == [("1", :ahead_of_gap)]
-  expect play(edit planner) == [("0", :at_max_gap)]
-}
-
-test "an item that can't be reached doesn't take the last visit that would keep another's gap" {
-  var planner = Planner([pumps(numbered([2, 3]), worth: 0.0)], 1)
-  for _ in 1..=2 { expect names_in(planner.next_round()) == ["0"] }
-  expect play(edit planner) == [("1", :at_max_gap)]
-  expect reasons_in(planner.next_round()) == [("0", :overdue)]
-  expect reasons_in(planner.next_round()) == [("1", :ahead_of_gap)]
-
-  // It's item 0's turn, but its gap is already broken.
-  expect play(edit planner) == [("1", :at_max_gap)]
-}
-
 test "a visit reads as a line with its reason" {
   var planner = Planner([pumps(numbered([1]), worth: 0.0)], 1)
   expect "{planner.next_round()[0]}"
@@ -234,107 +187,6 @@ test "each reason has its own words" {
 
   visit = Visit { item, reason, price: 1.5 }
   expect "{visit}" == "a: {words} (price 1.50, 25% likely good, waited 3 rounds)"
-}
-
-test "setup refuses gaps that the limit can't meet" {
-  expect Planner([pumps(numbered([5, each(0, -1)]), worth: 0.0)], 1) fails :gap_below_one("1")
-  expect Planner([pumps(numbered([1, 2, 2, 4]), worth: 0.0)], 2) fails :gaps_exceed_limit(needed)
-    and needed == 2.25
-  expect Planner([pumps(numbered([2, 3, 12]), worth: 0.0)], 1) fails :gaps_collide
-  expect Planner([pumps(numbered([2, 3, 1000]), worth: 0.0)], 1) fails :gaps_too_tight
-}
-
-test "setup accepts gaps that fill the limit exactly, and the longest gap" {
-  expect Planner([pumps(numbered(List.filled(30, 10)), worth: 0.0)], 3) succeeds
-  var planner = Planner([pumps(numbered([Int.max_value(), 2]), worth: 0.0)], 1)
-  for _ in 0..5 { expect play(edit planner).size == 1 }
-}
-
-test "gaps that only an irregular order can meet are kept" {
-  var planner = Planner([fans(named(["a"])), pumps(numbered([3, 4, 5, 8]), worth: 0.0)], 1)
-  play_without_breaks(edit planner, 200)
-  expect planner.item_statuses().all((name, item) => name == "a" or item.waited < 8)
-}
-
-test "a few short gaps are accepted beside many long ones, and all are kept" {
-  // These need 74% of the visits.
-  gaps = [3, 5, 5].list() + List.filled(20, 2000)
-  var planner = Planner([fans(named(["a"])), pumps(numbered(gaps), worth: 0.0)], 1)
-  play_without_breaks(edit planner, 4500)
-  statuses = planner.item_statuses()
-  for item, gap in gaps { expect statuses["{item}"].waited < gap }
-}
-
-fn random_classes(edit rng: random.Rng) -> List<Class> {
-  longest = 1 << rng.between(1, 5)
-  List.filled_by(rng.between(1, 3), class => Class {
-    name: "{class}",
-    purpose: if rng.chance(0.5) { :repair } else { :use },
-    worth: F64(rng.below(4)),
-    items: List.filled_by(rng.below(6), i => Item {
-      name: "{class}.{i}",
-      max_gap: if rng.chance(0.6) { rng.between(1, longest) } else { none },
-    }),
-  })
-}
-
-test "a long run keeps every rule" (seed: Int, limit_over_one: u8) {
-  expect_rules_kept(seed, 1 + Int(limit_over_one) % 4)
-}
-
-test "a long run keeps every rule when a crowded-out visit takes an overdue item's turn" {
-  expect_rules_kept(589830, 4)
-}
-
-// The caretaker makes some visits of its own, and never reaches the first item of class 0. If that
-// item is listed early and again at its gap, the extra visit may cost one item one turn.
-fn expect_rules_kept(seed: Int, limit: Int) {
-  var rng = random.new(seed)
-  classes = random_classes(edit rng)
-  items = classes.flat_map(class => copy class.items)
-  var planner = Planner(classes, limit) catch :gaps_exceed_limit(_)
-      | :gaps_collide
-      | :gaps_too_tight {
-    return
-  }
-
-  var visited_at = Map.of(items, item => (item.name, 0))
-  var listed_at = Map.of(items, item => (item.name, 0)), reports = 0
-  var was_early_visit_missed = false, turns_to_lose = 0
-  for round in 1..=60 {
-    visits = planner.next_round()
-    listed = names_in(visits)
-    expect listed.size == min(limit, items.size) and Set.of(listed).size == listed.size
-    expect visits.is_sorted_by(visit => (group_in_list(visit.reason), -visit.price))
-    if reasons_in(visits).has(("0.0", :ahead_of_gap)) { was_early_visit_missed = true }
-    if reasons_in(visits).has(("0.0", :at_max_gap)) and was_early_visit_missed { turns_to_lose = 1 }
-    for item in items {
-      waited = round - visited_at[item.name]
-      gap = item.max_gap else Int.max_value()
-      if visits.first_where(visit => visit.item.name == item.name) is some(visit) {
-        listed_at[item.name] = round
-        expect visit.item.waited == waited
-        expect (visit.reason == :at_max_gap) == (waited == gap)
-        expect (visit.reason == :overdue) == (waited > gap)
-      }
-
-      unlisted_for = round - max(listed_at[item.name], visited_at[item.name])
-      expect unlisted_for / gap < 2
-      if unlisted_for == gap {
-        turns_to_lose -= 1
-        expect turns_to_lose == 0
-        expect visits.all(visit => visit.reason is :at_max_gap | :ahead_of_gap)
-      }
-
-      if item.name != "0.0" and (listed.has(item.name) or rng.chance(0.05)) {
-        planner.report(item.name, Finding.all[rng.below(3)])
-        visited_at[item.name] = round
-        reports += 1
-      }
-    }
-
-    expect planner.class_statuses().values().sum(class => class.reports) == reports
-  }
 }
 
 test "prices and chances stay in range at the extremes that setup accepts" (seed: Int) {
