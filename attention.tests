@@ -71,6 +71,17 @@ test "a repair that lasts outranks one of an item that's likelier to be bad" {
   expect visits[0].item.chance_good > visits[1].item.chance_good
 }
 
+test "an item that's left bad is priced below one left good, if its class tends to flip" {
+  guess = Guess { rates: Rates { decay: 0.7, recovery: 0.6 }, weight: 1e9 }
+  var planner = Planner([Class { ..pumps(named(["a", "b"])), guess }], 2)
+  planner.report("a", :left_bad)
+  planner.report("b", :good)
+  expect planner.next_round().map(visit => "{visit}") == [
+    "b: high price (price 0.54, 30% likely good, waited 1 round)",
+    "a: high price (price 0.40, 60% likely good, waited 1 round)",
+  ]
+}
+
 test "listing an item teaches nothing" {
   var planner = Planner([pumps(named(["a", "b"]))], 1)
   planner.report("a", :left_bad)
@@ -96,6 +107,21 @@ test "time moves pricing rates only for a class that has no guess, and an item i
   for name, after in planner.class_statuses() {
     expect (after != before[name]) == (name == "unknown")
   }
+}
+
+test "with no guess and no reports, the price rises each time that the rounds in service double" {
+  var planner = Planner([pumps(named(["a"]))], 1)
+  if each(false, true) {
+    planner.set_aside("a", 10)
+    for _ in 1..=10 { expect planner.next_round().is_empty() }
+  }
+
+  for (rounds, price) in [(19, "3.79"), (20, "7.55"), (40, "15.05"), (1, "30.05")] {
+    for _ in 0..rounds { expect planner.next_round()[0].price.to_fixed(2) == price }
+  }
+
+  rates = planner.class_statuses()["pumps"].rates
+  expect rates.decay.is_near(0.1, 1e-6) and rates.recovery.is_near(0.1, 1e-6)
 }
 
 test "a report teaches about its own class, from an item's second visit on" {

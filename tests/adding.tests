@@ -1,7 +1,7 @@
 // Adding an item while the planner runs.
 import attention { Item, Planner }
 import random
-import ./fleets { fans, named, play, pumps, with_gaps }
+import ./fleets { fans, named, numbered, play, pumps, with_gaps }
 
 fn add(edit planner: Planner, name: Str, max_gap: Int? = none) {
   planner.add(Item { name, max_gap }, "pumps")
@@ -75,11 +75,35 @@ test "a malformed item is refused, and changes nothing" {
   for _ in 1..=2 { expect play(edit planner) == [("b", :high_price)] }
 }
 
+test "a refusal names an unknown class first, then a name in use, and then a gap below 1" {
+  (name, class, words) = each(
+    ("a", "fans", "no class is named fans"),
+    ("a", "pumps", "an item is already named a"),
+    ("x", "pumps", "the maximum gap of item x must be at least 1"),
+  )
+
+  var planner = Planner([pumps(named(["a", "b"]))], 1)
+  expect planner.add(Item { name, max_gap: 0 }, class) fails refusal and "{refusal}" == words
+}
+
 test "a gap that setup would refuse is refused for the same reason" {
   var planner = with_gaps([2, 3])
   expect add(edit planner, "c", 12) fails :gaps_collide
   expect add(edit planner, "c", 1000) fails :gaps_too_tight
   expect add(edit planner, "c") succeeds
+}
+
+test "gaps are refused in the same words at setup and when the last is added" {
+  (gaps, words) = each(
+    ([2, 2, 4], "the gaps need 1.25 visits a round, which is over the limit"),
+    ([2, 3, 12], "no order of visits can meet the gaps: lengthen some, or raise the limit"),
+    ([2, 3, 1000], "no way was found to meet the gaps: lengthen some, or raise the limit"),
+  )
+
+  items = numbered(gaps)
+  expect Planner([pumps(items)], 1) fails at_setup and "{at_setup}" == words
+  var planner = Planner([pumps(items[..2])], 1)
+  expect planner.add(items[2], "pumps") fails when_added and "{when_added}" == words
 }
 
 test "a gap is refused for now if the waits that have begun leave it no room" {
@@ -90,6 +114,22 @@ test "a gap is refused for now if the waits that have begun leave it no room" {
   expect add(edit planner, "f", 1) fails :no_room_now
   for _ in 3..=4 { _ = play(edit planner) }
   expect add(edit planner, "f", 1) succeeds
+}
+
+test "a short gap is refused for a while before many long ones run out together" {
+  others = fans(List.filled_by(8, i => Item { name: "fan {i}" }))
+  var planner = Planner([pumps(numbered(List.filled(55, 30)), worth: 0.0), others], 4)
+  for _ in 1..=14 { _ = play(edit planner) }
+  for round in 15..=24 {
+    _ = play(edit planner)
+    var trial = copy planner
+    if round is 15 | 24 {
+      expect add(edit trial, "new", 7) succeeds
+    } else {
+      expect add(edit trial, "new", 7) fails refusal
+        and "{refusal}" == "no room was found for the gap just now: try again in a later round"
+    }
+  }
 }
 
 test "a new gap doesn't take the last visit that would make up for a missed one" {

@@ -206,3 +206,22 @@ test "a report that ends a request teaches nothing, but otherwise counts as usua
   planner.report("b", :repaired)
   expect planner.class_statuses()["pumps"].rates.decay > before.decay
 }
+
+test "a report of an item that's aside ends its request too, and teaches nothing" {
+  var planner = Planner([pumps(named(["a", "b"]))], 1)
+  planner.report("a", :good)
+  planner.request("a")
+  planner.set_aside("a")
+  for _ in 1..=2 {
+    expect play(edit planner, missed: ["b"]) == [("b", :high_price)]
+  }
+
+  planner.report("a", :left_bad)
+  expect requested(planner).is_empty()
+
+  item = planner.item_statuses()["a"]
+  expect item.service == :aside and item.waited == 0 and item.chance_good == 0.0
+  class = planner.class_statuses()["pumps"]
+  expect class.reports == 2
+  expect class.rates.decay.is_near(0.1, 1e-6) and class.rates.recovery.is_near(0.1, 1e-6)
+}

@@ -105,3 +105,11 @@ test "a refused term changes nothing, and nor does bringing back an item in serv
   expect planner.item_statuses() == before
   for _ in 1..=2 { expect play(edit planner) == [("b", :high_price)] }
 }
+
+test "a refusal names an unknown item first, and then a term below 1" {
+  (name, words) =
+    each(("z", "no item is named z"), ("a", "item a must be set aside for at least 1 round"))
+
+  var planner = Planner([pumps(named(["a", "b"]))], 1)
+  expect planner.set_aside(name, 0) fails refusal and "{refusal}" == words
+}
