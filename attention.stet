@@ -15,6 +15,7 @@ import ./model/whittle
 import ./ranking { Candidate }
 import ./setup
 
+part planner/class_state, planner/item_state
 part proofs/caretaker, proofs/changes, proofs/serving
 
 pub type Class = setup.Class
@@ -173,44 +174,6 @@ spec fn have_same_settings(classes: [ClassState], earlier: [ClassState]) -> Bool
       and (class.slowing is none) == (was.slowing is none)
   }
 }
-
-type ClassState {
-  name: Text,
-  purpose: Purpose,
-  worth: F64,
-  evidence: Evidence,
-  reports: Int = 0,
-  // How many rounds have begun with one of its items in service.
-  rounds_served: Int = 0,
-  // It's none if the guess is the user's own.
-  slowing: Slowing?,
-  // Fitting the rates is slow, so the result is kept for as long as it holds.
-  fitted: ClassStatus? = none,
-}
-  // What's kept is never out of date.
-  claim if @fitted is some(status) {
-    identical(status, fit(@evidence, @purpose, @reports, @slowing))
-  }
-
-type ItemState {
-  name: Text,
-  class: Int,
-  gap: Gap?,
-  added_in: Int = 0,
-  last_visit: LastVisit? = none,
-  standing: Standing = :on_schedule,
-  service: Service = :in_service,
-}
-
-// How an item stands with its gap, during this wait.
-type Standing =
-  // It has no gap, or its visit can wait for a later round.
-  | on_schedule
-  | due
-  // It has come due, and has been listed for that or was aside at the time.
-  | offered
-
-type LastVisit { round: Int, left: Condition }
 
 pub fn Planner.new(classes: [Class], visit_limit: Int) -> Planner fails SetupError {
   // A malformed setup is refused. Any other is refused only for its gaps, and only if it has some.
@@ -1193,107 +1156,4 @@ spec fn describes(
     and status.is_requested == requests.has(item.name)
     and status.waited == round - (item.last_visit?.round else item.added_in)
     and identical(status.chance_good, drift.chance_good(rates, item.sighting(round)))
-}
-
-table condition_found(finding: Finding) -> Condition {
-  :good                  => :good
-  :repaired or :left_bad => :bad
-}
-
-table condition_left(finding: Finding) -> Condition {
-  :good or :repaired => :good
-  :left_bad          => :bad
-}
-
-// A round in which a class can't be visited is no reason to doubt its guess.
-fn ClassState.start_round(edit self, is_served: Bool) {
-  claim identical(self, ClassState {
-    ..old self,
-    rounds_served: @rounds_served,
-    slowing: @slowing,
-    fitted: @fitted,
-  })
-
-  claim (@slowing is none) == (old @slowing is none)
-
-  @rounds_served += Int(is_served)
-  if edit @slowing is some(slowing) and F64(@rounds_served) >= 2.0 * slowing.rounds_run {
-    slowing.rounds_run *= 2.0
-    @fitted = none
-  }
-
-  @fitted = @status()
-}
-
-fn ClassState.status(self) -> ClassStatus {
-  claim identical(result, fit(@evidence, @purpose, @reports, @slowing))
-
-  @fitted else fit(@evidence, @purpose, @reports, @slowing)
-}
-
-fn fit(evidence: Evidence, purpose: Purpose, reports: Int, slowing: Slowing?) -> ClassStatus {
-  claim result.reports == reports and identical(result.rates, evidence.likeliest_rates())
-  claim identical(
-    result.pricing_rates,
-    evidence.rates_leaning(if purpose is :repair { :bad } else { :good }, slowing),
-  )
-
-  ClassStatus {
-    rates: evidence.likeliest_rates(),
-    pricing_rates: evidence.rates_leaning(whittle.worth_visiting(purpose), slowing),
-    reports,
-  }
-}
-
-fn ClassState.price(self, sighting: Sighting?) -> F64 {
-  spec rates = fit(@evidence, @purpose, @reports, @slowing).pricing_rates
-  claim identical(result, @worth * whittle.index(@purpose, rates, sighting))
-
-  @worth * whittle.index(@purpose, @status().pricing_rates, sighting)
-}
-
-// An item's wait starts at its last visit, or when it joined the fleet.
-fn ItemState.wait_start(self) -> Int { @last_visit?.round else @added_in }
-
-fn ItemState.waited(self, round: Int) -> Int { round - @wait_start() }
-
-fn ItemState.deadline(self) -> Int? { @wait_start() + try @gap }
-
-// An item that comes due while it's aside ranks as though that visit had been listed and missed.
-fn ItemState.come_due(edit self) {
-  if @standing is :on_schedule {
-    @standing = if @service is :in_service { :due } else { :offered }
-  }
-}
-
-fn ItemState.reason(self, round: Int) -> Reason {
-  match @deadline() {
-    some(deadline) if deadline < round => :overdue
-    some(deadline) if deadline == round => :at_max_gap
-    some(_) if @standing is not :on_schedule => :ahead_of_gap
-    else => :high_price
-  }
-}
-
-fn ItemState.sighting(self, round: Int) -> Sighting? {
-  claim if @last_visit is some(last) {
-    result is some(seen) and seen.left == last.left and last.round + seen.age == round
-  } else {
-    result is none
-  }
-
-  visit = try @last_visit
-  Sighting { left: visit.left, age: round - visit.round }
-}
-
-fn ItemState.status(self, class: Str, rates: Rates, round: Int, is_requested: Bool) -> ItemStatus {
-  chance_good = drift.chance_good(rates, @sighting(round))
-  ItemStatus {
-    name: @name,
-    class,
-    chance_good,
-    waited: @waited(round),
-    service: @service,
-    is_requested,
-  }
 }
