@@ -15,7 +15,7 @@ import ./model/whittle
 import ./ranking { Candidate }
 import ./setup
 
-part planner/class_state, planner/item_state
+part planner/class_state, planner/item_state, planner/vocabulary
 part proofs/caretaker, proofs/changes, proofs/serving
 
 pub type Class = setup.Class
@@ -165,16 +165,6 @@ pub type Planner {
   // Nothing changes what the user said about a class.
   claim every method { have_same_settings(@classes, old @classes) }
 
-spec fn have_same_settings(classes: [ClassState], earlier: [ClassState]) -> Bool {
-  classes.size == earlier.size and every index, class in classes {
-    was = earlier[index]
-    class.name == was.name
-      and class.purpose == was.purpose
-      and identical(class.worth, was.worth)
-      and (class.slowing is none) == (was.slowing is none)
-  }
-}
-
 pub fn Planner.new(classes: [Class], visit_limit: Int) -> Planner fails SetupError {
   // A malformed setup is refused. Any other is refused only for its gaps, and only if it has some.
   claim setup.is_well_formed(classes, visit_limit)
@@ -258,47 +248,6 @@ fn checked_items(classes: [Class]) -> (List<ItemState>, Map<Text, Int>) fails Se
   }
 
   (items, positions)
-}
-
-spec fn are_as_given(states: [ItemState], members: [setup.Member]) -> Bool {
-  states.size == members.size and every position, state in states {
-    state.class == members[position].class and is_new_item(state, members[position].item, 0)
-  }
-}
-
-// A gap is kept as it was asked for, unless it's longer than any planner could run.
-spec fn is_new_item(state: ItemState, given: Item, round: Int) -> Bool {
-  state.name == given.name
-    and state.added_in == round
-    and state.last_visit is none
-    and state.standing is :on_schedule
-    and state.service is :in_service
-    and if given.max_gap is some(asked) {
-      state.gap is some(gap) and gap == min(asked, 1 << 60)
-    } else {
-      state.gap is none
-    }
-}
-
-spec fn start_as_given(states: [ClassState], classes: [Class], default_guess: Guess) -> Bool {
-  states.size == classes.size and every index, state in states {
-    given = classes[index]
-    guess = given.guess else default_guess
-    state.name == given.name
-      and state.purpose == given.purpose
-      and identical(state.worth, given.worth)
-      and identical(state.evidence, Evidence(guess.rates, guess.weight))
-      and state.reports == 0
-      and (state.slowing is none) == (given.guess is not none)
-  }
-}
-
-// Whether each item is found under its name, and nothing else is.
-spec fn is_index_of(positions: Map<Text, Int>, items: [ItemState]) -> Bool {
-  (every position, item in items { positions.get(item.name) == position })
-    and every name, position in positions {
-      0 <= position < items.size and items[position].name == name
-    }
 }
 
 // The number of the current round. It's 0 until the first is planned.
@@ -683,134 +632,6 @@ fn Planner.start_round(edit self) -> (List<Int>, List<Bool>, List<Bool>) {
   (serving, is_booked, is_served)
 }
 
-// How an item stands once this round has begun.
-spec fn ItemState.service_in(self, round: Int) -> Service {
-  if @service is :aside_until(back) and back == round { :in_service } else { @service }
-}
-
-spec fn ItemState.has_booking_in_time(self, diary: Diary, position: Int) -> Bool {
-  gap = @gap else return true
-  diary.is_booked_by(position, (@last_visit?.round else @added_in) + gap)
-}
-
-// Every item starts out on schedule. It stops being so when it comes due, and its report makes it
-// so again. If no item is at risk, all that come due are listed. That's why no gap is broken while
-// the listed visits are made.
-spec fn Planner.is_on_schedule(self, position: Int) -> Bool {
-  @items.get(position)?.standing == :on_schedule
-}
-
-// Whether an item is off schedule, though a visit in the next round would still keep its gap.
-spec fn Planner.is_at_risk(self, position: Int) -> Bool {
-  item = @items.get(position) else return false
-  not @is_on_schedule(position) and item.is_within_gap(@round() + 1)
-}
-
-// Whether an item in service came due in a round, and was left off its list.
-spec fn is_crowded_out(before: Planner, after: Planner, position: Int, visits: [Visit]) -> Bool {
-  item = after.items.get(position) else return false
-  before.is_on_schedule(position)
-    and not after.is_on_schedule(position)
-    and is_left_out(item, visits)
-}
-
-spec fn is_rescued(before: Planner, position: Int, visits: [Visit]) -> Bool {
-  item = before.items.get(position) else return false
-  before.is_at_risk(position) and is_listed_for_gap(item, visits)
-}
-
-spec fn is_listed(item: ItemState, visits: [Visit]) -> Bool {
-  any visit in visits { visit.item.name == item.name }
-}
-
-spec fn is_listed_for_gap(item: ItemState, visits: [Visit]) -> Bool {
-  any visit in visits {
-    visit.item.name == item.name and visit.reason is :at_max_gap | :ahead_of_gap
-  }
-}
-
-spec fn is_left_out(item: ItemState, visits: [Visit]) -> Bool {
-  item.service is :in_service and not is_listed(item, visits)
-}
-
-// Whether a visit in this round would be soon enough.
-spec fn ItemState.is_within_gap(self, round: Int) -> Bool {
-  gap = @gap else return true
-  round - (@last_visit?.round else @added_in) <= gap
-}
-
-// Whether this is the last round in which a visit would be soon enough.
-spec fn ItemState.is_at_gap(self, round: Int) -> Bool {
-  @gap is some(gap) and round - (@last_visit?.round else @added_in) == gap
-}
-
-// Whether this item's gap runs out no later than another's.
-spec fn ItemState.runs_out_by(self, other: ItemState) -> Bool {
-  gap = other.gap else return true
-  not @is_within_gap((other.last_visit?.round else other.added_in) + gap + 1)
-}
-
-spec fn is_true_reason(visit: Visit, gap: Gap?, is_on_schedule: Bool) -> Bool {
-  match visit.reason {
-    :overdue => gap is some(rounds) and visit.item.waited > rounds
-    :at_max_gap => gap is some(rounds) and visit.item.waited == rounds
-    :ahead_of_gap => gap is some(rounds) and visit.item.waited < rounds and not is_on_schedule
-    :requested => is_on_schedule and visit.item.is_requested
-    :high_price => is_on_schedule and not visit.item.is_requested
-  }
-}
-
-spec fn is_in_order(
-  earlier: Visit,
-  later: Visit,
-  positions: Map<Text, Int>,
-  requests: Map<Text, Int>,
-) -> Bool {
-  is_ahead = is_better_case(case_for(earlier, positions), case_for(later, positions))
-  match earlier.reason {
-    :overdue | :at_max_gap => later.reason is :ahead_of_gap | :requested | :high_price or is_ahead
-    :ahead_of_gap =>
-      later.reason is :requested | :high_price or (later.reason is :ahead_of_gap and is_ahead)
-    :requested => later.reason is :high_price
-      or (later.reason is :requested
-        and requests.get(later.item.name) is some(number)
-        and is_asked_by(earlier, number, requests))
-    :high_price => later.reason is :high_price and is_ahead
-  }
-}
-
-// Whether a visit's item was requested no later than the request that has this many before it.
-spec fn is_asked_by(visit: Visit, earlier: Int, requests: Map<Text, Int>) -> Bool {
-  requests.get(visit.item.name) is some(own) and own <= earlier
-}
-
-// Whether a visit may be listed while a request waits that has this many before it.
-spec fn may_delay_request(visit: Visit, earlier: Int, requests: Map<Text, Int>) -> Bool {
-  match visit.reason {
-    :overdue | :at_max_gap | :ahead_of_gap => true
-    :requested => is_asked_by(visit, earlier, requests)
-    :high_price => false
-  }
-}
-
-// What speaks for visiting an item, apart from its gap.
-spec data Case { price: F64, waited: Int, position: Int }
-
-spec fn case_for(visit: Visit, positions: Map<Text, Int>) -> Case {
-  Case {
-    price: visit.price,
-    waited: visit.item.waited,
-    position: positions.get(visit.item.name) else -1,
-  }
-}
-
-// A tie in price goes to the longer wait, and then to the item that was given first.
-spec fn is_better_case(a: Case, b: Case) -> Bool {
-  a.price > b.price
-    or (a.price == b.price and a.waited > b.waited)
-    or (a.price == b.price and a.waited == b.waited and a.position < b.position)
-}
-
 // Records a visit that was made in the current round, whether or not it was on the list. Before the
 // first round, it says how an item starts. If a listed visit wasn't made, report nothing.
 pub fn Planner.report(edit self, name: Str, finding: Finding) fails ReportError {
@@ -907,12 +728,6 @@ pub fn Planner.request(edit self, name: Str) fails ChangeError {
   if @requests.has(name) { return }
   @requests[name] = @requests_made
   @requests_made += 1
-}
-
-spec fn Planner.has_requests_of(self, earlier: Planner, but: Str) -> Bool {
-  every name: Text {
-    name == but or @requests.get(name) == earlier.requests.get(name)
-  }
 }
 
 // Leaves an item off the next so many lists, or with no number, until it's brought back. This
@@ -1094,27 +909,6 @@ fn replanned(gaps: [Gap?], deadlines: [Int?], today: RoundNumber, limit: Int) ->
   Diary.resume(reseating.reseated(fresh, today, deadlines), today, deadlines) else fail :no_room_now
 }
 
-spec fn Planner.differs_only_in_service(
-  self,
-  earlier: Planner,
-  name: Str,
-  service: Service,
-) -> Bool {
-  @has_same_classes_and_round(earlier)
-    and identical(@diary, earlier.diary)
-    and @items.size == earlier.items.size
-    and every position, was in earlier.items {
-      @items[position] == if was.name == name { ItemState { ..was, service } } else { was }
-    }
-}
-
-// No change to the fleet teaches anything, or lets any time pass.
-spec fn Planner.has_same_classes_and_round(self, earlier: Planner) -> Bool {
-  identical(@classes, earlier.classes)
-    and @round() == earlier.round()
-    and @visit_limit == earlier.visit_limit
-}
-
 // Every class by its name, counting all the reports so far.
 pub fn Planner.class_statuses(self) -> Map<Text, ClassStatus> {
   claim result.size == @classes.size
@@ -1139,21 +933,4 @@ pub fn Planner.item_statuses(self) -> Map<Text, ItemStatus> {
     is_requested = @requests.has(item.name)
     (item.name, item.status(@classes[item.class].name, rates[item.class], @round(), is_requested))
   })
-}
-
-// Whether a status is this item's own, at the rates that have been learned for this class.
-spec fn describes(
-  status: ItemStatus,
-  item: ItemState,
-  class: ClassState,
-  round: Int,
-  requests: Map<Text, Int>,
-) -> Bool {
-  rates = fit(class.evidence, class.purpose, class.reports, class.slowing).rates
-  status.name == item.name
-    and status.class == class.name
-    and status.service == item.service
-    and status.is_requested == requests.has(item.name)
-    and status.waited == round - (item.last_visit?.round else item.added_in)
-    and identical(status.chance_good, drift.chance_good(rates, item.sighting(round)))
 }
