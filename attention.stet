@@ -15,7 +15,8 @@ import ./model/whittle
 import ./ranking { Candidate }
 import ./setup
 
-part planner/class_state, planner/item_state, planner/vocabulary
+part planner/class_state, planner/item_state, planner/round, planner/setup_checks, planner/upkeep
+part planner/vocabulary
 part proofs/caretaker, proofs/changes, proofs/serving
 
 pub type Class = setup.Class
@@ -203,53 +204,6 @@ pub fn Planner.new(classes: [Class], visit_limit: Int) -> Planner fails SetupErr
   Planner { visit_limit, classes: states, items, positions, diary }
 }
 
-// Checks every name and number, and returns the items of all the classes, with their positions.
-fn checked_items(classes: [Class]) -> (List<ItemState>, Map<Text, Int>) fails SetupError {
-  claim succeeds == setup.are_well_formed(classes)
-  claim never fails :gaps_exceed_limit(_) | :gaps_collide | :gaps_too_tight
-  claim if succeeds {
-    are_as_given(result.0, setup.members(classes)) and is_index_of(result.1, result.0)
-  }
-
-  var class_names = Set<Text>(), items = List<ItemState>(), positions = Map<Text, Int>()
-  for index, class in classes {
-    invariant setup.are_well_formed(classes[..index])
-    invariant are_as_given(items, setup.members(classes[..index])) and is_index_of(positions, items)
-    invariant every name: Text {
-      class_names.has(name) == classes[..index].any(done => done.name == name)
-    }
-
-    proof setup.members_grow(classes, index + 1)
-    setup.check_numbers(class)
-    if class_names.has(class.name) { fail :repeated_class(class.name) }
-    class_names.add(class.name)
-
-    spec first = items.size
-    spec so_far = setup.members(classes[..index + 1])
-    prove so_far.size == first + class.items.size
-      and so_far[..first] == setup.members(classes[..index])
-    prove every at, item in class.items {
-      so_far[first + at].item == item and so_far[first + at].class == index
-    }
-
-    for at, item in class.items {
-      invariant items.size == first + at
-      invariant are_as_given(items, so_far[..first + at]) and is_index_of(positions, items)
-
-      prove setup.members(classes)[items.size].item == item
-      prove if positions.get(item.name) is some(other) {
-        setup.members(classes)[other].item.name == item.name
-      }
-
-      if positions.has(item.name) { fail :repeated_item(item.name) }
-      positions[item.name] = items.size
-      items.push(ItemState { name: item.name, class: index, gap: setup.gap_of(item) })
-    }
-  }
-
-  (items, positions)
-}
-
 // The number of the current round. It's 0 until the first is planned.
 pub fn Planner.round(self) -> Int { @diary.today }
 
@@ -388,248 +342,6 @@ pub fn Planner.next_round(edit self) -> List<Visit> {
   }
 
   visits
-}
-
-// Ranks the items in service. `next_round` says what these claims are for.
-fn Planner.list(self, serving: [Int], is_booked: [Bool]) -> List<Visit> {
-  proved require serving == in_service(@items) and is_booked.size == @items.size
-  proved require is_booked.count(has_booking => has_booking) <= @visit_limit
-
-  claim result.size == min(@visit_limit, serving.size)
-  claim result.all_distinct(visit => visit.item.name)
-  claim every later in 0..result.size {
-    every earlier in 0..later {
-      is_in_order(result[earlier], result[later], @positions, @requests)
-    }
-  }
-
-  claim every visit in result { @positions.has(visit.item.name) }
-  claim every position, item in @items {
-    every visit in result {
-      if visit.item.name == item.name {
-        item.service is :in_service
-          and describes(visit.item, item, @classes[item.class], @round(), @requests)
-          and visit.price == @classes[item.class].price(item.sighting(@round()))
-          and is_true_reason(visit, item.gap, @is_on_schedule(position))
-      }
-    }
-  }
-
-  claim every position, item in @items {
-    every visit in result {
-      if visit.reason is :high_price and is_left_out(item, result) {
-        price = @classes[item.class].price(item.sighting(@round()))
-        waited = @round() - (item.last_visit?.round else item.added_in)
-        @is_on_schedule(position)
-          and is_better_case(case_for(visit, @positions), Case { price, waited, position })
-      }
-    }
-  }
-
-  claim every position, item in @items {
-    every visit in result {
-      if visit.reason is :requested and is_left_out(item, result) {
-        @is_on_schedule(position) and item.is_within_gap(@round() + 1)
-      }
-    }
-  }
-
-  claim every item in @items {
-    every other in @items {
-      if is_left_out(item, result) and is_listed(other, result) {
-        may_give_way(item, other, @round())
-      }
-    }
-  }
-
-  claim every item in @items {
-    if @requests.get(item.name) is some(earlier) and is_left_out(item, result) {
-      every visit in result { may_delay_request(visit, earlier, @requests) }
-    }
-  }
-
-  claim every item in @items {
-    if item.standing is :due and item.is_within_gap(@round()) and is_listed(item, result) {
-      is_listed_for_gap(item, result)
-    }
-  }
-
-  spec all = range_list(0, @items.size)
-  claim all.count(position => loses_its_visit(@items, is_booked, position, result, @round()))
-    <= all.count(position => takes_a_visit(@items, is_booked, position, result, @round()))
-
-  round = @round()
-  candidates = @candidates(serving, is_booked)
-  chosen = ranking.choose(candidates, @visit_limit)
-  visits = chosen.map(at => {
-    item = @items[serving[at]]
-    class = @classes[item.class]
-    Visit {
-      item: item.status(class.name, class.status().rates, round, @requests.has(item.name)),
-      reason: candidates[at].reason,
-      price: candidates[at].price,
-    }
-  })
-
-  prove every line, at in chosen {
-    identical(case_for(visits[line], @positions), Case {
-      price: candidates[at].price,
-      waited: candidates[at].waited,
-      position: serving[at],
-    })
-  }
-
-  prove every a, first in serving {
-    every b, second in serving { (a < b) == (first < second) }
-  }
-
-  prove every at, candidate in candidates {
-    every other in chosen {
-      if candidates[other].reason is :high_price and not chosen.has(at) {
-        candidate.reason is :high_price and ranking.outranks(candidates, other, at)
-      }
-    }
-  }
-
-  prove every at, candidate in candidates {
-    every visit in visits {
-      if visit.reason is :high_price and not chosen.has(at) {
-        candidate.reason is :high_price and is_better_case(case_for(visit, @positions), Case {
-          price: candidate.price,
-          waited: candidate.waited,
-          position: serving[at],
-        })
-      }
-    }
-  }
-
-  proof listed_just_if_chosen(@items, candidates, chosen, visits)
-  proof serves_requests(@items, @requests, candidates, chosen, visits, round)
-  proof keeps_gaps_first(@items, candidates, chosen, visits, round)
-  proof count_taken_visits(@items, is_booked, candidates, chosen, visits, round)
-  visits
-}
-
-// What the ranking needs to know of each item in service.
-fn Planner.candidates(self, serving: [Int], is_booked: [Bool]) -> List<Candidate> {
-  proved require serving == in_service(@items) and is_booked.size == @items.size
-  proved require is_booked.count(has_booking => has_booking) <= @visit_limit
-
-  claim result.size == serving.size
-  claim result.count(candidate => candidate.is_booked) <= @visit_limit
-  claim every at, position in serving {
-    item = @items[position]
-    stands_for(result[at], item, @round())
-      and shows_request(result[at], @requests.get(item.name))
-      and result[at].is_booked == is_booked[position]
-      and result[at].price == @classes[item.class].price(item.sighting(@round()))
-  }
-
-  round = @round()
-  var candidates = serving.map(position => {
-    item = @items[position]
-    Candidate {
-      reason: item.reason(round),
-      is_booked: is_booked[position],
-      was_missed: item.standing is :offered,
-      queue_order: item.deadline() else Int.max_value(),
-      price: @classes[item.class].price(item.sighting(round)),
-      waited: item.waited(round),
-    }
-  })
-
-  if not @requests.is_empty() {
-    requests = serving.map(position => @requests.get(@items[position].name))
-    ranking.apply_requests(edit candidates, requests)
-  }
-
-  proof count_bookings(@items, is_booked, candidates)
-  candidates
-}
-
-fn Planner.note_offers(edit self, visits: [Visit]) {
-  claim @items.size == old @items.size and identical(@classes, old @classes)
-  claim identical(@positions, old @positions) and identical(@diary, old @diary)
-  claim every position, was in old @items {
-    is_offered = was.standing is :due and is_listed(was, visits)
-    @items[position]
-      == ItemState { ..was, standing: if is_offered { :offered } else { was.standing } }
-  }
-
-  for line, visit in visits {
-    invariant every position, was in old @items {
-      is_offered = was.standing is :due and is_listed(was, visits[..line])
-      @items[position]
-        == ItemState { ..was, standing: if is_offered { :offered } else { was.standing } }
-    }
-
-    edit item = @items[@positions[visit.item.name]]
-    if item.standing is :due { item.standing = :offered }
-  }
-}
-
-// Moves on one round. Returns the positions of the items in service, whether the diary has kept one
-// of this round's visits for each item, and whether each class has an item in service.
-fn Planner.start_round(edit self) -> (List<Int>, List<Bool>, List<Bool>) {
-  claim @round() == (old self).round() + 1 and @items.size == old @items.size
-  claim result.0 == in_service(@items)
-  claim result.1.size == @items.size and result.1.count(is_booked => is_booked) <= @visit_limit
-  claim every position, was in old @items {
-    service = was.service_in(@round())
-    comes_due = was.standing is :on_schedule and result.1[position]
-    @items[position] == ItemState {
-      ..was,
-      service,
-      standing: if not comes_due {
-        was.standing
-      } else if service is :in_service {
-        :due
-      } else {
-        :offered
-      },
-    }
-  }
-
-  claim every position, was in old @items {
-    if was.standing is :on_schedule {
-      was.is_within_gap(@round())
-        and result.1[position] != was.has_booking_in_time(@diary, position)
-    }
-  }
-
-  round = @round() + 1
-  var serving = List<Int>(), deadlines = List<Int?>()
-  var is_served = List.filled(@classes.size, false)
-  serving.reserve(@items.size)
-  deadlines.reserve(@items.size)
-  for position, edit item in @items {
-    invariant deadlines.size == position and serving == in_service(@items[..position])
-    invariant every other, was in old @items {
-      if other < position {
-        @items[other] == ItemState { ..was, service: was.service_in(round) }
-          and deadlines[other] == was.deadline()
-      } else {
-        @items[other] == was
-      }
-    }
-
-    if item.service == :aside_until(round) { item.service = :in_service }
-    if item.service is :in_service {
-      serving.push(position)
-      is_served[item.class] = true
-    }
-
-    deadlines.push(item.deadline())
-  }
-
-  spec back = @items
-  is_booked = @diary.advance(deadlines)
-  for position, has_booking in is_booked {
-    if has_booking { @items[position].come_due() }
-  }
-
-  proof same_in_service(back, @items)
-  (serving, is_booked, is_served)
 }
 
 // Records a visit that was made in the current round, whether or not it was on the list. Before the
@@ -837,76 +549,6 @@ pub fn Planner.add(edit self, item: Item, class: Str) fails ChangeError {
   @items.push(ItemState { name: item.name, class: index, gap, added_in: @diary.today })
   @is_room_settled = false
   @tidy()
-}
-
-// Keeps what changes leave behind from slowing the rounds down.
-fn Planner.tidy(edit self) {
-  claim @has_same_classes_and_round(old self)
-    and @items == old @items
-    and identical(@positions, old @positions)
-
-  if not @diary.is_cluttered() { return }
-  gaps = @items.map(item => item.gap)
-  @diary = replanned(gaps, @items.map(item => item.deadline()), @round(), @visit_limit) catch _ {
-    @diary.forget_rarest_vacancies()
-    return
-  }
-}
-
-// Takes up a timetable that leaves room for requests, if this one doesn't and the waits allow it.
-// They always do before the first round. It doesn't look at the requests, so that they have no say
-// in who is listed for a gap.
-fn Planner.make_room(edit self) {
-  claim @has_same_classes_and_round(old self)
-    and @items == old @items
-    and identical(@positions, old @positions)
-
-  if @is_room_settled or @round() < @next_room_search { return }
-  @diary.release_held_seats()
-  if not room.is_left_by(@diary.timetable) {
-    gaps = @items.map(item => item.gap) + [some(room.stand_in_gap)]
-    fresh = setup.timetable_for(gaps, @visit_limit) catch _ {
-      @is_room_settled = true
-      @next_room_search = @round() + room.stand_in_gap
-      return
-    }
-
-    deadlines = @items.map(item => item.deadline())
-    aligned = reseating.aligned(fresh, @round(), deadlines, @visit_limit)
-    roomy = reseating.reseated(room.without_stand_in(aligned), @round(), deadlines)
-    @diary = Diary.resume(roomy, @round(), deadlines) else return
-  }
-
-  @is_room_settled = true
-}
-
-// A diary with a new timetable, which keeps every gap that can still be kept.
-fn replanned(gaps: [Gap?], deadlines: [Int?], today: RoundNumber, limit: Int) -> Diary
-    fails ChangeError {
-  claim if fails {
-    fails :gaps_exceed_limit(_) | :gaps_collide | :gaps_too_tight | :no_room_now
-  }
-
-  claim if succeeds {
-    result.today == today
-      and result.item_count == deadlines.size
-      and result.timetable.fits(limit)
-      and result.has_room_for(deadlines)
-      and every item, gap in gaps {
-        if gap is some(rounds) { result.timetable.keeps_gap(item, rounds) }
-      }
-  }
-
-  fresh = setup.timetable_for(gaps, limit) catch refusal {
-    match refusal {
-      :gaps_exceed_limit(needed) => fail :gaps_exceed_limit(needed)
-      :gaps_collide => fail :gaps_collide
-      :gaps_too_tight => fail :gaps_too_tight
-      else => panic("a timetable is refused only for its gaps")
-    }
-  }
-
-  Diary.resume(reseating.reseated(fresh, today, deadlines), today, deadlines) else fail :no_room_now
 }
 
 // Every class by its name, counting all the reports so far.

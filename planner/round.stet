@@ -1,0 +1,244 @@
+// The steps by which `next_round` makes a round.
+part of attention
+
+// Moves on one round. Returns the positions of the items in service, whether the diary has kept one
+// of this round's visits for each item, and whether each class has an item in service.
+fn Planner.start_round(edit self) -> (List<Int>, List<Bool>, List<Bool>) {
+  claim @round() == (old self).round() + 1 and @items.size == old @items.size
+  claim result.0 == in_service(@items)
+  claim result.1.size == @items.size and result.1.count(is_booked => is_booked) <= @visit_limit
+  claim every position, was in old @items {
+    service = was.service_in(@round())
+    comes_due = was.standing is :on_schedule and result.1[position]
+    @items[position] == ItemState {
+      ..was,
+      service,
+      standing: if not comes_due {
+        was.standing
+      } else if service is :in_service {
+        :due
+      } else {
+        :offered
+      },
+    }
+  }
+
+  claim every position, was in old @items {
+    if was.standing is :on_schedule {
+      was.is_within_gap(@round())
+        and result.1[position] != was.has_booking_in_time(@diary, position)
+    }
+  }
+
+  round = @round() + 1
+  var serving = List<Int>(), deadlines = List<Int?>()
+  var is_served = List.filled(@classes.size, false)
+  serving.reserve(@items.size)
+  deadlines.reserve(@items.size)
+  for position, edit item in @items {
+    invariant deadlines.size == position and serving == in_service(@items[..position])
+    invariant every other, was in old @items {
+      if other < position {
+        @items[other] == ItemState { ..was, service: was.service_in(round) }
+          and deadlines[other] == was.deadline()
+      } else {
+        @items[other] == was
+      }
+    }
+
+    if item.service == :aside_until(round) { item.service = :in_service }
+    if item.service is :in_service {
+      serving.push(position)
+      is_served[item.class] = true
+    }
+
+    deadlines.push(item.deadline())
+  }
+
+  spec back = @items
+  is_booked = @diary.advance(deadlines)
+  for position, has_booking in is_booked {
+    if has_booking { @items[position].come_due() }
+  }
+
+  proof same_in_service(back, @items)
+  (serving, is_booked, is_served)
+}
+
+// Ranks the items in service. `next_round` says what these claims are for.
+fn Planner.list(self, serving: [Int], is_booked: [Bool]) -> List<Visit> {
+  proved require serving == in_service(@items) and is_booked.size == @items.size
+  proved require is_booked.count(has_booking => has_booking) <= @visit_limit
+
+  claim result.size == min(@visit_limit, serving.size)
+  claim result.all_distinct(visit => visit.item.name)
+  claim every later in 0..result.size {
+    every earlier in 0..later {
+      is_in_order(result[earlier], result[later], @positions, @requests)
+    }
+  }
+
+  claim every visit in result { @positions.has(visit.item.name) }
+  claim every position, item in @items {
+    every visit in result {
+      if visit.item.name == item.name {
+        item.service is :in_service
+          and describes(visit.item, item, @classes[item.class], @round(), @requests)
+          and visit.price == @classes[item.class].price(item.sighting(@round()))
+          and is_true_reason(visit, item.gap, @is_on_schedule(position))
+      }
+    }
+  }
+
+  claim every position, item in @items {
+    every visit in result {
+      if visit.reason is :high_price and is_left_out(item, result) {
+        price = @classes[item.class].price(item.sighting(@round()))
+        waited = @round() - (item.last_visit?.round else item.added_in)
+        @is_on_schedule(position)
+          and is_better_case(case_for(visit, @positions), Case { price, waited, position })
+      }
+    }
+  }
+
+  claim every position, item in @items {
+    every visit in result {
+      if visit.reason is :requested and is_left_out(item, result) {
+        @is_on_schedule(position) and item.is_within_gap(@round() + 1)
+      }
+    }
+  }
+
+  claim every item in @items {
+    every other in @items {
+      if is_left_out(item, result) and is_listed(other, result) {
+        may_give_way(item, other, @round())
+      }
+    }
+  }
+
+  claim every item in @items {
+    if @requests.get(item.name) is some(earlier) and is_left_out(item, result) {
+      every visit in result { may_delay_request(visit, earlier, @requests) }
+    }
+  }
+
+  claim every item in @items {
+    if item.standing is :due and item.is_within_gap(@round()) and is_listed(item, result) {
+      is_listed_for_gap(item, result)
+    }
+  }
+
+  spec all = range_list(0, @items.size)
+  claim all.count(position => loses_its_visit(@items, is_booked, position, result, @round()))
+    <= all.count(position => takes_a_visit(@items, is_booked, position, result, @round()))
+
+  round = @round()
+  candidates = @candidates(serving, is_booked)
+  chosen = ranking.choose(candidates, @visit_limit)
+  visits = chosen.map(at => {
+    item = @items[serving[at]]
+    class = @classes[item.class]
+    Visit {
+      item: item.status(class.name, class.status().rates, round, @requests.has(item.name)),
+      reason: candidates[at].reason,
+      price: candidates[at].price,
+    }
+  })
+
+  prove every line, at in chosen {
+    identical(case_for(visits[line], @positions), Case {
+      price: candidates[at].price,
+      waited: candidates[at].waited,
+      position: serving[at],
+    })
+  }
+
+  prove every a, first in serving {
+    every b, second in serving { (a < b) == (first < second) }
+  }
+
+  prove every at, candidate in candidates {
+    every other in chosen {
+      if candidates[other].reason is :high_price and not chosen.has(at) {
+        candidate.reason is :high_price and ranking.outranks(candidates, other, at)
+      }
+    }
+  }
+
+  prove every at, candidate in candidates {
+    every visit in visits {
+      if visit.reason is :high_price and not chosen.has(at) {
+        candidate.reason is :high_price and is_better_case(case_for(visit, @positions), Case {
+          price: candidate.price,
+          waited: candidate.waited,
+          position: serving[at],
+        })
+      }
+    }
+  }
+
+  proof listed_just_if_chosen(@items, candidates, chosen, visits)
+  proof serves_requests(@items, @requests, candidates, chosen, visits, round)
+  proof keeps_gaps_first(@items, candidates, chosen, visits, round)
+  proof count_taken_visits(@items, is_booked, candidates, chosen, visits, round)
+  visits
+}
+
+// What the ranking needs to know of each item in service.
+fn Planner.candidates(self, serving: [Int], is_booked: [Bool]) -> List<Candidate> {
+  proved require serving == in_service(@items) and is_booked.size == @items.size
+  proved require is_booked.count(has_booking => has_booking) <= @visit_limit
+
+  claim result.size == serving.size
+  claim result.count(candidate => candidate.is_booked) <= @visit_limit
+  claim every at, position in serving {
+    item = @items[position]
+    stands_for(result[at], item, @round())
+      and shows_request(result[at], @requests.get(item.name))
+      and result[at].is_booked == is_booked[position]
+      and result[at].price == @classes[item.class].price(item.sighting(@round()))
+  }
+
+  round = @round()
+  var candidates = serving.map(position => {
+    item = @items[position]
+    Candidate {
+      reason: item.reason(round),
+      is_booked: is_booked[position],
+      was_missed: item.standing is :offered,
+      queue_order: item.deadline() else Int.max_value(),
+      price: @classes[item.class].price(item.sighting(round)),
+      waited: item.waited(round),
+    }
+  })
+
+  if not @requests.is_empty() {
+    requests = serving.map(position => @requests.get(@items[position].name))
+    ranking.apply_requests(edit candidates, requests)
+  }
+
+  proof count_bookings(@items, is_booked, candidates)
+  candidates
+}
+
+fn Planner.note_offers(edit self, visits: [Visit]) {
+  claim @items.size == old @items.size and identical(@classes, old @classes)
+  claim identical(@positions, old @positions) and identical(@diary, old @diary)
+  claim every position, was in old @items {
+    is_offered = was.standing is :due and is_listed(was, visits)
+    @items[position]
+      == ItemState { ..was, standing: if is_offered { :offered } else { was.standing } }
+  }
+
+  for line, visit in visits {
+    invariant every position, was in old @items {
+      is_offered = was.standing is :due and is_listed(was, visits[..line])
+      @items[position]
+        == ItemState { ..was, standing: if is_offered { :offered } else { was.standing } }
+    }
+
+    edit item = @items[@positions[visit.item.name]]
+    if item.standing is :due { item.standing = :offered }
+  }
+}
