@@ -17,7 +17,7 @@ import ./setup
 
 part planner/class_state, planner/item_state, planner/round, planner/setup_checks, planner/upkeep
 part planner/vocabulary
-part proofs/caretaker, proofs/changes, proofs/serving
+part proofs/caretaker, proofs/changes, proofs/listing
 
 pub type Class = setup.Class
 pub type Guess = setup.Guess
@@ -134,7 +134,7 @@ pub type Planner {
   items: List<ItemState>,
   positions: Map<Text, Int>,
   diary: Diary,
-  // For each item whose request stands, how many requests were made before that one.
+  // The number of each request that stands, by its item's name. An older request has a lower one.
   requests: Map<Text, Int> = Map(),
   requests_made: Int = 0,
   // Whether the timetable is known to leave room for requests, or no timetable that does was found.
@@ -160,7 +160,7 @@ pub type Planner {
       item.gap is not none and (item.last_visit?.round else item.added_in) < @diary.today
     }
   }
-  claim every name, earlier in @requests { @positions.has(name) and earlier < @requests_made }
+  claim every name, number in @requests { @positions.has(name) and number < @requests_made }
   // A request is never forgotten, and never loses its place in the order.
   claim every method except [request, report, retire] { identical(@requests, old @requests) }
   // Nothing changes what the user said about a class.
@@ -256,8 +256,8 @@ pub fn Planner.next_round(edit self) -> List<Visit> {
 
   // A requested item is left out only for gaps, and for older requests.
   claim every item in @items {
-    if @requests.get(item.name) is some(earlier) and is_left_out(item, result) {
-      every visit in result { may_delay_request(visit, earlier, @requests) }
+    if @requests.get(item.name) is some(number) and is_left_out(item, result) {
+      every visit in result { may_delay_request(visit, number, @requests) }
     }
   }
 
@@ -326,11 +326,11 @@ pub fn Planner.next_round(edit self) -> List<Visit> {
   }
 
   @make_room()
-  (serving, is_booked, is_served) = @start_round()
-  for index, edit class in @classes { class.start_round(is_served[index]) }
+  (in_service, is_booked, has_item_in_service) = @start_round()
+  for index, edit class in @classes { class.start_round(has_item_in_service[index]) }
 
   spec started = @items
-  visits = @list(serving, is_booked)
+  visits = @list(in_service, is_booked)
   @note_offers(visits)
   prove every position in all {
     (if is_crowded_out(old self, self, position, visits) {
@@ -378,7 +378,7 @@ pub fn Planner.report(edit self, name: Str, finding: Finding) fails ReportError 
     }
   }
 
-  // It's one finding about the item's own class, unless it's the item's first visit or ends a
+  // It's one observation of the item's own class, unless it's the item's first visit or ends a
   // request. That records how the item was left, how long ago that was, and how it was found.
   spec found = if finding is :good { Condition.good } else { :bad }
   claim @classes.size == old @classes.size

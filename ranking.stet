@@ -6,7 +6,8 @@ pub type Price = F64 where it >= 0.0
 
 // Why an item is on the list.
 pub type Reason =
-  // It's past its maximum gap, because a visit that was listed was never reported.
+  // It's past its maximum gap. Either a listed visit wasn't reported, or an item came due while it
+  // was aside. That may have been this item or another.
   | overdue
   | at_max_gap
   // It's short of its gap, but no later round is sure to have room for it in time.
@@ -21,18 +22,19 @@ pub data Candidate {
   reason: Reason,
   // The diary has kept one of this round's visits for it, and its next would be too late.
   is_booked: Bool,
-  // It has been listed for its gap during this wait, and that visit wasn't reported.
-  was_missed: Bool,
-  // Early visits and requests are each served lowest first. This is the last round in which a visit
-  // keeps its gap, or if its reason is a request, how many were made before that one. They share a
-  // field because one more makes a large fleet's rounds about a quarter slower.
+  // During this wait, it has already been listed for its gap, or it came due while aside.
+  was_offered: Bool,
+  // Early visits and requests are each listed lowest first. This is the last round in which a visit
+  // keeps its gap, or if its reason is a request, that request's number. They share a field because
+  // one more makes a large fleet's rounds about a quarter slower.
   queue_order: Int,
   price: Price,
   waited: Int,
 }
 
-// Items at their gap come first, then those that are early for one, then the requests, and then the
-// rest. An older request comes first. Otherwise a higher price does, and then a longer wait.
+// Items at or past their gap come first, then those that are early for one, then the requests, and
+// then the rest. An older request comes first. Otherwise a higher price does, and then a longer
+// wait.
 fn comes_before(a: Candidate, b: Candidate) -> Bool {
   if tier(a) != tier(b) { return tier(a) < tier(b) }
   if a.reason is :requested { return a.queue_order < b.queue_order }
@@ -57,8 +59,11 @@ fn tier(candidate: Candidate) -> Int {
 pub spec fn outranks(candidates: [Candidate], first: Int, second: Int) -> Bool {
   a = candidates.get(first) else return false
   b = candidates.get(second) else return false
-  if is_at_gap(a.reason) != is_at_gap(b.reason) { return is_at_gap(a.reason) }
-  if not is_at_gap(a.reason) and a.reason != b.reason {
+  if is_at_or_past_gap(a.reason) != is_at_or_past_gap(b.reason) {
+    return is_at_or_past_gap(a.reason)
+  }
+
+  if not is_at_or_past_gap(a.reason) and a.reason != b.reason {
     return a.reason is :ahead_of_gap or b.reason is :high_price
   }
 
@@ -68,7 +73,7 @@ pub spec fn outranks(candidates: [Candidate], first: Int, second: Int) -> Bool {
   first < second
 }
 
-spec fn is_at_gap(reason: Reason) -> Bool { reason is :overdue | :at_max_gap }
+spec fn is_at_or_past_gap(reason: Reason) -> Bool { reason is :overdue | :at_max_gap }
 
 // Who gets a visit when there are too few, from first to last. A gap that can still be kept comes
 // before one that's broken, unless it has time left and has had its chance. Overdue items keep
@@ -85,8 +90,8 @@ type Need =
 
 fn need(candidate: Candidate) -> Need {
   match candidate.reason {
-    :at_max_gap => if candidate.was_missed { :at_gap_again } else { :at_gap }
-    :ahead_of_gap => if candidate.was_missed { :early_again } else { :early }
+    :at_max_gap => if candidate.was_offered { :at_gap_again } else { :at_gap }
+    :ahead_of_gap => if candidate.was_offered { :early_again } else { :early }
     :overdue => if candidate.is_booked { :overdue_turn } else { :overdue }
     :requested => :requested
     :high_price => :priced
@@ -106,7 +111,7 @@ inline fn is_chosen_before(a: Candidate, b: Candidate) -> Bool {
 // Whether this round has a visit for a candidate, as its first chance to keep its gap.
 pub spec fn is_promised(candidate: Candidate) -> Bool {
   candidate.is_booked
-    and not candidate.was_missed
+    and not candidate.was_offered
     and candidate.reason is :at_max_gap | :ahead_of_gap
 }
 
@@ -187,8 +192,8 @@ pub spec fn may_displace(candidates: [Candidate], chosen: Int, left_out: Int) ->
     return winner.reason is :at_max_gap
   }
 
-  if winner.reason is :at_max_gap and winner.was_missed != loser.was_missed {
-    return loser.was_missed
+  if winner.reason is :at_max_gap and winner.was_offered != loser.was_offered {
+    return loser.was_offered
   }
 
   if is_due_early(winner) != is_due_early(loser) { return is_due_early(winner) }
@@ -201,7 +206,7 @@ pub spec fn may_displace(candidates: [Candidate], chosen: Int, left_out: Int) ->
 }
 
 spec fn is_due_early(candidate: Candidate) -> Bool {
-  candidate.reason is :ahead_of_gap and not candidate.was_missed
+  candidate.reason is :ahead_of_gap and not candidate.was_offered
 }
 
 spec fn has_overdue_turn(candidate: Candidate) -> Bool {

@@ -2,7 +2,7 @@ fn priced(price: Price, waited: Int = 1) -> Candidate {
   Candidate {
     reason: :high_price,
     is_booked: false,
-    was_missed: false,
+    was_offered: false,
     queue_order: 100,
     price,
     waited,
@@ -49,17 +49,17 @@ test "as the limit rises, the visits go to each need in turn, whatever the price
   overdue = Candidate { ..priced(0.0), reason: :overdue, queue_order: 9 }
   by_need = [
     at_gap,
-    Candidate { ..at_gap, price: 1.0, was_missed: true },
+    Candidate { ..at_gap, price: 1.0, was_offered: true },
     Candidate { ..early, price: 2.0, queue_order: 11 },
     Candidate { ..early, price: 4.0 },
     Candidate { ..early, price: 3.0, waited: 2 },
     Candidate { ..early, price: 3.0 },
     Candidate { ..overdue, price: 5.0, is_booked: true },
-    Candidate { ..overdue, price: 7.0, was_missed: true },
+    Candidate { ..overdue, price: 7.0, was_offered: true },
     Candidate { ..overdue, price: 6.0, queue_order: 8 },
     // Once an early visit has been missed, the rounds that are left don't count.
-    Candidate { ..early, price: 9.0, was_missed: true },
-    Candidate { ..early, price: 8.0, was_missed: true, queue_order: 11 },
+    Candidate { ..early, price: 9.0, was_offered: true },
+    Candidate { ..early, price: 8.0, was_offered: true, queue_order: 11 },
     Candidate { ..priced(0.0), reason: :requested, queue_order: 0 },
     Candidate { ..priced(11.0), reason: :requested, queue_order: 1 },
     priced(10.0),

@@ -396,11 +396,11 @@ pub fn Diary.add(edit self, gap: Gap, deadlines: [Int?]) -> Bool {
   true
 }
 
-// Whether every item of an earlier diary has the same seat and booking in this one.
-pub spec fn Diary.has_items_of(self, earlier: Diary) -> Bool {
-  @today == earlier.today and every item in 0..earlier.item_count {
-    @timetable.seats.get(item) == earlier.timetable.seats.get(item)
-      and @bookings.get(item) == earlier.bookings.get(item)
+// Whether every item that the diary had before still has the same seat and booking.
+pub spec fn Diary.has_items_of(self, before: Diary) -> Bool {
+  @today == before.today and every item in 0..before.item_count {
+    @timetable.seats.get(item) == before.timetable.seats.get(item)
+      and @bookings.get(item) == before.bookings.get(item)
   }
 }
 
@@ -602,8 +602,8 @@ fn withdraw(edit spare_left: Map<RoundNumber, Int>, vacancy: Vacancy) -> Bool {
   true
 }
 
-spec fn is_changed_by(left: Int?, earlier: Int?, change: Int) -> Bool {
-  if earlier is some(was) { left is some(now) and now == was + change } else { left is none }
+spec fn is_changed_by(left: Int?, before: Int?, change: Int) -> Bool {
+  if before is some(was) { left is some(now) and now == was + change } else { left is none }
 }
 
 // Takes a spare visit, as late as possible, from a round after `after` and up to the deadline.

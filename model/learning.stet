@@ -1,7 +1,7 @@
 // Learns a class's rates from what its visits found.
 //
 // Two visits to an item are usually many rounds apart, and it may have changed any number of times
-// between them. So counting changes would be wrong. This finds the rates that make the findings
+// between them. So counting changes would be wrong. This finds the rates that make the observations
 // likeliest, given how far apart the visits were.
 import ./drift { Condition, Rates, Sighting, rate_margin }
 
@@ -9,7 +9,11 @@ import ./drift { Condition, Rates, Sighting, rate_margin }
 // didn't. They're floats because a guess counts as fractions of visits.
 data Tally { changed: F64 = 0.0, unchanged: F64 = 0.0 }
 
-pub type Evidence { guess: Rates, tallies: Map<Sighting, Tally>, pub readonly findings: Int = 0 }
+pub type Evidence {
+  guess: Rates,
+  tallies: Map<Sighting, Tally>,
+  pub readonly observations: Int = 0,
+}
 
 // The guess counts as `weight` rounds of watching a good item, and as many of watching a bad one.
 pub fn Evidence.new(guess: Rates, weight: F64) -> Evidence {
@@ -36,27 +40,27 @@ pub fn Evidence.add(edit self, previous: Sighting, found: Condition) {
 
   edit tally = @tallies.get_or_insert(previous, Tally {})
   if found == previous.left { tally.unchanged += 1.0 } else { tally.changed += 1.0 }
-  @findings += 1
+  @observations += 1
 }
 
-// Whether this is the earlier evidence with just that finding added, under just that sighting.
+// Whether just that observation has been added to the evidence, under just that sighting.
 pub spec fn Evidence.has_one_more(
   self,
-  earlier: Evidence,
+  before: Evidence,
   previous: Sighting,
   found: Condition,
 ) -> Bool {
-  was = earlier.tallies.get(previous) else Tally {}
+  was = before.tallies.get(previous) else Tally {}
   now = match (previous.left, found) {
     (:good, :bad) | (:bad, :good) => Tally { ..was, changed: was.changed + 1.0 }
     (:good, :good) | (:bad, :bad) => Tally { ..was, unchanged: was.unchanged + 1.0 }
   }
 
-  @findings == earlier.findings + 1
-    and identical(@guess, earlier.guess)
+  @observations == before.observations + 1
+    and identical(@guess, before.guess)
     and identical(@tallies.get(previous), some(now))
     and every other: Sighting {
-      other == previous or identical(@tallies.get(other), earlier.tallies.get(other))
+      other == previous or identical(@tallies.get(other), before.tallies.get(other))
     }
 }
 
@@ -83,11 +87,11 @@ pub fn Slowing.new(guessed_rounds: F64) -> Slowing {
   Slowing { guessed_rounds, rounds_run: guessed_rounds }
 }
 
-// How many more rounds the guess's one change is spread over. The time between findings soon brings
-// back a class that's passed over. The square root reaches one that's visited, but at waits too
-// long to show that a repair lasts.
-fn Slowing.added_rounds(self, findings: Int) -> F64 {
-  slowed = max(@rounds_run / F64(findings + 1), @rounds_run.sqrt())
+// How many more rounds the guess's one change is spread over. The time between observations soon
+// brings back a class that's passed over. The square root reaches one that's visited, but at waits
+// too long to show that a repair lasts.
+fn Slowing.added_rounds(self, observations: Int) -> F64 {
+  slowed = max(@rounds_run / F64(observations + 1), @rounds_run.sqrt())
   max(slowed, @guessed_rounds) - @guessed_rounds
 }
 
@@ -95,12 +99,13 @@ fn Slowing.added_rounds(self, findings: Int) -> F64 {
 const forgotten_age = 1 << 40
 
 // The likeliest rates, if a few items that were left alone for ever had also ended up in this
-// condition. That settles what the findings leave open, and hardly moves what they don't. "A few"
-// grows with the logarithm of the findings, which is enough to outweigh their runs of luck. See
-// Kumar and Becker, "A New Family of Optimal Adaptive Controllers for Markov Chains" (1982).
+// condition. That settles what the observations leave open, and hardly moves what they don't. "A
+// few" grows with the logarithm of the observations, which is enough to outweigh their runs of
+// luck. See Kumar and Becker, "A New Family of Optimal Adaptive Controllers for Markov Chains"
+// (1982).
 pub fn Evidence.rates_leaning(self, toward: Condition, slowing: Slowing? = none) -> Rates {
   var leaning = copy self
-  if slowing?.added_rounds(@findings) is some(rounds) {
+  if slowing?.added_rounds(@observations) is some(rounds) {
     for left in Condition.all {
       leaning.tallies[Sighting { left, age: 1 }].unchanged += rounds
     }
@@ -108,7 +113,7 @@ pub fn Evidence.rates_leaning(self, toward: Condition, slowing: Slowing? = none)
 
   edit tally =
     leaning.tallies.get_or_insert(Sighting { left: toward, age: forgotten_age }, Tally {})
-  tally.unchanged += F64(@findings + 4).log2()
+  tally.unchanged += F64(@observations + 4).log2()
   leaning.likeliest_rates()
 }
 
@@ -205,7 +210,7 @@ fn Evidence.terrain_at(self, rates: Rates) -> Terrain {
 }
 
 // A step that's too long is damped, as in Levenberg's method, and not scaled down. It's long in the
-// direction that the findings say least about, so scaling it would stall the one that matters.
+// direction that the observations say least about, so scaling it would stall the one that matters.
 fn Terrain.step_within(self, reach: F64) -> Step {
   newton = @damped_step(0.0)
   if newton.length() <= reach { newton } else { @damped_step(@uphill.length() / reach) }

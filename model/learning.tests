@@ -73,7 +73,7 @@ test "a guess of 0 or 1 holds until a visit contradicts it" {
   expect is_within(1e-8, Evidence(certain, 10.0).likeliest_rates(), certain)
 }
 
-test "a guess of almost no weight gives way to the findings" {
+test "a guess of almost no weight gives way to the observations" {
   var evidence = Evidence(vague_guess, 1e-30)
   previous = Sighting { left: :good, age: 5 }
   for i in 0..100 {
@@ -142,7 +142,7 @@ test "whatever the guess, no nearby rates are much likelier than those that are 
   }
 }
 
-test "leaning settles what the findings leave open" {
+test "leaning settles what the observations leave open" {
   // Repairs that are all equally far apart can't tell a rare fault from one that soon clears.
   truth = Rates { decay: 0.005, recovery: rate_margin }
   evidence = watch(truth, [20], 1000, 1, repairs: true)
@@ -150,13 +150,13 @@ test "leaning settles what the findings leave open" {
   expect evidence.rates_leaning(:bad).long_run_bad() > 0.8
 }
 
-test "leaning hardly moves rates that the findings have settled" {
+test "leaning hardly moves rates that the observations have settled" {
   evidence = watch(Rates { decay: 0.05, recovery: 0.2 }, [2, 5, 9], 20_000, 1)
   expect is_within(0.01, evidence.rates_leaning(each(Condition.all)), evidence.likeliest_rates())
 }
 
-test "a guess slows to the time between findings, or to the square root of the rounds" {
-  (rounds_run, findings, slowed) = each(
+test "a guess slows to the time between observations, or to the square root of the rounds" {
+  (rounds_run, observations, slowed) = each(
     (10.0, 0, 10.0),
     (80.0, 50, 10.0),
     (640.0, 0, 640.0),
@@ -165,7 +165,7 @@ test "a guess slows to the time between findings, or to the square root of the r
   )
   var evidence = Evidence(vague_guess, 10.0)
   var slow = Evidence(Rates { decay: 1.0 / slowed, recovery: 1.0 / slowed }, slowed)
-  for i in 0..findings {
+  for i in 0..observations {
     evidence.add(Sighting { left: :good, age: 5 }, Condition.all[i % 2])
     slow.add(Sighting { left: :good, age: 5 }, Condition.all[i % 2])
   }

@@ -8,7 +8,7 @@ type ClassState {
   evidence: Evidence,
   reports: Int = 0,
   // How many rounds have begun with one of its items in service.
-  rounds_served: Int = 0,
+  rounds_in_service: Int = 0,
   // It's none if the guess is the user's own.
   slowing: Slowing?,
   // Fitting the rates is slow, so the result is kept for as long as it holds.
@@ -20,18 +20,18 @@ type ClassState {
   }
 
 // A round in which a class can't be visited is no reason to doubt its guess.
-fn ClassState.start_round(edit self, is_served: Bool) {
+fn ClassState.start_round(edit self, has_item_in_service: Bool) {
   claim identical(self, ClassState {
     ..old self,
-    rounds_served: @rounds_served,
+    rounds_in_service: @rounds_in_service,
     slowing: @slowing,
     fitted: @fitted,
   })
 
   claim (@slowing is none) == (old @slowing is none)
 
-  @rounds_served += Int(is_served)
-  if edit @slowing is some(slowing) and F64(@rounds_served) >= 2.0 * slowing.rounds_run {
+  @rounds_in_service += Int(has_item_in_service)
+  if edit @slowing is some(slowing) and F64(@rounds_in_service) >= 2.0 * slowing.rounds_run {
     slowing.rounds_run *= 2.0
     @fitted = none
   }

@@ -5,7 +5,7 @@ part of attention
 // of this round's visits for each item, and whether each class has an item in service.
 fn Planner.start_round(edit self) -> (List<Int>, List<Bool>, List<Bool>) {
   claim @round() == (old self).round() + 1 and @items.size == old @items.size
-  claim result.0 == in_service(@items)
+  claim result.0 == positions_in_service(@items)
   claim result.1.size == @items.size and result.1.count(is_booked => is_booked) <= @visit_limit
   claim every position, was in old @items {
     service = was.service_in(@round())
@@ -31,12 +31,12 @@ fn Planner.start_round(edit self) -> (List<Int>, List<Bool>, List<Bool>) {
   }
 
   round = @round() + 1
-  var serving = List<Int>(), deadlines = List<Int?>()
-  var is_served = List.filled(@classes.size, false)
-  serving.reserve(@items.size)
+  var in_service = List<Int>(), deadlines = List<Int?>()
+  var has_item_in_service = List.filled(@classes.size, false)
+  in_service.reserve(@items.size)
   deadlines.reserve(@items.size)
   for position, edit item in @items {
-    invariant deadlines.size == position and serving == in_service(@items[..position])
+    invariant deadlines.size == position and in_service == positions_in_service(@items[..position])
     invariant every other, was in old @items {
       if other < position {
         @items[other] == ItemState { ..was, service: was.service_in(round) }
@@ -48,8 +48,8 @@ fn Planner.start_round(edit self) -> (List<Int>, List<Bool>, List<Bool>) {
 
     if item.service == :aside_until(round) { item.service = :in_service }
     if item.service is :in_service {
-      serving.push(position)
-      is_served[item.class] = true
+      in_service.push(position)
+      has_item_in_service[item.class] = true
     }
 
     deadlines.push(item.deadline())
@@ -62,15 +62,15 @@ fn Planner.start_round(edit self) -> (List<Int>, List<Bool>, List<Bool>) {
   }
 
   proof same_in_service(back, @items)
-  (serving, is_booked, is_served)
+  (in_service, is_booked, has_item_in_service)
 }
 
 // Ranks the items in service. `next_round` says what these claims are for.
-fn Planner.list(self, serving: [Int], is_booked: [Bool]) -> List<Visit> {
-  proved require serving == in_service(@items) and is_booked.size == @items.size
+fn Planner.list(self, in_service: [Int], is_booked: [Bool]) -> List<Visit> {
+  proved require in_service == positions_in_service(@items) and is_booked.size == @items.size
   proved require is_booked.count(has_booking => has_booking) <= @visit_limit
 
-  claim result.size == min(@visit_limit, serving.size)
+  claim result.size == min(@visit_limit, in_service.size)
   claim result.all_distinct(visit => visit.item.name)
   claim every later in 0..result.size {
     every earlier in 0..later {
@@ -118,8 +118,8 @@ fn Planner.list(self, serving: [Int], is_booked: [Bool]) -> List<Visit> {
   }
 
   claim every item in @items {
-    if @requests.get(item.name) is some(earlier) and is_left_out(item, result) {
-      every visit in result { may_delay_request(visit, earlier, @requests) }
+    if @requests.get(item.name) is some(number) and is_left_out(item, result) {
+      every visit in result { may_delay_request(visit, number, @requests) }
     }
   }
 
@@ -134,10 +134,10 @@ fn Planner.list(self, serving: [Int], is_booked: [Bool]) -> List<Visit> {
     <= all.count(position => takes_a_visit(@items, is_booked, position, result, @round()))
 
   round = @round()
-  candidates = @candidates(serving, is_booked)
+  candidates = @candidates(in_service, is_booked)
   chosen = ranking.choose(candidates, @visit_limit)
   visits = chosen.map(at => {
-    item = @items[serving[at]]
+    item = @items[in_service[at]]
     class = @classes[item.class]
     Visit {
       item: item.status(class.name, class.status().rates, round, @requests.has(item.name)),
@@ -150,12 +150,12 @@ fn Planner.list(self, serving: [Int], is_booked: [Bool]) -> List<Visit> {
     identical(case_for(visits[line], @positions), Case {
       price: candidates[at].price,
       waited: candidates[at].waited,
-      position: serving[at],
+      position: in_service[at],
     })
   }
 
-  prove every a, first in serving {
-    every b, second in serving { (a < b) == (first < second) }
+  prove every a, first in in_service {
+    every b, second in in_service { (a < b) == (first < second) }
   }
 
   prove every at, candidate in candidates {
@@ -172,7 +172,7 @@ fn Planner.list(self, serving: [Int], is_booked: [Bool]) -> List<Visit> {
         candidate.reason is :high_price and is_better_case(case_for(visit, @positions), Case {
           price: candidate.price,
           waited: candidate.waited,
-          position: serving[at],
+          position: in_service[at],
         })
       }
     }
@@ -186,13 +186,13 @@ fn Planner.list(self, serving: [Int], is_booked: [Bool]) -> List<Visit> {
 }
 
 // What the ranking needs to know of each item in service.
-fn Planner.candidates(self, serving: [Int], is_booked: [Bool]) -> List<Candidate> {
-  proved require serving == in_service(@items) and is_booked.size == @items.size
+fn Planner.candidates(self, in_service: [Int], is_booked: [Bool]) -> List<Candidate> {
+  proved require in_service == positions_in_service(@items) and is_booked.size == @items.size
   proved require is_booked.count(has_booking => has_booking) <= @visit_limit
 
-  claim result.size == serving.size
+  claim result.size == in_service.size
   claim result.count(candidate => candidate.is_booked) <= @visit_limit
-  claim every at, position in serving {
+  claim every at, position in in_service {
     item = @items[position]
     stands_for(result[at], item, @round())
       and shows_request(result[at], @requests.get(item.name))
@@ -201,12 +201,12 @@ fn Planner.candidates(self, serving: [Int], is_booked: [Bool]) -> List<Candidate
   }
 
   round = @round()
-  var candidates = serving.map(position => {
+  var candidates = in_service.map(position => {
     item = @items[position]
     Candidate {
       reason: item.reason(round),
       is_booked: is_booked[position],
-      was_missed: item.standing is :offered,
+      was_offered: item.standing is :offered,
       queue_order: item.deadline() else Int.max_value(),
       price: @classes[item.class].price(item.sighting(round)),
       waited: item.waited(round),
@@ -214,7 +214,7 @@ fn Planner.candidates(self, serving: [Int], is_booked: [Bool]) -> List<Candidate
   })
 
   if not @requests.is_empty() {
-    requests = serving.map(position => @requests.get(@items[position].name))
+    requests = in_service.map(position => @requests.get(@items[position].name))
     ranking.apply_requests(edit candidates, requests)
   }
 

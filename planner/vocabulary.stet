@@ -10,9 +10,9 @@ spec fn is_index_of(positions: Map<Text, Int>, items: [ItemState]) -> Bool {
     }
 }
 
-spec fn have_same_settings(classes: [ClassState], earlier: [ClassState]) -> Bool {
-  classes.size == earlier.size and every index, class in classes {
-    was = earlier[index]
+spec fn have_same_settings(classes: [ClassState], before: [ClassState]) -> Bool {
+  classes.size == before.size and every index, class in classes {
+    was = before[index]
     class.name == was.name
       and class.purpose == was.purpose
       and identical(class.worth, was.worth)
@@ -166,16 +166,16 @@ spec fn is_in_order(
   }
 }
 
-// Whether a visit's item was requested no later than the request that has this many before it.
-spec fn is_asked_by(visit: Visit, earlier: Int, requests: Map<Text, Int>) -> Bool {
-  requests.get(visit.item.name) is some(own) and own <= earlier
+// Whether a visit's item was requested no later than the request of this number.
+spec fn is_asked_by(visit: Visit, number: Int, requests: Map<Text, Int>) -> Bool {
+  requests.get(visit.item.name) is some(own) and own <= number
 }
 
-// Whether a visit may be listed while a request waits that has this many before it.
-spec fn may_delay_request(visit: Visit, earlier: Int, requests: Map<Text, Int>) -> Bool {
+// Whether a visit may be listed while the request of this number waits.
+spec fn may_delay_request(visit: Visit, number: Int, requests: Map<Text, Int>) -> Bool {
   match visit.reason {
     :overdue | :at_max_gap | :ahead_of_gap => true
-    :requested => is_asked_by(visit, earlier, requests)
+    :requested => is_asked_by(visit, number, requests)
     :high_price => false
   }
 }
@@ -198,29 +198,29 @@ spec fn is_better_case(a: Case, b: Case) -> Bool {
     or (a.price == b.price and a.waited == b.waited and a.position < b.position)
 }
 
-spec fn Planner.has_requests_of(self, earlier: Planner, but: Str) -> Bool {
+spec fn Planner.has_requests_of(self, before: Planner, but: Str) -> Bool {
   every name: Text {
-    name == but or @requests.get(name) == earlier.requests.get(name)
+    name == but or @requests.get(name) == before.requests.get(name)
   }
 }
 
 spec fn Planner.differs_only_in_service(
   self,
-  earlier: Planner,
+  before: Planner,
   name: Str,
   service: Service,
 ) -> Bool {
-  @has_same_classes_and_round(earlier)
-    and identical(@diary, earlier.diary)
-    and @items.size == earlier.items.size
-    and every position, was in earlier.items {
+  @has_same_classes_and_round(before)
+    and identical(@diary, before.diary)
+    and @items.size == before.items.size
+    and every position, was in before.items {
       @items[position] == if was.name == name { ItemState { ..was, service } } else { was }
     }
 }
 
 // No change to the fleet teaches anything, or lets any time pass.
-spec fn Planner.has_same_classes_and_round(self, earlier: Planner) -> Bool {
-  identical(@classes, earlier.classes)
-    and @round() == earlier.round()
-    and @visit_limit == earlier.visit_limit
+spec fn Planner.has_same_classes_and_round(self, before: Planner) -> Bool {
+  identical(@classes, before.classes)
+    and @round() == before.round()
+    and @visit_limit == before.visit_limit
 }

@@ -58,9 +58,9 @@ spec fn Planner.has_none_aside(self) -> Bool {
   every item in @items { item.service is :in_service }
 }
 
-spec fn have_same_gaps(items: [ItemState], earlier: [ItemState]) -> Bool {
-  items.size == earlier.size and every position, item in items {
-    item.name == earlier[position].name and item.gap == earlier[position].gap
+spec fn have_same_gaps(items: [ItemState], before: [ItemState]) -> Bool {
+  items.size == before.size and every position, item in items {
+    item.name == before[position].name and item.gap == before[position].gap
   }
 }
 
@@ -174,10 +174,10 @@ fn report_all(edit planner: Planner, findings: Map<Text, Finding>) fails ReportE
 }
 
 // Whether the named items were reported in this round, and the others are as they were.
-spec fn has_only_reports(planner: Planner, earlier: Planner, names: [Text]) -> Bool {
-  planner.round() == earlier.round()
-    and planner.items.size == earlier.items.size
-    and every position, was in earlier.items {
+spec fn has_only_reports(planner: Planner, before: Planner, names: [Text]) -> Bool {
+  planner.round() == before.round()
+    and planner.items.size == before.items.size
+    and every position, was in before.items {
       item = planner.items[position]
       if names.has(was.name) {
         item.name == was.name
@@ -185,7 +185,7 @@ spec fn has_only_reports(planner: Planner, earlier: Planner, names: [Text]) -> B
           and item.last_visit?.round == planner.round()
           and planner.is_on_schedule(position)
       } else {
-        item == was and if earlier.is_on_schedule(position) { planner.is_on_schedule(position) }
+        item == was and if before.is_on_schedule(position) { planner.is_on_schedule(position) }
       }
     }
 }

@@ -39,11 +39,11 @@ data Logbook {
   due: Set<Text> = Set(),
   // The items that were listed for their gaps or came due while aside, and haven't been reported
   // since.
-  missed: Set<Text> = Set(),
+  offered: Set<Text> = Set(),
   // The items whose requests stand, oldest first.
   requests: List<Text> = [],
   // For each round, the classes that had an item in service.
-  served: List<Set<Text>> = [],
+  classes_in_service: List<Set<Text>> = [],
   // Whether room for requests has yet to be found, or given up on, since the fleet last changed.
   seeks_room: Bool = true,
   gave_up_in: Int? = none,
@@ -84,7 +84,7 @@ fn Logbook.tour(self) -> F64 {
 
 fn Logbook.slowing(self, class: Class) -> Slowing? {
   if class.guess is not none { return none }
-  tours = F64(@served.count(names => names.has(class.name))) / @tour()
+  tours = F64(@classes_in_service.count(names => names.has(class.name))) / @tour()
   Slowing { guessed_rounds: @tour(), rounds_run: @tour() * 2.0.pow(max(tours, 1.0).log2().floor()) }
 }
 
@@ -154,13 +154,13 @@ fn Logbook.deadlines(self, members: [Member]) -> List<Int?> {
 fn Logbook.advance(edit self) -> List<Bool> {
   if @seeks_room and @round >= (@gave_up_in else -30) + 30 { @seek_room() }
   @round += 1
-  serving = @members.filter(member => member.service(@round) == :in_service)
-  @served.push(Set.of(serving.map(member => @classes[member.class].name)))
+  in_service = @members.filter(member => member.service(@round) == :in_service)
+  @classes_in_service.push(Set.of(in_service.map(member => @classes[member.class].name)))
   has_turn = @diary.advance(@deadlines(@members))
   for at, member in @members {
     if has_turn[at] and not @due.has(member.name) {
       @due.add(member.name)
-      if member.service(@round) != :in_service { @missed.add(member.name) }
+      if member.service(@round) != :in_service { @offered.add(member.name) }
     }
   }
 
@@ -224,7 +224,7 @@ fn Logbook.retire(edit self, at: Int) {
   @diary.remove(at)
   name = @members.remove(at).name
   @due.swap_remove(name)
-  @missed.swap_remove(name)
+  @offered.swap_remove(name)
   @requests.retain(other => other != name)
 
   // Its reports still count for its class, but not for the next item of that name.
@@ -293,7 +293,7 @@ fn Logbook.follow(edit self, edit planner: Planner, rounds: Int) -> List<Visit> 
     expect visits.size == min(@limit, lines.count(line => line.item.service == :in_service))
     expect visits == @best_of(lines, has_turn)
     for visit in visits {
-      if is_for_gap(visit) { @missed.add(visit.item.name) }
+      if is_for_gap(visit) { @offered.add(visit.item.name) }
     }
   }
 
@@ -304,18 +304,19 @@ fn is_for_gap(line: Visit) -> Bool { line.reason is :overdue | :at_max_gap | :ah
 
 // Picks the lines that get a visit, and then puts them in the order of the list.
 fn Logbook.best_of(self, lines: [Visit], has_turn: [Bool]) -> List<Visit> {
-  serving = List.filled_by(lines.size, at => at).filter(at => lines[at].item.service == :in_service)
-  by_need = serving.sorted_by(at => {
+  in_service =
+    List.filled_by(lines.size, at => at).filter(at => lines[at].item.service == :in_service)
+  by_need = in_service.sorted_by(at => {
     line = lines[at]
     rounds_left = (@members[at].max_gap else Int.max_value()) - line.item.waited
-    was_missed = @missed.has(line.item.name)
+    was_offered = @offered.has(line.item.name)
     group = if rounds_left == 0 {
-      (1, Int(was_missed))
-    } else if rounds_left > 0 and @due.has(line.item.name) and not was_missed {
+      (1, Int(was_offered))
+    } else if rounds_left > 0 and @due.has(line.item.name) and not was_offered {
       (2, rounds_left)
     } else if rounds_left < 0 {
       (3, Int(not has_turn[at]))
-    } else if was_missed {
+    } else if was_offered {
       (4, 0)
     } else {
       (5, 0)
@@ -326,7 +327,7 @@ fn Logbook.best_of(self, lines: [Visit], has_turn: [Bool]) -> List<Visit> {
 
   var chosen = copy by_need.first_items(@limit), granted = List<Visit>()
   for name in @requests {
-    at = serving.first_where(at => lines[at].item.name == name) else continue
+    at = in_service.first_where(at => lines[at].item.name == name) else continue
     if is_for_gap(lines[at]) { continue }
     place =
       chosen.find(at) else chosen.find_last_where(other => not is_for_gap(lines[other])) else break
@@ -394,7 +395,7 @@ fn expect_agreement(classes: [Class], limit: Int, edit rng: random.Rng) {
       finding = Finding.all[rng.below(3)]
       planner.report(item.name, finding)
       logbook.due.swap_remove(item.name)
-      logbook.missed.swap_remove(item.name)
+      logbook.offered.swap_remove(item.name)
       logbook.reports.push(Report {
         round: logbook.round,
         name: item.name,

@@ -2,7 +2,7 @@
 part of attention
 
 // The positions of the items that are in service.
-spec fn in_service(items: [ItemState]) -> [Int] {
+spec fn positions_in_service(items: [ItemState]) -> [Int] {
   claim result.size == items.count(item => item.service is :in_service)
   claim every position in result {
     0 <= position < items.size and items[position].service is :in_service
@@ -17,44 +17,44 @@ spec fn in_service(items: [ItemState]) -> [Int] {
   }
 
   last = items.last() else return []
-  earlier = in_service(items[..items.size - 1])
-  if last.service is :in_service { earlier + [items.size - 1] } else { earlier }
+  of_rest = positions_in_service(items[..items.size - 1])
+  if last.service is :in_service { of_rest + [items.size - 1] } else { of_rest }
 }
 
 proof fn same_in_service(a: [ItemState], b: [ItemState]) {
   require a.size == b.size and every position, item in a { item.service == b[position].service }
 
-  claim in_service(a) == in_service(b)
+  claim positions_in_service(a) == positions_in_service(b)
 
   if not a.is_empty() { same_in_service(a[..a.size - 1], b[..b.size - 1]) }
 }
 
 // Counting among the items in service misses only those that are aside.
 proof fn count_in_service(items: [ItemState], counts: fn(Int) -> Bool) {
-  spec serving = in_service(items)
-  spec among_serving = range_list(0, serving.size).count(at => counts(serving[at]))
+  spec in_service = positions_in_service(items)
+  spec among_in_service = range_list(0, in_service.size).count(at => counts(in_service[at]))
   spec among_all = range_list(0, items.size).count(position => counts(position))
-  claim among_serving <= among_all
+  claim among_in_service <= among_all
   claim if (every position, item in items { item.service is :in_service or not counts(position) }) {
-    among_serving == among_all
+    among_in_service == among_all
   }
 
   if items.last() is some(last) {
     spec rest = items[..items.size - 1]
-    spec earlier = in_service(rest)
+    spec of_rest = positions_in_service(rest)
     count_in_service(rest, counts)
-    count_same(range_list(0, earlier.size), at => counts(serving[at]), at => counts(earlier[at]))
+    count_same(range_list(0, of_rest.size), at => counts(in_service[at]), at => counts(of_rest[at]))
     prove among_all
       == range_list(0, rest.size).count(position => counts(position)) + Int(counts(rest.size))
-    prove among_serving
-      == range_list(0, earlier.size).count(at => counts(earlier[at]))
+    prove among_in_service
+      == range_list(0, of_rest.size).count(at => counts(of_rest[at]))
         + Int(last.service is :in_service and counts(rest.size))
   }
 }
 
 proof fn count_bookings(items: [ItemState], is_booked: [Bool], candidates: [Candidate]) {
-  require is_booked.size == items.size and candidates.size == in_service(items).size
-  require every at, position in in_service(items) {
+  require is_booked.size == items.size and candidates.size == positions_in_service(items).size
+  require every at, position in positions_in_service(items) {
     candidates[at].is_booked == is_booked[position]
   }
 
@@ -68,18 +68,18 @@ proof fn listed_just_if_chosen(
   chosen: [Int],
   visits: [Visit],
 ) {
-  spec serving = in_service(items)
+  spec in_service = positions_in_service(items)
 
   require items.all_distinct(item => item.name) and chosen.size == visits.size
-  require candidates.size == serving.size
+  require candidates.size == in_service.size
   require every line, at in chosen {
-    0 <= at < serving.size
-      and visits[line].item.name == items[serving[at]].name
+    0 <= at < in_service.size
+      and visits[line].item.name == items[in_service[at]].name
       and visits[line].reason == candidates[at].reason
   }
 
-  claim every at, position in serving { is_listed(items[position], visits) == chosen.has(at) }
-  claim every at, position in serving {
+  claim every at, position in in_service { is_listed(items[position], visits) == chosen.has(at) }
+  claim every at, position in in_service {
     if chosen.has(at) and candidates[at].reason is :at_max_gap | :ahead_of_gap {
       is_listed_for_gap(items[position], visits)
     }
@@ -93,7 +93,7 @@ proof fn listed_just_if_chosen(
 spec fn stands_for(candidate: Candidate, item: ItemState, round: Int) -> Bool {
   (candidate.reason is :at_max_gap) == item.is_at_gap(round)
     and candidate.waited == round - (item.last_visit?.round else item.added_in)
-    and candidate.was_missed == (item.standing is :offered)
+    and candidate.was_offered == (item.standing is :offered)
     and if candidate.reason is :requested {
       item.standing is :on_schedule
     } else {
@@ -108,10 +108,10 @@ spec fn stands_for(candidate: Candidate, item: ItemState, round: Int) -> Bool {
 }
 
 spec fn shows_request(candidate: Candidate, request: Int?) -> Bool {
-  earlier = request else return candidate.reason is not :requested
+  number = request else return candidate.reason is not :requested
   match candidate.reason {
     :overdue | :at_max_gap | :ahead_of_gap => true
-    :requested => candidate.queue_order == earlier
+    :requested => candidate.queue_order == number
     :high_price => false
   }
 }
@@ -124,10 +124,10 @@ spec fn are_lined_up(
   visits: [Visit],
   round: Int,
 ) -> Bool {
-  serving = in_service(items)
-  candidates.size == serving.size
+  in_service = positions_in_service(items)
+  candidates.size == in_service.size
     and (every item in items { item.service is :in_service or not is_listed(item, visits) })
-    and every at, position in serving {
+    and every at, position in in_service {
       stands_for(candidates[at], items[position], round)
         and is_listed(items[position], visits) == chosen.has(at)
     }
@@ -141,17 +141,17 @@ proof fn serves_requests(
   visits: [Visit],
   round: Int,
 ) {
-  spec serving = in_service(items)
+  spec in_service = positions_in_service(items)
 
   require are_lined_up(items, candidates, chosen, visits, round)
   require items.all_distinct(item => item.name) and chosen.size == visits.size
-  require every at, position in serving {
+  require every at, position in in_service {
     shows_request(candidates[at], requests.get(items[position].name))
   }
 
   require every line, at in chosen {
-    0 <= at < serving.size
-      and visits[line].item.name == items[serving[at]].name
+    0 <= at < in_service.size
+      and visits[line].item.name == items[in_service[at]].name
       and visits[line].reason == candidates[at].reason
   }
 
@@ -162,8 +162,8 @@ proof fn serves_requests(
   }
 
   claim every item in items {
-    if requests.get(item.name) is some(earlier) and is_left_out(item, visits) {
-      every visit in visits { may_delay_request(visit, earlier, requests) }
+    if requests.get(item.name) is some(number) and is_left_out(item, visits) {
+      every visit in visits { may_delay_request(visit, number, requests) }
     }
   }
 
@@ -173,10 +173,10 @@ proof fn serves_requests(
     }
   }
 
-  prove every at, position in serving {
+  prove every at, position in in_service {
     every line, _ in chosen {
-      if requests.get(items[position].name) is some(earlier) and not chosen.has(at) {
-        may_delay_request(visits[line], earlier, requests)
+      if requests.get(items[position].name) is some(number) and not chosen.has(at) {
+        may_delay_request(visits[line], number, requests)
       }
     }
   }
@@ -202,9 +202,9 @@ proof fn keeps_gaps_first(
     }
   }
 
-  spec serving = in_service(items)
-  prove every at, position in serving {
-    every winner, other in serving {
+  spec in_service = positions_in_service(items)
+  prove every at, position in in_service {
+    every winner, other in in_service {
       if chosen.has(winner) and not chosen.has(at) {
         may_give_way(items[position], items[other], round)
       }
@@ -257,13 +257,13 @@ proof fn count_taken_visits(
   visits: [Visit],
   round: Int,
 ) {
-  spec serving = in_service(items)
+  spec in_service = positions_in_service(items)
   spec all = range_list(0, items.size)
   spec ranked = range_list(0, candidates.size)
 
   require are_lined_up(items, candidates, chosen, visits, round)
-  require every at, position in serving { is_booked.get(position) == candidates[at].is_booked }
-  require every at, position in serving {
+  require every at, position in in_service { is_booked.get(position) == candidates[at].is_booked }
+  require every at, position in in_service {
     if chosen.has(at) and candidates[at].reason is :at_max_gap | :ahead_of_gap {
       is_listed_for_gap(items[position], visits)
     }
@@ -273,7 +273,7 @@ proof fn count_taken_visits(
       <= ranked.count(at => ranking.is_promised(candidates[at]) and not chosen.has(at)) by {
     count_in_service(items, position => loses_its_visit(items, is_booked, position, visits, round))
     prove every at in ranked {
-      if loses_its_visit(items, is_booked, serving[at], visits, round) {
+      if loses_its_visit(items, is_booked, in_service[at], visits, round) {
         ranking.is_promised(candidates[at]) and not chosen.has(at)
       }
     }
@@ -284,7 +284,7 @@ proof fn count_taken_visits(
     count_in_service(items, position => takes_a_visit(items, is_booked, position, visits, round))
     prove every at in ranked {
       if ranking.is_behind(candidates[at]) and chosen.has(at) {
-        takes_a_visit(items, is_booked, serving[at], visits, round)
+        takes_a_visit(items, is_booked, in_service[at], visits, round)
       }
     }
   }
