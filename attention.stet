@@ -186,7 +186,7 @@ pub fn Planner.new(classes: [Class], visit_limit: Int) -> Planner fails SetupErr
 
   if visit_limit < 1 { fail :limit_below_one }
 
-  (items, positions) = checked_items(classes)
+  CheckedItems { items, positions } = checked_items(classes)
   default_guess = setup.default_guess(classes, visit_limit)
   states = classes.map(class => {
     guess = class.guess else default_guess
@@ -326,7 +326,7 @@ pub fn Planner.next_round(edit self) -> List<Visit> {
   }
 
   @make_room()
-  (in_service, is_booked, has_item_in_service) = @start_round()
+  RoundStart { in_service, is_booked, has_item_in_service } = @start_round()
   for index, edit class in @classes { class.start_round(has_item_in_service[index]) }
 
   spec started = @items

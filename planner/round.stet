@@ -1,15 +1,25 @@
 // The steps by which `next_round` makes a round.
 part of attention
 
-// Moves on one round. Returns the positions of the items in service, whether the diary has kept one
-// of this round's visits for each item, and whether each class has an item in service.
-fn Planner.start_round(edit self) -> (List<Int>, List<Bool>, List<Bool>) {
+// What the rest of a round needs to know of its start.
+data RoundStart {
+  // The positions of the items in service.
+  in_service: List<Int>,
+  // For each item, whether the diary has kept one of this round's visits for it.
+  is_booked: List<Bool>,
+  // For each class, whether any of its items is in service.
+  has_item_in_service: List<Bool>,
+}
+
+// Moves on one round, in which items may come back into service, or come due.
+fn Planner.start_round(edit self) -> RoundStart {
   claim @round() == (old self).round() + 1 and @items.size == old @items.size
-  claim result.0 == positions_in_service(@items)
-  claim result.1.size == @items.size and result.1.count(is_booked => is_booked) <= @visit_limit
+  claim result.in_service == positions_in_service(@items)
+  claim result.is_booked.size == @items.size
+    and result.is_booked.count(is_booked => is_booked) <= @visit_limit
   claim every position, was in old @items {
     service = was.service_in(@round())
-    comes_due = was.standing is :on_schedule and result.1[position]
+    comes_due = was.standing is :on_schedule and result.is_booked[position]
     @items[position] == ItemState {
       ..was,
       service,
@@ -26,7 +36,7 @@ fn Planner.start_round(edit self) -> (List<Int>, List<Bool>, List<Bool>) {
   claim every position, was in old @items {
     if was.standing is :on_schedule {
       was.is_within_gap(@round())
-        and result.1[position] != was.has_booking_in_time(@diary, position)
+        and result.is_booked[position] != was.has_booking_in_time(@diary, position)
     }
   }
 
@@ -62,7 +72,7 @@ fn Planner.start_round(edit self) -> (List<Int>, List<Bool>, List<Bool>) {
   }
 
   proof same_in_service(back, @items)
-  (in_service, is_booked, has_item_in_service)
+  RoundStart { in_service, is_booked, has_item_in_service }
 }
 
 // Ranks the items in service. `next_round` says what these claims are for.

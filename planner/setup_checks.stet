@@ -1,12 +1,15 @@
 // The checks that `Planner.new` makes before it looks for a timetable.
 part of attention
 
+data CheckedItems { items: List<ItemState>, positions: Map<Text, Int> }
+
 // Checks every name and number, and returns the items of all the classes, with their positions.
-fn checked_items(classes: [Class]) -> (List<ItemState>, Map<Text, Int>) fails SetupError {
+fn checked_items(classes: [Class]) -> CheckedItems fails SetupError {
   claim succeeds == setup.are_well_formed(classes)
   claim never fails :gaps_exceed_limit(_) | :gaps_collide | :gaps_too_tight
   claim if succeeds {
-    are_as_given(result.0, setup.members(classes)) and is_index_of(result.1, result.0)
+    are_as_given(result.items, setup.members(classes))
+      and is_index_of(result.positions, result.items)
   }
 
   var class_names = Set<Text>(), items = List<ItemState>(), positions = Map<Text, Int>()
@@ -45,5 +48,5 @@ fn checked_items(classes: [Class]) -> (List<ItemState>, Map<Text, Int>) fails Se
     }
   }
 
-  (items, positions)
+  CheckedItems { items, positions }
 }
