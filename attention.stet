@@ -8,6 +8,7 @@ pub module
 import ./gaps/diary { Diary }
 import ./gaps/reseating
 import ./gaps/room
+import ./gaps/seating { Refusal }
 import ./gaps/timetable { Gap, RoundNumber }
 import ./model/drift { Condition, Sighting }
 import ./model/learning { Evidence, Slowing }
@@ -199,9 +200,11 @@ pub fn Planner.new(classes: [Class], visit_limit: Int) -> Planner fails SetupErr
     }
   })
 
-  diary = Diary(setup.timetable_for(items.map(item => item.gap), visit_limit))
+  found = seating.timetable_for(items.map(item => item.gap), visit_limit) catch refusal {
+    fail setup.error_for(refusal)
+  }
 
-  Planner { visit_limit, classes: states, items, positions, diary }
+  Planner { visit_limit, classes: states, items, positions, diary: Diary(found) }
 }
 
 // The number of the current round. It's 0 until the first is planned.

@@ -1,8 +1,6 @@
 // What the user says about their items, and the ways in which that can be refused.
-import ./gaps/packing
-import ./gaps/pooling
-import ./gaps/search
-import ./gaps/timetable { Gap, Timetable, end_of_time }
+import ./gaps/seating { Refusal }
+import ./gaps/timetable { Gap, end_of_time }
 import ./model/drift { Rates }
 import ./model/whittle { Purpose }
 
@@ -61,6 +59,14 @@ pub SetupError is Shown {
       :gaps_collide => "no order of visits can meet the gaps: lengthen some, or raise the limit"
       :gaps_too_tight => "no way was found to meet the gaps: lengthen some, or raise the limit"
     }
+  }
+}
+
+pub fn error_for(refusal: Refusal) -> SetupError {
+  match refusal {
+    :gaps_exceed_limit(needed) => :gaps_exceed_limit(needed)
+    :gaps_collide => :gaps_collide
+    :gaps_too_tight => :gaps_too_tight
   }
 }
 
@@ -137,43 +143,4 @@ pub fn gap_of(item: Item) -> Gap? fails SetupError {
 
   // No planner runs for long enough to tell a longer gap from this one.
   min(rounds, end_of_time)
-}
-
-pub fn timetable_for(gaps: [Gap?], limit: Int) -> Timetable fails SetupError {
-  require limit >= 1
-
-  claim if fails {
-    fails :gaps_exceed_limit(_) | :gaps_collide | :gaps_too_tight
-  }
-
-  claim if gaps.all(gap => gap is none) { succeeds }
-  claim if succeeds { result.fits(limit) and result.seats.size == gaps.size }
-  claim if succeeds {
-    every item, gap in gaps {
-      if gap is some(rounds) { result.keeps_gap(item, rounds) }
-    }
-  }
-
-  found = find_timetable(gaps, limit)
-  if found.seats.size != gaps.size { panic("a timetable is for other items") }
-  for item, gap in gaps {
-    if gap is some(rounds) and not found.keeps_gap(item, rounds) {
-      panic("a timetable breaks a gap")
-    }
-  }
-
-  found
-}
-
-fn find_timetable(gaps: [Gap?], limit: Int) -> Timetable fails SetupError {
-  // The margin keeps rounding from refusing gaps that fill the limit exactly.
-  needed = timetable.visits_needed(gaps)
-  if needed > F64(limit) * (1.0 + 1e-6) { fail :gaps_exceed_limit(needed) }
-
-  if packing.pack(gaps, limit) is some(packed) { return packed }
-  match search.search(gaps, limit) {
-    :found(found) => found
-    :impossible => fail :gaps_collide
-    :undecided => pooling.pool(gaps, limit) else fail :gaps_too_tight
-  }
 }

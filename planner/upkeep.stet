@@ -27,7 +27,7 @@ fn Planner.make_room(edit self) {
   @diary.release_held_seats()
   if not room.is_left_by(@diary.timetable) {
     gaps = @items.map(item => item.gap) + [some(room.stand_in_gap)]
-    fresh = setup.timetable_for(gaps, @visit_limit) catch _ {
+    fresh = seating.timetable_for(gaps, @visit_limit) catch _ {
       @is_room_settled = true
       @next_room_search = @round() + room.stand_in_gap
       return
@@ -59,14 +59,14 @@ fn replanned(gaps: [Gap?], deadlines: [Int?], today: RoundNumber, limit: Int) ->
       }
   }
 
-  fresh = setup.timetable_for(gaps, limit) catch refusal {
-    match refusal {
-      :gaps_exceed_limit(needed) => fail :gaps_exceed_limit(needed)
-      :gaps_collide => fail :gaps_collide
-      :gaps_too_tight => fail :gaps_too_tight
-      else => panic("a timetable is refused only for its gaps")
-    }
-  }
-
+  fresh = seating.timetable_for(gaps, limit) catch refusal { fail change_error_for(refusal) }
   Diary.resume(reseating.reseated(fresh, today, deadlines), today, deadlines) else fail :no_room_now
+}
+
+fn change_error_for(refusal: Refusal) -> ChangeError {
+  match refusal {
+    :gaps_exceed_limit(needed) => :gaps_exceed_limit(needed)
+    :gaps_collide => :gaps_collide
+    :gaps_too_tight => :gaps_too_tight
+  }
 }
