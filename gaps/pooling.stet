@@ -3,7 +3,7 @@
 // all the long gaps, and then packs them into the stand-in's turns.
 import ./packing
 import ./search
-import ./timetable { Gap, RoundNumber, Timetable }
+import ./timetable { Gap, Timetable }
 
 // Where the line between short and long gaps is tried.
 const boundaries: [Gap] = [8, 16, 32, 64]
@@ -38,16 +38,7 @@ fn with_stand_in(gaps: [Gap?], long: [Gap?], stand_in_gap: Gap, limit: Int) -> T
   var short = List.filled_by(gaps.size, item => if long[item] is none { gaps[item] } else { none })
   short[stand_in] = stand_in_gap
   :found(searched) = search.search(short, limit) else return none
-  packing.pack_into(without_seat(searched, stand_in), long, limit)
-}
-
-// Makes spare visits of an item's turns.
-fn without_seat(take searched: Timetable, item: Int) -> Timetable {
-  claim result.idle_lanes == old searched.idle_lanes
-  claim every round: RoundNumber { result.visits_in(round) == (old searched).visits_in(round) }
-
-  seat = searched.seats[item] else panic("the stand-in has a seat")
-  searched.vacancies.append(seat.as_vacancies())
-  searched.seats[item] = none
-  searched
+  var pooled = searched
+  pooled.vacate(stand_in)
+  packing.pack_into(pooled, long, limit)
 }

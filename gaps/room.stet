@@ -18,7 +18,7 @@ pub fn without_stand_in(take found: Timetable) -> Timetable {
   claim result.seats == (old found.seats)[..old found.seats.size - 1]
   claim every round: RoundNumber { result.visits_in(round) == (old found).visits_in(round) }
 
-  some(some(seat)) = found.seats.pop() else panic("the stand-in has a seat")
-  found.vacancies.append(seat.as_vacancies())
+  found.vacate(found.seats.size - 1)
+  _ = found.seats.pop()
   found
 }

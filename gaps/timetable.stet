@@ -114,6 +114,20 @@ pub fn Timetable.spare_per_round(self) -> F64 {
   F64(@idle_lanes) + @vacancies.sum(vacancy => vacancy.turns_per_round())
 }
 
+// Takes away an item's seat, and makes spare visits of its turns.
+internal fn Timetable.vacate(edit self, item: Int) {
+  claim @idle_lanes == old @idle_lanes and @seats.size == old @seats.size
+  claim every other, seat in @seats {
+    seat == if other == item { none } else { (old @seats)[other] }
+  }
+
+  claim every round: RoundNumber { @visits_in(round) == (old self).visits_in(round) }
+
+  seat = @seats[item] else panic("only a seated item is vacated")
+  @vacancies.append(seat.as_vacancies())
+  @seats[item] = none
+}
+
 pub spec fn is_turn_of(seat: Seat?, round: RoundNumber) -> Bool {
   seat is some(own) and own.has_turn(round)
 }
