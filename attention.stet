@@ -6,10 +6,10 @@
 pub module
 
 import ./gaps/diary { Diary }
-import ./gaps/reseating
+import ./gaps/replanning { Demand }
 import ./gaps/room
 import ./gaps/seating { Refusal }
-import ./gaps/timetable { Gap, RoundNumber }
+import ./gaps/timetable { Gap }
 import ./model/drift { Condition, Sighting }
 import ./model/learning { Evidence, Slowing }
 import ./model/whittle
@@ -539,10 +539,12 @@ pub fn Planner.add(edit self, item: Item, class: Str) fails ChangeError {
   if @positions.has(item.name) { fail :name_in_use(item.name) }
   gap = setup.gap_of(item) catch _ { fail :gap_below_one(item.name) }
   if gap is some(rounds) {
-    deadlines = @items.map(other => other.deadline())
-    if not @diary.add(rounds, deadlines) {
-      gaps = @items.map(other => other.gap) + [gap]
-      @diary = replanned(gaps, deadlines + [@round() + rounds], @round(), @visit_limit)
+    if not @diary.add(rounds, deadlines_of(@items)) {
+      replanned = replanning.replanned(@demand().with_added(gap)) catch refusal {
+        fail change_error_for(refusal)
+      }
+
+      @diary = replanned else fail :no_room_now
     }
   } else {
     @diary.add_without_gap()

@@ -8,8 +8,7 @@ fn Planner.tidy(edit self) {
     and identical(@positions, old @positions)
 
   if not @diary.is_cluttered() { return }
-  gaps = @items.map(item => item.gap)
-  @diary = replanned(gaps, @items.map(item => item.deadline()), @round(), @visit_limit) catch _ {
+  @diary = (replanning.replanned(@demand()) catch _ { none }) else {
     @diary.forget_rarest_vacancies()
     return
   }
@@ -26,42 +25,24 @@ fn Planner.make_room(edit self) {
   if @is_room_settled or @round() < @next_room_search { return }
   @diary.release_held_seats()
   if not room.is_left_by(@diary.timetable) {
-    gaps = @items.map(item => item.gap) + [some(room.stand_in_gap)]
-    fresh = seating.timetable_for(gaps, @visit_limit) catch _ {
+    replanned = replanning.replanned_with_room(@demand()) catch _ {
       @is_room_settled = true
       @next_room_search = @round() + room.stand_in_gap
       return
     }
 
-    deadlines = @items.map(item => item.deadline())
-    aligned = reseating.aligned(fresh, @round(), deadlines, @visit_limit)
-    roomy = reseating.reseated(room.without_stand_in(aligned), @round(), deadlines)
-    @diary = Diary.resume(roomy, @round(), deadlines) else return
+    @diary = replanned else return
   }
 
   @is_room_settled = true
 }
 
-// A diary with a new timetable, which keeps every gap that can still be kept.
-fn replanned(gaps: [Gap?], deadlines: [Int?], today: RoundNumber, limit: Int) -> Diary
-    fails ChangeError {
-  claim if fails {
-    fails :gaps_exceed_limit(_) | :gaps_collide | :gaps_too_tight | :no_room_now
-  }
-
-  claim if succeeds {
-    result.today == today
-      and result.item_count == deadlines.size
-      and result.timetable.fits(limit)
-      and result.has_room_for(deadlines)
-      and every item, gap in gaps {
-        if gap is some(rounds) { result.timetable.keeps_gap(item, rounds) }
-      }
-  }
-
-  fresh = seating.timetable_for(gaps, limit) catch refusal { fail change_error_for(refusal) }
-  Diary.resume(reseating.reseated(fresh, today, deadlines), today, deadlines) else fail :no_room_now
+fn Planner.demand(self) -> Demand {
+  gaps = @items.map(item => item.gap)
+  Demand { today: @diary.today, limit: @visit_limit, gaps, deadlines: deadlines_of(@items) }
 }
+
+fn deadlines_of(items: [ItemState]) -> List<Int?> { items.map(item => item.deadline()) }
 
 fn change_error_for(refusal: Refusal) -> ChangeError {
   match refusal {
