@@ -134,31 +134,21 @@ pub type Planner {
   classes: List<ClassState>,
   items: List<ItemState>,
   positions: Map<Text, Int>,
-  diary: Diary,
+  schedule: Schedule,
   // The number of each request that stands, by its item's name. An older request has a lower one.
   requests: Map<Text, Int> = Map(),
   requests_made: Int = 0,
-  // Whether the timetable is known to leave room for requests, or no timetable that does was found.
-  is_room_settled: Bool = false,
-  // A search that finds none is slow, so however the fleet changes, the next waits for this round.
-  next_room_search: Int = 0,
 }
   claim @classes.all_distinct(class => class.name)
   claim is_index_of(@positions, @items)
   claim every item in @items { 0 <= item.class < @classes.size }
-  claim every position, item in @items {
-    if item.gap is some(gap) { @diary.timetable.keeps_gap(position, gap) }
-  }
-  claim @diary.timetable.fits(@visit_limit) and @diary.item_count == @items.size
+  claim keeps_gaps(@schedule.diary, @items, @visit_limit)
   claim every item in @items {
-    0 <= (item.last_visit?.round else item.added_in) <= @diary.today
+    0 <= (item.last_visit?.round else item.added_in) <= @schedule.diary.today
   }
-  // Until an item comes due, it has a visit booked within its gap.
-  claim every position, item in @items {
-    if item.standing is :on_schedule {
-      item.has_booking_in_time(@diary, position)
-    } else {
-      item.gap is not none and (item.last_visit?.round else item.added_in) < @diary.today
+  claim every item in @items {
+    if item.standing is not :on_schedule {
+      item.gap is not none and (item.last_visit?.round else item.added_in) < @schedule.diary.today
     }
   }
   claim every name, number in @requests { @positions.has(name) and number < @requests_made }
@@ -204,11 +194,17 @@ pub fn Planner.new(classes: [Class], visit_limit: Int) -> Planner fails SetupErr
     fail setup.error_for(refusal)
   }
 
-  Planner { visit_limit, classes: states, items, positions, diary: Diary(found) }
+  Planner {
+    visit_limit,
+    classes: states,
+    items,
+    positions,
+    schedule: Schedule { diary: Diary(found) },
+  }
 }
 
 // The number of the current round. It's 0 until the first is planned.
-pub fn Planner.round(self) -> Int { @diary.today }
+pub fn Planner.round(self) -> Int { @schedule.diary.today }
 
 // Starts the next round, and returns its list, with the most urgent visit first. Time passes only
 // by this call, so make it once in every round, even one in which you'll visit nothing.
@@ -311,7 +307,7 @@ pub fn Planner.next_round(edit self) -> List<Visit> {
   // later visit booked in time, or comes back, once its term is over.
   claim @items.size == old @items.size and @classes.size == old @classes.size
   claim every position, was in old @items {
-    has_time = was.standing is :on_schedule and was.has_booking_in_time(@diary, position)
+    has_time = was.standing is :on_schedule and was.has_booking_in_time(@schedule.diary, position)
     service = was.service_in(@round())
     was_offered = was.standing is :offered
       or is_listed(was, result)
@@ -328,7 +324,7 @@ pub fn Planner.next_round(edit self) -> List<Visit> {
       and class.reports == (old @classes)[index].reports
   }
 
-  @make_room()
+  @schedule.make_room(@items, @visit_limit)
   RoundStart { in_service, is_booked, has_item_in_service } = @start_round()
   for index, edit class in @classes { class.start_round(has_item_in_service[index]) }
 
@@ -491,15 +487,11 @@ pub fn Planner.retire(edit self, name: Str) fails ChangeError {
   claim @has_requests_of(old self, but: name) and not @requests.has(name)
   claim if (old @positions).get(name) is some(at) {
     @items == (old @items)[..at] + (old @items)[at + 1..]
-      and if (old @items)[at].gap is some(gap) { @diary.holds_seat_for(gap) }
+      and if (old @items)[at].gap is some(gap) { @schedule.diary.holds_seat_for(gap) }
   }
 
   position = @positions.get(name) else fail :unknown_item(name)
-
-  // Tidying comes first, so that this item's seat is still there for a replacement.
-  @tidy()
-  @is_room_settled = false
-  @diary.remove(position)
+  @schedule.remove(position, @items, @visit_limit)
   @items.remove(position)
   @requests.swap_remove(name)
   @positions.swap_remove(name)
@@ -521,7 +513,7 @@ pub fn Planner.add(edit self, item: Item, class: Str) fails ChangeError {
   claim if is_well_formed and item.max_gap is none { succeeds }
   claim if is_well_formed
       and item.max_gap is some(asked)
-      and (old @diary).holds_seat_for(min(asked, 1 << 60)) {
+      and (old @schedule.diary).holds_seat_for(min(asked, 1 << 60)) {
     succeeds
   }
 
@@ -538,22 +530,9 @@ pub fn Planner.add(edit self, item: Item, class: Str) fails ChangeError {
   index = @classes.find_where(known => known.name == class) else fail :unknown_class(class)
   if @positions.has(item.name) { fail :name_in_use(item.name) }
   gap = setup.gap_of(item) catch _ { fail :gap_below_one(item.name) }
-  if gap is some(rounds) {
-    if not @diary.add(rounds, deadlines_of(@items)) {
-      replanned = replanning.replanned(@demand().with_added(gap)) catch refusal {
-        fail change_error_for(refusal)
-      }
-
-      @diary = replanned else fail :no_room_now
-    }
-  } else {
-    @diary.add_without_gap()
-  }
-
+  @schedule.add(gap, @items, @visit_limit)
   @positions[item.name] = @items.size
-  @items.push(ItemState { name: item.name, class: index, gap, added_in: @diary.today })
-  @is_room_settled = false
-  @tidy()
+  @items.push(ItemState { name: item.name, class: index, gap, added_in: @schedule.diary.today })
 }
 
 // Every class by its name, counting all the reports so far.

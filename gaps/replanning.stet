@@ -37,6 +37,8 @@ pub fn replanned_with_room(demand: Demand) -> Diary? fails Refusal {
 }
 
 fn taken_up(take fresh: Timetable, demand: Demand) -> Diary? {
+  proved require fresh.idle_lanes >= 0
+
   reseated = reseating.reseated(fresh, demand.today, demand.deadlines)
   Diary.resume(reseated, demand.today, demand.deadlines)
 }

@@ -36,7 +36,7 @@ fn Planner.start_round(edit self) -> RoundStart {
   claim every position, was in old @items {
     if was.standing is :on_schedule {
       was.is_within_gap(@round())
-        and result.is_booked[position] != was.has_booking_in_time(@diary, position)
+        and result.is_booked[position] != was.has_booking_in_time(@schedule.diary, position)
     }
   }
 
@@ -66,7 +66,7 @@ fn Planner.start_round(edit self) -> RoundStart {
   }
 
   spec back = @items
-  is_booked = @diary.advance(deadlines)
+  is_booked = @schedule.diary.advance(deadlines)
   for position, has_booking in is_booked {
     if has_booking { @items[position].come_due() }
   }
@@ -234,7 +234,7 @@ fn Planner.candidates(self, in_service: [Int], is_booked: [Bool]) -> List<Candid
 
 fn Planner.note_offers(edit self, visits: [Visit]) {
   claim @items.size == old @items.size and identical(@classes, old @classes)
-  claim identical(@positions, old @positions) and identical(@diary, old @diary)
+  claim identical(@positions, old @positions) and identical(@schedule, old @schedule)
   claim every position, was in old @items {
     is_offered = was.standing is :due and is_listed(was, visits)
     @items[position]

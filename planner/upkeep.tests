@@ -7,7 +7,7 @@ test "retired items leave little behind, and their turns can all be used again" 
   var planner = Planner([pumps(numbered(List.filled(1000, 1000)), worth: 0.0)], 1)
   for item in 1..1000 { planner.retire("{item}") }
   _ = planner.next_round()
-  timetable = planner.diary.timetable
+  timetable = planner.schedule.diary.timetable
   expect timetable.seats.size == 1 and timetable.vacancies.size < 200
   expect List.filled_by(1000, round => timetable.spare_visits(round)).sum() == 999
 }
@@ -18,7 +18,8 @@ test "endless replacements leave little behind" {
   for _ in 0..3000 {
     planner.add(Item { name: "new", max_gap: rng.between(1000, 1_000_000) }, "pumps")
     planner.retire("new")
-    expect planner.diary.timetable.vacancies.size + planner.diary.timetable.seats.size < 200
+    timetable = planner.schedule.diary.timetable
+    expect timetable.vacancies.size + timetable.seats.size < 200
   }
 }
 
@@ -32,7 +33,7 @@ test "retired items leave little behind even when no new timetable is found" {
 
   for item in 0..50 { planner.report("{item}", :good) }
   play_without_breaks(edit planner, 60)
-  expect planner.diary.timetable.vacancies.size < 200
+  expect planner.schedule.diary.timetable.vacancies.size < 200
 }
 
 // A new timetable takes as long as setup, so this counts the additions that need one. Once no lane
@@ -49,8 +50,8 @@ test "few additions to a busy fleet need a new timetable while a lane is idle" {
   for oldest in 0..300 {
     if oldest % 5 == 0 { _ = play(edit planner) }
     gap = rng.between(shortest, longest)
-    var diary = copy planner.diary
-    deadlines = planner.items.map(item => item.deadline())
+    var diary = copy planner.schedule.diary
+    deadlines = deadlines_of(planner.items)
     if diary.timetable.idle_lanes > 0 and not diary.add(gap, deadlines) { replanned += 1 }
     planner.add(Item { name: "new {oldest}", max_gap: gap }, "pumps")
     planner.retire("{oldest}")

@@ -10,6 +10,26 @@ spec fn is_index_of(positions: Map<Text, Int>, items: [ItemState]) -> Bool {
     }
 }
 
+// Whether each item has a turn as often as its gap needs, within the limit. Until it comes due, it
+// also has a visit booked within its gap.
+spec fn keeps_gaps(diary: Diary, items: [ItemState], limit: Int) -> Bool {
+  diary.timetable.fits(limit)
+    and diary.item_count == items.size
+    and (every position, item in items {
+      if item.gap is some(gap) { diary.timetable.keeps_gap(position, gap) }
+    })
+    and every position, item in items {
+      if item.standing is :on_schedule { item.has_booking_in_time(diary, position) }
+    }
+}
+
+// Whether a diary has the same items, seats and bookings as before, and hasn't gone over the limit.
+spec fn keeps_bookings(diary: Diary, before: Diary, limit: Int) -> Bool {
+  diary.has_items_of(before)
+    and diary.item_count == before.item_count
+    and if before.timetable.fits(limit) { diary.timetable.fits(limit) }
+}
+
 spec fn have_same_settings(classes: [ClassState], before: [ClassState]) -> Bool {
   classes.size == before.size and every index, class in classes {
     was = before[index]
@@ -211,7 +231,7 @@ spec fn Planner.differs_only_in_service(
   service: Service,
 ) -> Bool {
   @has_same_classes_and_round(before)
-    and identical(@diary, before.diary)
+    and identical(@schedule, before.schedule)
     and @items.size == before.items.size
     and every position, was in before.items {
       @items[position] == if was.name == name { ItemState { ..was, service } } else { was }
