@@ -143,12 +143,10 @@ pub type Planner {
   claim is_index_of(@positions, @items)
   claim every item in @items { 0 <= item.class < @classes.size }
   claim keeps_gaps(@schedule.diary, @items, @visit_limit)
-  claim every item in @items {
-    0 <= (item.last_visit?.round else item.added_in) <= @schedule.diary.today
-  }
+  claim every item in @items { 0 <= item.waiting_since() <= @schedule.diary.today }
   claim every item in @items {
     if item.standing is not :on_schedule {
-      item.gap is not none and (item.last_visit?.round else item.added_in) < @schedule.diary.today
+      item.gap is not none and item.waiting_since() < @schedule.diary.today
     }
   }
   claim every name, number in @requests { @positions.has(name) and number < @requests_made }
@@ -236,7 +234,7 @@ pub fn Planner.next_round(edit self) -> List<Visit> {
     every visit in result {
       if visit.reason is :high_price and is_left_out(item, result) {
         price = @classes[item.class].price(item.sighting(@round()))
-        waited = @round() - (item.last_visit?.round else item.added_in)
+        waited = @round() - item.waiting_since()
         @is_on_schedule(position)
           and is_better_case(case_for(visit, @positions), Case { price, waited, position })
       }

@@ -31,8 +31,11 @@ table condition_left(finding: Finding) -> Condition {
   :left_bad          => :bad
 }
 
-// An item's wait starts at its last visit, or when it joined the fleet.
-fn ItemState.wait_start(self) -> Int { @last_visit?.round else @added_in }
+fn ItemState.wait_start(self) -> Int {
+  claim result == @waiting_since()
+
+  @last_visit?.round else @added_in
+}
 
 fn ItemState.waited(self, round: Int) -> Int { round - @wait_start() }
 

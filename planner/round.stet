@@ -104,7 +104,7 @@ fn Planner.list(self, in_service: [Int], is_booked: [Bool]) -> List<Visit> {
     every visit in result {
       if visit.reason is :high_price and is_left_out(item, result) {
         price = @classes[item.class].price(item.sighting(@round()))
-        waited = @round() - (item.last_visit?.round else item.added_in)
+        waited = @round() - item.waiting_since()
         @is_on_schedule(position)
           and is_better_case(case_for(visit, @positions), Case { price, waited, position })
       }

@@ -73,26 +73,29 @@ spec fn is_new_item(state: ItemState, given: Item, round: Int) -> Bool {
     }
 }
 
+// An item's wait starts at its last visit, or when it joined the fleet.
+spec fn ItemState.waiting_since(self) -> Int { @last_visit?.round else @added_in }
+
 // Whether a visit in this round would be soon enough.
 spec fn ItemState.is_within_gap(self, round: Int) -> Bool {
   gap = @gap else return true
-  round - (@last_visit?.round else @added_in) <= gap
+  round - @waiting_since() <= gap
 }
 
 // Whether this is the last round in which a visit would be soon enough.
 spec fn ItemState.is_at_gap(self, round: Int) -> Bool {
-  @gap is some(gap) and round - (@last_visit?.round else @added_in) == gap
+  @gap is some(gap) and round - @waiting_since() == gap
 }
 
 // Whether this item's gap runs out no later than another's.
 spec fn ItemState.runs_out_by(self, other: ItemState) -> Bool {
   gap = other.gap else return true
-  not @is_within_gap((other.last_visit?.round else other.added_in) + gap + 1)
+  not @is_within_gap(other.waiting_since() + gap + 1)
 }
 
 spec fn ItemState.has_booking_in_time(self, diary: Diary, position: Int) -> Bool {
   gap = @gap else return true
-  diary.is_booked_by(position, (@last_visit?.round else @added_in) + gap)
+  diary.is_booked_by(position, @waiting_since() + gap)
 }
 
 // How an item stands once this round has begun.
@@ -126,7 +129,7 @@ spec fn describes(
     and status.class == class.name
     and status.service == item.service
     and status.is_requested == requests.has(item.name)
-    and status.waited == round - (item.last_visit?.round else item.added_in)
+    and status.waited == round - item.waiting_since()
     and identical(status.chance_good, drift.chance_good(rates, item.sighting(round)))
 }
 

@@ -129,9 +129,8 @@ fn make_any_visits(edit planner: Planner, findings: Map<Text, Finding>) -> Tally
     visit => visit.reason is :at_max_gap | :ahead_of_gap and not findings.has(visit.item.name)
   )
   round = planner.round()
-  broken_gaps = planner.items.count(
-    item => item.gap is some(gap) and round - (item.last_visit?.round else item.added_in) == gap
-  )
+  broken_gaps =
+    planner.items.count(item => item.gap is some(gap) and round - item.wait_start() == gap)
 
   // An item that has lost its gap, or is now at risk, was either missed or left out.
   spec unvisited = all.count(position => is_listed(planned.items[position], missed))

@@ -92,7 +92,7 @@ fn count_costs(planner: Planner, notes: Map<Text, Note>, edit costs: Costs) {
         + planner.items[..at].count(done => is_waiting(done, round, notes))
 
     note = notes.get(item.name) else :other
-    waited = round - (item.last_visit?.round else item.added_in)
+    waited = round - item.wait_start()
     if note is :listed_for_gap and waited > 0 { costs.missed_visits += 1 }
     if note is not (:aside | :due_aside) and waited == item.gap { costs.broken_gaps += 1 }
   }
@@ -161,7 +161,7 @@ fn is_comeback(was: ItemState, item: ItemState, round: Int, notes: Map<Text, Not
     and was.standing is not :on_schedule
     and item.service is :in_service
     and item.gap is some(gap)
-    and i128(round) - (item.last_visit?.round else item.added_in) <= gap
+    and i128(round) - item.wait_start() <= gap
 }
 
 // A replacement whose gap is no shorter always fits.

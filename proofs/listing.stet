@@ -92,7 +92,7 @@ proof fn listed_just_if_chosen(
 
 spec fn stands_for(candidate: Candidate, item: ItemState, round: Int) -> Bool {
   (candidate.reason is :at_max_gap) == item.is_at_gap(round)
-    and candidate.waited == round - (item.last_visit?.round else item.added_in)
+    and candidate.waited == round - item.waiting_since()
     and candidate.was_offered == (item.standing is :offered)
     and if candidate.reason is :requested {
       item.standing is :on_schedule
@@ -100,7 +100,7 @@ spec fn stands_for(candidate: Candidate, item: ItemState, round: Int) -> Bool {
       (candidate.reason is :high_price) == (item.standing is :on_schedule)
         and (candidate.reason is :overdue) == (not item.is_within_gap(round))
         and if item.gap is some(gap) {
-          candidate.queue_order == (item.last_visit?.round else item.added_in) + gap
+          candidate.queue_order == item.waiting_since() + gap
         } else {
           item.standing is :on_schedule
         }
