@@ -210,53 +210,11 @@ pub fn Planner.next_round(edit self) -> List<Visit> {
   claim result.size == min(@visit_limit, @items.count(item => item.service is :in_service))
   claim @round() == (old self).round() + 1 and @visit_limit == old @visit_limit
   claim result.all_distinct(visit => visit.item.name)
-  claim every later in 0..result.size {
-    every earlier in 0..later {
-      is_in_order(result[earlier], result[later], @positions, @requests)
-    }
-  }
-
-  // Each visit is to an item in service, and all that it says is that item's own.
-  claim every visit in result { @positions.has(visit.item.name) }
-  claim every position, item in @items {
-    every visit in result {
-      if visit.item.name == item.name {
-        item.service is :in_service
-          and describes(visit.item, item, @classes[item.class], @round(), @requests)
-          and visit.price == @classes[item.class].price(item.sighting(@round()))
-          and is_true_reason(visit, item.gap, @is_on_schedule(position))
-      }
-    }
-  }
-
-  // No visit is made for its price while an item with a better case is left out.
-  claim every position, item in @items {
-    every visit in result {
-      if visit.reason is :high_price and is_left_out(item, result) {
-        price = @classes[item.class].price(item.sighting(@round()))
-        waited = @round() - item.waiting_since()
-        @is_on_schedule(position)
-          and is_better_case(case_for(visit, @positions), Case { price, waited, position })
-      }
-    }
-  }
-
-  // No request is served while an item that's overdue, at its gap or due an early visit is left
-  // out.
-  claim every position, item in @items {
-    every visit in result {
-      if visit.reason is :requested and is_left_out(item, result) {
-        @is_on_schedule(position) and item.is_within_gap(@round() + 1)
-      }
-    }
-  }
-
-  // A requested item is left out only for gaps, and for older requests.
-  claim every item in @items {
-    if @requests.get(item.name) is some(number) and is_left_out(item, result) {
-      every visit in result { may_delay_request(visit, number, @requests) }
-    }
-  }
+  claim @lists_in_order(result)
+  claim @lists_true_visits(result)
+  claim @lists_best_prices(result)
+  claim @lists_gaps_before_requests(result)
+  claim @lists_oldest_requests(result)
 
   // An item that's on schedule is listed before its gap runs out, unless it's crowded out. Each one
   // that is has given its visit to a different item, which was off schedule but still within its

@@ -75,61 +75,26 @@ fn Planner.start_round(edit self) -> RoundStart {
   RoundStart { in_service, is_booked, has_item_in_service }
 }
 
-// Ranks the items in service. `next_round` says what these claims are for.
+// Ranks the items in service.
 fn Planner.list(self, in_service: [Int], is_booked: [Bool]) -> List<Visit> {
   proved require in_service == positions_in_service(@items) and is_booked.size == @items.size
   proved require is_booked.count(has_booking => has_booking) <= @visit_limit
 
+  // `next_round` passes these on to its caller as they are.
   claim result.size == min(@visit_limit, in_service.size)
   claim result.all_distinct(visit => visit.item.name)
-  claim every later in 0..result.size {
-    every earlier in 0..later {
-      is_in_order(result[earlier], result[later], @positions, @requests)
-    }
-  }
+  claim @lists_in_order(result)
+  claim @lists_true_visits(result)
+  claim @lists_best_prices(result)
+  claim @lists_gaps_before_requests(result)
+  claim @lists_oldest_requests(result)
 
-  claim every visit in result { @positions.has(visit.item.name) }
-  claim every position, item in @items {
-    every visit in result {
-      if visit.item.name == item.name {
-        item.service is :in_service
-          and describes(visit.item, item, @classes[item.class], @round(), @requests)
-          and visit.price == @classes[item.class].price(item.sighting(@round()))
-          and is_true_reason(visit, item.gap, @is_on_schedule(position))
-      }
-    }
-  }
-
-  claim every position, item in @items {
-    every visit in result {
-      if visit.reason is :high_price and is_left_out(item, result) {
-        price = @classes[item.class].price(item.sighting(@round()))
-        waited = @round() - item.waiting_since()
-        @is_on_schedule(position)
-          and is_better_case(case_for(visit, @positions), Case { price, waited, position })
-      }
-    }
-  }
-
-  claim every position, item in @items {
-    every visit in result {
-      if visit.reason is :requested and is_left_out(item, result) {
-        @is_on_schedule(position) and item.is_within_gap(@round() + 1)
-      }
-    }
-  }
-
+  // Its claims on who keeps a gap follow from the rest.
   claim every item in @items {
     every other in @items {
       if is_left_out(item, result) and is_listed(other, result) {
         may_give_way(item, other, @round())
       }
-    }
-  }
-
-  claim every item in @items {
-    if @requests.get(item.name) is some(number) and is_left_out(item, result) {
-      every visit in result { may_delay_request(visit, number, @requests) }
     }
   }
 

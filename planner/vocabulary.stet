@@ -160,6 +160,20 @@ spec fn is_rescued(before: Planner, position: Int, visits: [Visit]) -> Bool {
   before.is_at_risk(position) and is_listed_for_gap(item, visits)
 }
 
+// Each visit is to an item in service, and all that it says is that item's own.
+spec fn Planner.lists_true_visits(self, visits: [Visit]) -> Bool {
+  (every visit in visits { @positions.has(visit.item.name) }) and every position, item in @items {
+    every visit in visits {
+      if visit.item.name == item.name {
+        item.service is :in_service
+          and describes(visit.item, item, @classes[item.class], @round(), @requests)
+          and visit.price == @classes[item.class].price(item.sighting(@round()))
+          and is_true_reason(visit, item.gap, @is_on_schedule(position))
+      }
+    }
+  }
+}
+
 spec fn is_true_reason(visit: Visit, gap: Gap?, is_on_schedule: Bool) -> Bool {
   match visit.reason {
     :overdue => gap is some(rounds) and visit.item.waited > rounds
@@ -167,6 +181,14 @@ spec fn is_true_reason(visit: Visit, gap: Gap?, is_on_schedule: Bool) -> Bool {
     :ahead_of_gap => gap is some(rounds) and visit.item.waited < rounds and not is_on_schedule
     :requested => is_on_schedule and visit.item.is_requested
     :high_price => is_on_schedule and not visit.item.is_requested
+  }
+}
+
+spec fn Planner.lists_in_order(self, visits: [Visit]) -> Bool {
+  every later in 0..visits.size {
+    every earlier in 0..later {
+      is_in_order(visits[earlier], visits[later], @positions, @requests)
+    }
   }
 }
 
@@ -189,6 +211,26 @@ spec fn is_in_order(
   }
 }
 
+// No request is served while an item that's overdue, at its gap or due an early visit is left out.
+spec fn Planner.lists_gaps_before_requests(self, visits: [Visit]) -> Bool {
+  every position, item in @items {
+    every visit in visits {
+      if visit.reason is :requested and is_left_out(item, visits) {
+        @is_on_schedule(position) and item.is_within_gap(@round() + 1)
+      }
+    }
+  }
+}
+
+// A requested item is left out only for gaps, and for older requests.
+spec fn Planner.lists_oldest_requests(self, visits: [Visit]) -> Bool {
+  every item in @items {
+    if @requests.get(item.name) is some(number) and is_left_out(item, visits) {
+      every visit in visits { may_delay_request(visit, number, @requests) }
+    }
+  }
+}
+
 // Whether a visit's item was requested no later than the request of this number.
 spec fn is_asked_by(visit: Visit, number: Int, requests: Map<Text, Int>) -> Bool {
   requests.get(visit.item.name) is some(own) and own <= number
@@ -200,6 +242,20 @@ spec fn may_delay_request(visit: Visit, number: Int, requests: Map<Text, Int>) -
     :overdue | :at_max_gap | :ahead_of_gap => true
     :requested => is_asked_by(visit, number, requests)
     :high_price => false
+  }
+}
+
+// No visit is made for its price while an item with a better case is left out.
+spec fn Planner.lists_best_prices(self, visits: [Visit]) -> Bool {
+  every position, item in @items {
+    every visit in visits {
+      if visit.reason is :high_price and is_left_out(item, visits) {
+        price = @classes[item.class].price(item.sighting(@round()))
+        waited = @round() - item.waiting_since()
+        @is_on_schedule(position)
+          and is_better_case(case_for(visit, @positions), Case { price, waited, position })
+      }
+    }
   }
 }
 
