@@ -1,5 +1,5 @@
-// Proves the rules on gaps of a caretaker who also changes the fleet and makes requests. Nothing
-// runs this code.
+// Proves the bound on broken gaps, for a caretaker who may miss visits, change the fleet and make
+// requests. Nothing runs this code.
 part of attention
 
 type Call =
@@ -19,9 +19,16 @@ type Note =
   | aside
   | other
 
-// A comeback is of an item that came due while aside, and is back before it's overdue. A gap counts
-// as broken once, when its item is in service for its last round, and that passes with no report.
-data Costs { missed_visits: Int = 0, comebacks: Int = 0, broken_gaps: Int = 0 }
+data Costs {
+  // Visits that were listed at or ahead of a gap, and weren't reported in their round.
+  missed_visits: Int = 0,
+  // Items that came due while aside, and were back before they were overdue.
+  comebacks: Int = 0,
+  // Gaps whose last round passed with no report, while their items were in service.
+  broken_gaps: Int = 0,
+  // The same, while their items were aside.
+  excused_gaps: Int = 0,
+}
 
 // Makes any calls at all, in any order, whether or not they're refused.
 fn look_after_changing_fleet(classes: [Class], visit_limit: Int, calls: [Call]) -> Costs
@@ -30,10 +37,21 @@ fn look_after_changing_fleet(classes: [Class], visit_limit: Int, calls: [Call]) 
     result.broken_gaps <= result.missed_visits + result.comebacks
   }
 
+  // If nothing is set aside, every gap that runs out counts, and only a missed visit can cost one.
+  claim if succeeds and sets_none_aside(calls) {
+    result.comebacks == 0 and result.excused_gaps == 0
+  }
+
   var planner = Planner(classes, visit_limit), notes = Map<Text, Note>(), costs = Costs {}
-  for call in calls {
+  for at, call in calls {
     invariant costs.broken_gaps + count_waiting(planner, notes)
       <= costs.missed_visits + costs.comebacks
+    invariant if sets_none_aside(calls[..at]) {
+      planner.has_none_aside()
+        and notes_none_aside(notes)
+        and costs.comebacks == 0
+        and costs.excused_gaps == 0
+    }
 
     if call is :next_round {
       count_costs(planner, notes, edit costs)
@@ -43,7 +61,16 @@ fn look_after_changing_fleet(classes: [Class], visit_limit: Int, calls: [Call]) 
     }
   }
 
+  count_costs(planner, notes, edit costs)
   costs
+}
+
+spec fn sets_none_aside(calls: [Call]) -> Bool {
+  every call in calls { call is not :set_aside(_, _) }
+}
+
+spec fn notes_none_aside(notes: Map<Text, Note>) -> Bool {
+  every _, note in notes { note is :listed_for_gap | :other }
 }
 
 // The items that have come due, and are left waiting with no miss or comeback to answer for it yet.
@@ -63,6 +90,9 @@ spec fn is_exposed(item: ItemState, round: Int, notes: Map<Text, Note>) -> Bool 
 
 fn make_call(edit planner: Planner, call: Call, notes: Map<Text, Note>) {
   claim count_waiting(planner, notes) <= count_waiting(old planner, notes)
+  claim if (old planner).has_none_aside() and call is not :set_aside(_, _) {
+    planner.has_none_aside()
+  }
 
   match call {
     :next_round => {}
@@ -81,6 +111,7 @@ fn count_costs(planner: Planner, notes: Map<Text, Note>, edit costs: Costs) {
       - costs.missed_visits
       + planner.items.count(item => is_exposed(item, planner.round() + 1, notes))
     <= old costs.broken_gaps - old costs.missed_visits + count_waiting(planner, notes)
+  claim if notes_none_aside(notes) { costs.excused_gaps == old costs.excused_gaps }
 
   round = planner.round()
   for at, item in planner.items {
@@ -94,7 +125,9 @@ fn count_costs(planner: Planner, notes: Map<Text, Note>, edit costs: Costs) {
     note = notes.get(item.name) else :other
     waited = round - item.wait_start()
     if note is :listed_for_gap and waited > 0 { costs.missed_visits += 1 }
-    if note is not (:aside | :due_aside) and waited == item.gap { costs.broken_gaps += 1 }
+    if waited == item.gap {
+      if note is :aside | :due_aside { costs.excused_gaps += 1 } else { costs.broken_gaps += 1 }
+    }
   }
 }
 
@@ -103,6 +136,9 @@ fn plan_and_note(edit planner: Planner, edit notes: Map<Text, Note>) -> Int {
   claim count_waiting(planner, notes)
     <= (old planner.items).count(item => is_exposed(item, (old planner).round() + 1, old notes))
       + result
+  claim if (old planner).has_none_aside() and notes_none_aside(old notes) {
+    planner.has_none_aside() and notes_none_aside(notes) and result == 0
+  }
 
   before = planner
   visits = planner.next_round()
