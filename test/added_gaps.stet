@@ -1,5 +1,5 @@
 // Measures how often an added gap is accepted, with four visits a round and gaps that need up to
-// half of them. README.md gives the figures.
+// half of them. README.md's figure comes from this.
 import attention { Class, Item, Planner }
 import random
 
